@@ -1,0 +1,32 @@
+// The two timelines: when a version is in force, and when it became known.
+import time
+
+pub type Day = time.DayNumber
+
+pub const first_day: Day = -719_528  // 0000-01-01
+
+pub fn parse_day(text: Str) -> Day? { time.Date.parse(text)?.day_number() }
+
+pub fn day_text(day: Day) -> Text { "{time.Date.from_day_number(day)}" }
+
+// What a reader asks for: the law in force on `day`, as it was known on `known`.
+pub data AsOf { day: Day, known: Day }
+
+// The dates of one version. It's temporary if it has `through`, which is its last day in force.
+pub data Dates { effective: Day, through: Day?, enacted: Day }
+
+// A version that's written without dates has always been in force, and has always been known.
+pub const undated = Dates { effective: first_day, through: none, enacted: first_day }
+
+pub fn Dates.is_temporary(self) -> Bool { @through is not none }
+
+pub fn Dates.covers(self, day: Day) -> Bool {
+  if @through is some(last) { @effective <= day <= last } else { @effective <= day }
+}
+
+pub fn Dates.applies(self, at: AsOf) -> Bool { @enacted <= at.known and @covers(at.day) }
+
+// Where several versions apply, the one with the highest rank is in force.
+pub fn Dates.rank(self) -> (Bool, Day, Day) {
+  if @is_temporary() { (true, @enacted, @effective) } else { (false, @effective, @enacted) }
+}

@@ -1,0 +1,54 @@
+// The parameters with all of their versions, and the choice of the version that's in force.
+import ./dates { AsOf, Dates }
+
+pub data Parameter { name: Text, versions: List<Version> }
+
+pub data Version { dates: Dates, citation: Text?, body: Body }
+
+// A value is the text that its author wrote. It's never converted, so it can't lose a digit.
+pub type Body = value(Text) | section(Kind, List<Parameter>) | repealed
+
+pub table Kind | open: Str | close: Str {
+  plain        | "\{"      | "}"
+  bands        | "["       | "]"
+}
+
+// The rules of precedence, as README.md gives them.
+pub spec fn overrides(winner: Dates, loser: Dates) -> Bool {
+  starts_later = winner.effective > loser.effective
+  enacted_later = winner.enacted > loser.enacted
+  match (winner.through, loser.through) {
+    (some(_), none) => true
+    (none, some(_)) => false
+    (none, none) => starts_later or (winner.effective == loser.effective and enacted_later)
+    (some(_), some(_)) => enacted_later or (winner.enacted == loser.enacted and starts_later)
+  }
+}
+
+pub spec fn is_candidate(dates: Dates, at: AsOf) -> Bool {
+  has_expired = dates.through is some(last) and last < at.day
+  dates.enacted <= at.known and dates.effective <= at.day and not has_expired
+}
+
+// Returns the position of the version that's in force.
+pub fn in_force(versions: [Version], at: AsOf) -> Size? {
+  // It's enacted, has begun and hasn't expired, and no other such version overrides it.
+  claim if result is some(chosen) {
+    chosen < versions.size and is_candidate(versions[chosen].dates, at)
+  }
+
+  claim every other in versions {
+    if is_candidate(other.dates, at) {
+      result is some(chosen) and not overrides(other.dates, versions[chosen].dates)
+    }
+  }
+
+  var best: Size? = none
+  for index, version in versions {
+    if not version.dates.applies(at) { continue }
+    if best is some(rival) and version.dates.rank() <= versions[rival].dates.rank() { continue }
+    best = index
+  }
+
+  best
+}
