@@ -3,7 +3,10 @@ import ./dates { AsOf, Dates }
 
 pub data Parameter { name: Text, versions: List<Version> }
 
-pub data Version { dates: Dates, citation: Text?, body: Body }
+pub data Version { dates: Dates, citation: Text?, body: Body, span: Span = Span {} }
+
+// Where a version is in its source, in bytes: its name, its value or opening bracket, and its end.
+pub data Span { start: Size = 0, body: Size = 0, end: Size = 0 }
 
 // A value is the text that its author wrote. It's never converted, so it can't lose a digit.
 pub type Body = value(Text) | section(Kind, List<Parameter>) | repealed

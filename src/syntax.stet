@@ -1,0 +1,183 @@
+// Reads a parameter file. Line breaks only matter to comments, which begin with #.
+//
+//   version = NAME clause* ("=" value | "{" version* "}" | "[" version* "]") clause* ";"?
+//   clause  = "from" DATE | "through" DATE | "enacted" DATE | "cite" TEXT
+//   value   = NUMBER | TEXT | "true" | "false" | "repealed"
+import scan { Scanner }
+import ./dates { Dates, Day }
+import ./tree { Body, Kind, Parameter, Span, Version }
+import ./values
+
+const name_bytes = ascii_set_where(c => c is 'a'..='z' | 'A'..='Z' | '0'..='9' | '_' | '-')
+
+// A bare value or a date runs on through these, so that 12,500 is refused as a whole.
+const word_bytes = ascii_set_where(c => name_bytes.has(c) or c is '.' | '%' | ',' | '+' | '/')
+
+data Clauses {
+  effective: Day? = none,
+  through: Day? = none,
+  enacted: Day? = none,
+  citation: Text? = none,
+}
+
+pub fn parse(source: Str) -> List<Parameter> {
+  var input = scan.new(source, scan.Comments { line: "#" })
+  _ = input.eat("\u{feff}")
+  parse_parameters(edit input, none) catch TooDeep(_) {
+    fail input.error("sections are nested too deeply")
+  }
+}
+
+pub fn is_name(word: Str) -> Bool {
+  word.get(0) is some(first)
+    and first.is_letter()
+    and word.bytes.all(byte => name_bytes.has(byte))
+    and word is not "from" | "through" | "enacted" | "cite"
+}
+
+// Reads to the closing bracket of the enclosing section, or else to the end of the file.
+fn parse_parameters(edit input: Scanner, enclosing: Kind?) -> List<Parameter> {
+  max_depth 1000
+
+  var parameters = List<Parameter>(), names = Set<Text>()
+  loop {
+    is_at_end = input.skip_to_token() is none
+    if enclosing is some(kind) {
+      if input.eat(kind.close) { return parameters }
+    } else if is_at_end {
+      return parameters
+    }
+
+    name = next_name(input)
+    if not is_name(name) {
+      fail input.error(
+        if enclosing is some(kind) { "expected a name or {kind.close}" } else { "expected a name" }
+      )
+    }
+
+    if names.has(name) {
+      fail input.error("the versions of {name} have to be written together")
+    }
+
+    names.add(name)
+    parameters.push(parse_parameter(edit input, name))
+  }
+}
+
+fn next_name(input: Scanner) -> Text {
+  var ahead = copy input
+  ahead.eat_word(name_bytes)
+}
+
+fn parse_parameter(edit input: Scanner, name: Str) -> Parameter {
+  var versions = List<Version>(), ranks = Set<(Bool, Day, Day)>(), shapes = List<Text>()
+  while input.eat_keyword(name, name_bytes) {
+    start = input.offset() - name.size
+    version = parse_version(edit input, start)
+    if ranks.has(version.dates.rank()) {
+      fail input.error_at(start, "{name} has two versions with the same start and enactment")
+    }
+
+    // Otherwise a table could be replaced by a plain section, whose thresholds aren't checked.
+    if shape_of(version.body) is some(shape) { shapes.push_unique(shape) }
+    if shapes is [first, second] {
+      fail input.error_at(start, "{name} can't be both {first} and {second}")
+    }
+
+    ranks.add(version.dates.rank())
+    versions.push(version)
+  }
+
+  Parameter { name, versions }
+}
+
+fn shape_of(body: Body) -> Text? {
+  match body {
+    :value(_) => "a value"
+    :section(:plain, _) => "a section"
+    :section(:bands, _) => "a band table"
+    :repealed => none
+  }
+}
+
+// Reads what follows the name, which began at `start`.
+fn parse_version(edit input: Scanner, start: Size) -> Version {
+  var clauses = Clauses {}
+  parse_clauses(edit input, edit clauses)
+  has_equals = input.eat_token("=")
+  opens_section = input.skip_to_token() is some('{' | '[')
+  if not has_equals and not opens_section { fail input.error("expected =, \{ or [") }
+
+  body_start = input.offset()
+  body = parse_body(edit input)
+  parse_clauses(edit input, edit clauses)
+  span = Span { start, body: body_start, end: input.offset() }
+  _ = input.eat_token(";")
+  Version { dates: clauses.dates(input, start), citation: clauses.citation, body, span }
+}
+
+fn parse_body(edit input: Scanner) -> Body {
+  for kind in Kind.all {
+    if input.eat_token(kind.open) { return :section(kind, parse_parameters(edit input, kind)) }
+  }
+
+  if input.skip_to_token() == '"' { return :value(parse_quoted(edit input)) }
+  start = input.offset()
+  word = input.eat_while(word_bytes)
+  if word == "repealed" { return :repealed }
+  if word is "true" | "false" or values.is_number(word) { return :value(word) }
+  fail input.error_at(start, `expected a value, such as 12500.00, 20%, "text", true or repealed`)
+}
+
+// Stops straight after the last clause, so that a version's span takes in no later comment.
+fn parse_clauses(edit input: Scanner, edit clauses: Clauses) {
+  loop {
+    var ahead = copy input
+    keyword = ahead.eat_word(name_bytes)
+    match keyword {
+      "from" if clauses.effective is none => clauses.effective = parse_day(edit ahead)
+      "through" if clauses.through is none => clauses.through = parse_day(edit ahead)
+      "enacted" if clauses.enacted is none => clauses.enacted = parse_day(edit ahead)
+      "cite" if clauses.citation is none => clauses.citation = parse_quoted(edit ahead)
+      "from" | "through" | "enacted" | "cite" => {
+        fail ahead.error_at(ahead.offset() - keyword.size, "`{keyword}` is given twice")
+      }
+      else => return
+    }
+
+    input = ahead
+  }
+}
+
+fn Clauses.dates(self, input: Scanner, start: Size) -> Dates {
+  if @effective is none and @through is none and @enacted is none { return dates.undated }
+  (some(effective), some(enacted)) = (@effective, @enacted)
+    else fail input.error_at(start, "a dated version needs both `from` and `enacted`")
+  if @through is some(last) and last < effective {
+    fail input.error_at(start, "`through` is before `from`")
+  }
+
+  Dates { effective, through: @through, enacted }
+}
+
+fn parse_day(edit input: Scanner) -> Day {
+  word = input.eat_word(word_bytes)
+  dates.parse_day(word)
+    else fail input.error_at(input.offset() - word.size, "expected a real date, as YYYY-MM-DD")
+}
+
+// Returns the text as it's written, with its quotes and escapes.
+fn parse_quoted(edit input: Scanner) -> Text {
+  if not input.eat_token(`"`) { fail input.error("expected a text in double quotes") }
+  start = input.offset() - 1
+  loop {
+    _ = input.eat_chars_while(c => c != '"' and c != '\\' and not c.is_unsafe_to_print())
+    if input.eat(`"`) { return input.text_since(start) }
+    if input.eat(`\"`) or input.eat(`\\`) { continue }
+    fail input.error(match input.peek_byte() {
+      none | some('\n' | '\r') => "the text has no closing quote on its line"
+      some('\\') => `the only escapes are \" and \\`
+      else => "a text can't hold a control character"
+    })
+  }
+}
