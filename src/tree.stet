@@ -55,3 +55,29 @@ pub fn in_force(versions: [Version], at: AsOf) -> Size? {
 
   best
 }
+
+// Keeps just what's at `path`, with every version of the sections that lead to it.
+pub fn narrowed(parameters: [Parameter], path: [Text]) -> List<Parameter> {
+  [name, ..] = path else return copy parameters
+  found = parameters.first_where(parameter => parameter.name == name) else return []
+  versions = found.versions.map(version => {
+    :section(kind, members) = version.body else return version
+    version.with_body(:section(kind, narrowed(members, path[1..])))
+  })
+
+  [Parameter { name, versions }]
+}
+
+fn Version.with_body(self, take body: Body) -> Version {
+  Version { dates: @dates, citation: @citation, body, span: @span }
+}
+
+// Whether anything is written at `path`, for any date.
+pub fn has_path(parameters: [Parameter], path: [Text]) -> Bool {
+  [name, ..] = path else return true
+  found = parameters.first_where(parameter => parameter.name == name) else return false
+  path.size == 1
+    or found.versions.any(
+      version => version.body is :section(_, members) and has_path(members, path[1..])
+    )
+}
