@@ -30,3 +30,32 @@ pub fn Dates.applies(self, at: AsOf) -> Bool { @enacted <= at.known and @covers(
 pub fn Dates.rank(self) -> (Bool, Day, Day) {
   if @is_temporary() { (true, @enacted, @effective) } else { (false, @effective, @enacted) }
 }
+
+// The days on which a version comes into force, or is first out of force.
+pub fn Dates.turning_days(self) -> List<Day> {
+  if @through is some(last) and Day.of(last + 1) is some(next) {
+    [@effective, next]
+  } else {
+    [@effective]
+  }
+}
+
+// Returns a few views that stand for all: whichever of `history` apply in some view, just the same
+// ones apply in one of these.
+//
+// Nothing changes if a view's knowledge goes back to the latest enactment that applies, and its day
+// then goes back to the latest turning day that's known.
+pub fn representative_views(history: [Dates]) -> List<AsOf> {
+  var distinct = Set.of(history), views = Set<AsOf>()
+  distinct.add(undated)
+  for latest in distinct {
+    for other in distinct {
+      if other.enacted > latest.enacted { continue }
+      for day in other.turning_days() {
+        if latest.covers(day) { views.add(AsOf { day, known: latest.enacted }) }
+      }
+    }
+  }
+
+  views.keys().sorted_by(at => (at.known, at.day))
+}

@@ -5,6 +5,7 @@ import scan
 import system
 import time
 import zone
+import ./bands
 import ./dates { AsOf, Day, day_text }
 import ./render
 import ./syntax
@@ -15,6 +16,7 @@ import ./view
 // dots between them, such as income_tax.allowance.
 type Command =
   | show(file: cli.File, path: Text?, Show)  // print the tree in force on a day
+  | check(file: cli.File)  // check the syntax, and the band thresholds on every date
 
 data Show {
   on: time.Date?,     // the day in force (default: today)
@@ -31,9 +33,10 @@ fn day_or_today(given: time.Date?) -> Day {
   (given else zone.local(system.time_zone()).to_local(Clock.now()).date).day_number()
 }
 
-// Reads the file, and keeps the part at `path`, or all of it.
+// Reads and checks the file, and keeps the part at `path`, or all of it.
 fn load(file: cli.File, path: Text?) -> List<Parameter> {
   parameters = syntax.parse(io.read_text(file.path()))
+  bands.check(parameters)
   dotted = path else return parameters
   names = dotted.split('.').map(name => Text(name))
   if not tree.has_path(parameters, names) { fail Refused { message: "nothing is named {dotted}" } }
@@ -50,12 +53,16 @@ fn show(parameters: [Parameter], options: Show) -> Text {
 fn Command.run(self) -> Text {
   match self {
     :show(file, path, options) => show(load(file, path), options)
+    :check(file) => {
+      _ = load(file, none)
+      "ok\n"
+    }
   }
 }
 
 fn Command.file_name(self) -> Text {
   match self {
-    :show(file, _, _) => file.text()
+    :show(file, _, _) | :check(file) => file.text()
   }
 }
 
@@ -70,6 +77,7 @@ fn main() -> u8 {
     name = command.file_name()
     return match failure {
       scan.ParseError(e) => report(1, "{name}:{e.line}:{e.column}: {e.message}")
+      bands.BadTable(e) => report(1, "{name}: {e}")
       Refused(e) => report(1, "{name}: {e.message}")
       io.Error(e) => report(2, "{e.unquoted()}")
       zone.UnknownZone(e) => report(2, "{e}")

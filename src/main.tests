@@ -63,6 +63,17 @@ test "both days default to today" with scenarios {
   })
 }
 
+test "a file whose bands are out of order on any date is refused" with scenarios {
+  with_tool(() => {
+    expect run_command("check r.tax") == printed("ok")
+    write_file("r.tax", example.replace("40000", "150000.0"))
+    expect run_command(each("check r.tax", "show r.tax currency --on 2020-01-01")) == refused(
+      "r.tax: in income_tax.bands on 2022-01-01, as known on 2021-11-02, "
+        + "the threshold of top (150000) isn't above that of higher (150000.0)"
+    )
+  })
+}
+
 test "each failure has its message and exit code" with scenarios {
   with_tool(() => {
     write_file("bad.tax", "a = 1\nb")

@@ -81,3 +81,16 @@ pub fn has_path(parameters: [Parameter], path: [Text]) -> Bool {
       version => version.body is :section(_, members) and has_path(members, path[1..])
     )
 }
+
+// The dates of every version, at any depth.
+pub fn all_dates(parameters: [Parameter]) -> List<Dates> {
+  var found = List<Dates>()
+  for parameter in parameters {
+    for version in parameter.versions {
+      found.push(version.dates)
+      if version.body is :section(_, members) { found.append(all_dates(members)) }
+    }
+  }
+
+  found
+}

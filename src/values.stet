@@ -11,10 +11,11 @@ pub fn is_number(written: Str) -> Bool {
   is_digits(whole) and (fraction is not some(places) or is_digits(places))
 }
 
-// Returns the exact amount, or none for a value that isn't a number.
-pub fn amount(written: Str) -> Unbounded? {
-  if not is_number(written) { return none }
-  Unbounded.read(written.replace("%", "e-2")) else panic("every number is a decimal")
+// Compares two numbers by their exact amounts.
+pub fn is_below(low: Str, high: Str) -> Bool { amount(low).compare(amount(high)) < 0 }
+
+fn amount(number: Str) -> Unbounded {
+  Unbounded.read(number.replace("%", "e-2")) else panic("only numbers are compared")
 }
 
 pub fn quoted(text: Str) -> Text { `"` + text.replace(`\`, `\\`).replace(`"`, `\"`) + `"` }
