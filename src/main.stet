@@ -6,6 +6,7 @@ import system
 import time
 import zone
 import ./bands
+import ./changes
 import ./dates { AsOf, Day, day_text }
 import ./render
 import ./syntax
@@ -15,7 +16,10 @@ import ./view
 // Reads and amends files of dated tax parameters. A DATE is YYYY-MM-DD, and a PATH is names with
 // dots between them, such as income_tax.allowance.
 type Command =
-  | show(file: cli.File, path: Text?, Show)  // print the tree in force on a day
+  | show(file: cli.File, path: Text?, Show)        // print the tree in force on a day
+  | changes(file: cli.File, path: Text?, Changes)  // list the changes in force between two days
+  // list how enactments revised one day's values
+  | revisions(file: cli.File, path: Text?, Revisions)
   | check(file: cli.File)  // check the syntax, and the band thresholds on every date
 
 data Show {
@@ -23,8 +27,28 @@ data Show {
   known: time.Date?,  // leave out what was enacted after this day (default: today)
 }
 
+data Changes {
+  start: time.Date,   // list the changes after this day
+  end: time.Date,     // up to and including this day
+  known: time.Date?,  // leave out what was enacted after this day (default: today)
+} where start <= end, "--from is after --to"
+
+data Revisions {
+  on: time.Date,     // the day in force
+  start: time.Date,  // list what was enacted after this day
+  end: time.Date,    // up to and including this day
+} where start <= end, "--from is after --to"
+
 Command is cli.Cli
 Show is cli.Cli { on as "--on DATE", known as "--known DATE" }
+
+Changes is cli.Cli {
+  start as "--from DATE", end as "--to DATE", known as "--known DATE"
+}
+
+Revisions is cli.Cli {
+  on as "--on DATE", start as "--from DATE", end as "--to DATE"
+}
 
 // The file, or what was asked of it, breaks a rule.
 type Refused { message: Text }
@@ -49,10 +73,24 @@ fn show(parameters: [Parameter], options: Show) -> Text {
     + render.nodes(view.resolve(parameters, at))
 }
 
+fn list_changes(parameters: [Parameter], options: Changes) -> Text {
+  known = day_or_today(options.known)
+  lines(changes.in_force(parameters, options.start.day_number(), options.end.day_number(), known))
+}
+
+fn list_revisions(parameters: [Parameter], options: Revisions) -> Text {
+  day = options.on.day_number()
+  lines(changes.revisions(parameters, options.start.day_number(), options.end.day_number(), day))
+}
+
+fn lines(listed: [changes.Change]) -> Text { listed.map(change => "{change}\n").join("") }
+
 // Returns what to print.
 fn Command.run(self) -> Text {
   match self {
     :show(file, path, options) => show(load(file, path), options)
+    :changes(file, path, options) => list_changes(load(file, path), options)
+    :revisions(file, path, options) => list_revisions(load(file, path), options)
     :check(file) => {
       _ = load(file, none)
       "ok\n"
@@ -62,7 +100,7 @@ fn Command.run(self) -> Text {
 
 fn Command.file_name(self) -> Text {
   match self {
-    :show(file, _, _) | :check(file) => file.text()
+    :show(file, _, _) | :changes(file, _, _) | :revisions(file, _, _) | :check(file) => file.text()
   }
 }
 
