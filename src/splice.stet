@@ -1,0 +1,82 @@
+// Inserts an entry into a source, in the layout of its neighbors, and leaves every other byte
+// alone.
+import ./tree { Span }
+
+pub type Spot = after(Span) | before(Span) | empty_section(Span) | empty_file
+
+pub data Insertion { offset: Size, text: Text }
+
+// `entry` has LF between its lines, and isn't indented.
+pub fn lay_out(source: Str, spot: Spot, entry: Str) -> Insertion {
+  (offset, text) = match spot {
+    :after(span) if is_last_on_line(source, span.end) =>
+      (line_end(source, span.end), indented("\n{entry}", source, span))
+    :after(span) => (span.end, indented("; {entry}", source, span))
+    :before(span) if is_first_on_line(source, span.start) => (
+      start_with_comments(source, span.start),
+      indent_at(source, span.start) + indented(entry, source, span) + "\n",
+    )
+    :before(span) => (span.start, indented("{entry}; ", source, span))
+    :empty_section(span) if is_last_on_line(source, span.body + 1) =>
+      (line_end(source, span.body), indented("\n{entry}".replace("\n", "\n  "), source, span))
+    :empty_section(span) => (span.body + 1, indented(" {entry} ", source, span))
+    :empty_file if is_first_on_line(source, source.size) => (source.size, "{entry}\n")
+    :empty_file => (source.size, "\n{entry}\n")
+  }
+
+  has_crlf = source.cut('\n').0.ends_with("\r")
+  Insertion { offset, text: if has_crlf { text.replace("\n", "\r\n") } else { text } }
+}
+
+// Each offset is one in `source`, before anything is inserted.
+pub fn apply(source: Str, insertions: [Insertion]) -> Text {
+  var output = "", copied: Size = 0
+  for insertion in insertions.sorted_by(each => each.offset) {
+    output.add(source[copied..insertion.offset])
+    output.add(insertion.text)
+    copied = insertion.offset
+  }
+
+  output + source[copied..]
+}
+
+fn line_start(source: Str, offset: Size) -> Size {
+  if source[..offset].find_last('\n') is some(line_feed) { return line_feed + 1 }
+  source.size - source.trim_prefix("\u{feff}").size
+}
+
+// Returns the offset of the line's LF or CR LF.
+fn line_end(source: Str, offset: Size) -> Size {
+  offset + source[offset..].cut('\n').0.trim_suffix("\r").size
+}
+
+fn is_first_on_line(source: Str, offset: Size) -> Bool {
+  source[line_start(source, offset)..offset].is_blank()
+}
+
+fn is_last_on_line(source: Str, offset: Size) -> Bool {
+  rest = source[offset..line_end(source, offset)].trim().trim_prefix(";").trim()
+  rest.is_empty() or rest.starts_with("#")
+}
+
+fn indent_at(source: Str, offset: Size) -> Text {
+  line = source[line_start(source, offset)..offset]
+  line[..line.size - line.trim_start().size]
+}
+
+// Indents each line after the first like the line on which `neighbor` starts.
+fn indented(lines: Str, source: Str, neighbor: Span) -> Text {
+  lines.replace("\n", "\n" + indent_at(source, neighbor.start))
+}
+
+// The comment lines straight above a version belong to it, so nothing is put between them.
+fn start_with_comments(source: Str, offset: Size) -> Size {
+  var start = line_start(source, offset)
+  while source[..start].ends_with("\n") {
+    above = line_start(source, start - 1)
+    if not source[above..start].trim().starts_with("#") { break }
+    start = above
+  }
+
+  start
+}
