@@ -5,9 +5,10 @@ import scan
 import system
 import time
 import zone
+import ./amend { Amendment }
 import ./bands
 import ./changes
-import ./dates { AsOf, Day, day_text }
+import ./dates { AsOf, Dates, Day, day_text }
 import ./render
 import ./syntax
 import ./tree { Parameter }
@@ -20,6 +21,7 @@ type Command =
   | changes(file: cli.File, path: Text?, Changes)  // list the changes in force between two days
   // list how enactments revised one day's values
   | revisions(file: cli.File, path: Text?, Revisions)
+  | amend(file: cli.File, path: Text, value: Text, Amend)  // insert a dated version
   | check(file: cli.File)  // check the syntax, and the band thresholds on every date
 
 data Show {
@@ -39,7 +41,20 @@ data Revisions {
   end: time.Date,    // up to and including this day
 } where start <= end, "--from is after --to"
 
+data Amend {
+  effective: time.Date,  // its first day in force
+  through: time.Date?,   // its last day in force, if it's temporary
+  enacted: time.Date,    // the day it became known
+  cite: Text?,           // the law that makes it
+  dry_run: Bool,         // print the amended file, and don't save it
+} where effective <= (through else effective), "--through is before --from"
+
 Command is cli.Cli
+
+Amend is cli.Cli {
+  effective as "--from DATE", through as "--through DATE", enacted as "--enacted DATE"
+}
+
 Show is cli.Cli { on as "--on DATE", known as "--known DATE" }
 
 Changes is cli.Cli {
@@ -62,7 +77,7 @@ fn load(file: cli.File, path: Text?) -> List<Parameter> {
   parameters = syntax.parse(io.read_text(file.path()))
   bands.check(parameters)
   dotted = path else return parameters
-  names = dotted.split('.').map(name => Text(name))
+  names = syntax.split_path(dotted)
   if not tree.has_path(parameters, names) { fail Refused { message: "nothing is named {dotted}" } }
   tree.narrowed(parameters, names)
 }
@@ -85,12 +100,36 @@ fn list_revisions(parameters: [Parameter], options: Revisions) -> Text {
 
 fn lines(listed: [changes.Change]) -> Text { listed.map(change => "{change}\n").join("") }
 
+fn Amend.amendment(self, path: Str, value: Str) -> Amendment {
+  when = Dates {
+    effective: @effective.day_number(),
+    through: @through?.day_number(),
+    enacted: @enacted.day_number(),
+  }
+
+  Amendment { path: syntax.split_path(path), value, dates: when, citation: @cite }
+}
+
+fn save_amendment(file: Path, amendment: Amendment) {
+  io.update(file, found => {
+    contents = found else fail io.error(file, :missing)
+    source = contents.utf8() else fail io.error(file, :not_utf8)
+    amend.amend(source, amendment).into_bytes()
+  })
+}
+
 // Returns what to print.
 fn Command.run(self) -> Text {
   match self {
     :show(file, path, options) => show(load(file, path), options)
     :changes(file, path, options) => list_changes(load(file, path), options)
     :revisions(file, path, options) => list_revisions(load(file, path), options)
+    :amend(file, path, value, options) => {
+      amendment = options.amendment(path, value)
+      if options.dry_run { return amend.amend(io.read_text(file.path()), amendment) }
+      save_amendment(file.path(), amendment)
+      "amended {path}{render.clauses(amendment.dates, none)}\n"
+    }
     :check(file) => {
       _ = load(file, none)
       "ok\n"
@@ -101,6 +140,7 @@ fn Command.run(self) -> Text {
 fn Command.file_name(self) -> Text {
   match self {
     :show(file, _, _) | :changes(file, _, _) | :revisions(file, _, _) | :check(file) => file.text()
+    :amend(file, _, _, _) => file.text()
   }
 }
 
@@ -116,6 +156,7 @@ fn main() -> u8 {
     return match failure {
       scan.ParseError(e) => report(1, "{name}:{e.line}:{e.column}: {e.message}")
       bands.BadTable(e) => report(1, "{name}: {e}")
+      amend.Refusal(e) => report(1, "{name} wasn't amended: {e.reason}")
       Refused(e) => report(1, "{name}: {e.message}")
       io.Error(e) => report(2, "{e.unquoted()}")
       zone.UnknownZone(e) => report(2, "{e}")

@@ -1,5 +1,8 @@
 // These tests run the real main on a simulated machine.
-import server/scenarios { CommandResult, run_command, start_command, write_file }
+import server/scenarios {
+  CommandResult, check_all_or_nothing, check_concurrent, read_file, run_command, start_command,
+  write_file,
+}
 
 const example: Str = embed "../examples/ruritania.tax"
 
@@ -94,6 +97,51 @@ test "a file whose bands are out of order on any date is refused" with scenarios
         + "the threshold of top (150000) isn't above that of higher (150000.0)"
     )
   })
+}
+
+const uprating = "amend r.tax income_tax.allowance 13000.00 --from 2023-01-01 --enacted 2022-11-01"
+
+test "amend adds one line, and a dry run only prints the result" with scenarios {
+  with_tool(() => {
+    line = `  allowance = 13000.00 from 2023-01-01 enacted 2022-11-01 cite "Act 7"`
+    amended = example.replace("# Backdated.\n", "# Backdated.\n{line}\n")
+    expect run_command("{uprating} --cite 'Act 7' --dry-run") == CommandResult { stdout: amended }
+    expect read_file("r.tax") == example
+    expect run_command("{uprating} --cite 'Act 7'")
+      == printed("amended income_tax.allowance from 2023-01-01 enacted 2022-11-01")
+    expect read_file("r.tax") == amended
+  })
+}
+
+test "a refused amendment leaves the file alone" with scenarios {
+  with_tool(() => {
+    expect run_command(uprating.replace("allowance", "bands.top.threshold")) == refused(
+      "r.tax wasn't amended: in income_tax.bands on 2023-01-01, as known on 2022-11-01, "
+        + "the threshold of top (13000.00) isn't above that of higher (40000)"
+    )
+    expect run_command("{uprating} --through 2022-12-31").exit_code == 2
+    expect read_file("r.tax") == example
+    expect run_command(uprating.replace("r.tax", "x")).exit_code == 2
+    expect read_file("x") is none
+  })
+}
+
+table Concurrent | arguments: Str {
+  allowance      | uprating
+  rival          | "amend r.tax income_tax.allowance 1 --from 2023-01-01 --enacted 2022-11-01"
+  repeal         | "amend r.tax sales_tax repealed --from 2023-01-01 --enacted 2022-11-01"
+  show           | "show r.tax --on 2024-01-01 --known 2024-01-01"
+}
+
+test "two commands at once act as if one ran after the other" (
+  first: Concurrent,
+  second: Concurrent,
+) with scenarios {
+  with_tool(() => check_concurrent(first.arguments, second.arguments))
+}
+
+test "whatever fails, the file is the old one or the amended one" with scenarios {
+  with_tool(() => check_all_or_nothing(uprating))
 }
 
 test "each failure has its message and exit code" with scenarios {

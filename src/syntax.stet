@@ -13,6 +13,8 @@ const name_bytes = ascii_set_where(c => c is 'a'..='z' | 'A'..='Z' | '0'..='9' |
 // A bare value or a date runs on through these, so that 12,500 is refused as a whole.
 const word_bytes = ascii_set_where(c => name_bytes.has(c) or c is '.' | '%' | ',' | '+' | '/')
 
+const too_deep = "sections are nested too deeply"
+
 data Clauses {
   effective: Day? = none,
   through: Day? = none,
@@ -23,10 +25,21 @@ data Clauses {
 pub fn parse(source: Str) -> List<Parameter> {
   var input = scan.new(source, scan.Comments { line: "#" })
   _ = input.eat("\u{feff}")
-  parse_parameters(edit input, none) catch TooDeep(_) {
-    fail input.error("sections are nested too deeply")
-  }
+  parse_parameters(edit input, none) catch TooDeep(_) { fail input.error(too_deep) }
 }
+
+// Returns the one value or section in `text`, without any spaces or comments around it.
+pub fn one_value(text: Str) -> Text {
+  var input = scan.new(text, scan.Comments { line: "#" })
+  _ = input.skip_to_token()
+  start = input.offset()
+  _ = parse_body(edit input) catch TooDeep(_) { fail input.error(too_deep) }
+  value = input.text_since(start)
+  input.expect_end()
+  value
+}
+
+pub fn split_path(dotted: Str) -> List<Text> { dotted.split('.').map(name => Text(name)) }
 
 pub fn is_name(word: Str) -> Bool {
   word.get(0) is some(first)

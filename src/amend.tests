@@ -1,0 +1,65 @@
+import ./helpers { permanent, temporary }
+
+const in_2021 = "from 2021-01-01 enacted 2020-12-01"
+const for_2021 = "from 2021-01-01 through 2021-12-31 enacted 2020-12-01"
+
+fn lasting(path: Str, value: Str) -> Amendment {
+  Amendment { path: syntax.split_path(path), value, dates: permanent("2021-01-01", "2020-12-01") }
+}
+
+fn passing(path: Str, value: Str) -> Amendment {
+  Amendment { ..lasting(path, value), dates: temporary("2021-01-01", "2021-12-31", "2020-12-01") }
+}
+
+fn refusal(source: Str, amendment: Amendment) -> Text {
+  _ = amend(source, amendment) catch Refusal(e) { return e.reason }
+  ""
+}
+
+test "an amendment goes in date order" {
+  later = "a = 3 from 2022-01-01 enacted 2019-01-01\n"
+  earlier = each("", "a = 1\n")
+  expect amend(earlier + later, lasting("a", "2.50")) == "{earlier}a = 2.50 {in_2021}\n{later}"
+}
+
+test "a whole section is inserted as it was typed" {
+  expect amend("s \{ a = 1 }\n", lasting("s", " \{\n  a = 2 # Why.\n} # Dropped."))
+    == "s \{ a = 1 }\ns {in_2021} \{\n  a = 2 # Why.\n}\n"
+}
+
+test "a permanent amendment goes beneath a temporary section" {
+  cover = " s {for_2021} \{ a = 5 }"
+  expect amend(`s { a = 1 }` + cover, lasting("s.a", "2")) == "s \{ a = 1; a = 2 {in_2021} }{cover}"
+  expect refusal(cover, lasting("s.a", "2"))
+    == "s isn't a permanent section on 2021-01-01, as known on 2020-12-01"
+}
+
+test "a temporary amendment goes in each version of its section that its period meets" {
+  midyear = "from 2021-07-01 enacted 2020-01-01"
+  expect amend("s \{ a = 1 } s {midyear} \{ a = 5 }", passing("s.a", "2"))
+    == "s \{ a = 1; a = 2 {for_2021} } s {midyear} \{ a = 5; a = 2 {for_2021} }"
+  expect refusal("s \{ a = 1 } s = repealed {midyear}", passing("s.a", "2"))
+    == "s isn't a section on 2021-07-01, as known on 2020-12-01"
+}
+
+test "an amendment that's recorded late goes in the section that was known at its enactment" {
+  later = ` s from 2020-01-01 enacted 2022-01-01 { a = 5 }`
+  expect amend(`s { a = 1 }` + later, lasting("s.a", "2")) == "s \{ a = 1; a = 2 {in_2021} }{later}"
+}
+
+test "a value or a citation can't smuggle in another version" {
+  expect refusal("a = 1", lasting("a", "2 from 2000-01-01 enacted 2000-01-01; a = 3"))
+    .starts_with("in the value, ")
+  expect amend("a = 1", Amendment { ..lasting("a", "2"), citation: `A" b = "\` })
+    == "a = 1\na = 2 {in_2021} cite " + `"A\" b = \"\\"`
+  expect refusal("a = 1", Amendment { ..lasting("a", "2"), citation: "A\nb = 1" })
+    == "in the citation, the text has no closing quote on its line"
+}
+
+test "an amendment that would spoil the file is refused" {
+  table = `t [ a { threshold = 1 } b { threshold = 2 } ]`
+  expect refusal(table, passing("t.a.threshold", "2")).ends_with("isn't above that of a (2)")
+  expect refusal(table, lasting("t", "2")) == "t can't be both a band table and a value"
+  expect refusal("a = 1 {in_2021}", lasting("a", "2"))
+    == "a has two versions with the same start and enactment"
+}
