@@ -4,13 +4,20 @@ import ./dates { AsOf, Dates, Day, day_text }
 import ./render
 import ./splice { Insertion, Spot }
 import ./syntax
-import ./tree { Parameter, Version }
+import ./tree { Kind, Parameter, Version }
 import ./values
+import ./view
 
 pub type Names = List<Text> where it.size > 0
 
 // `value` is in the file's syntax, and `citation` is plain text.
-pub data Amendment { path: Names, value: Text, dates: Dates, citation: Text? = none }
+pub data Amendment {
+  path: Names,
+  value: Text,
+  dates: Dates,
+  citation: Text? = none,
+  may_add_names: Bool = false,  // Without this, a mistyped path would quietly amend nothing.
+}
 
 pub data Refusal { reason: Text }
 
@@ -18,27 +25,43 @@ pub data Refusal { reason: Text }
 pub fn amend(source: Str, amendment: Amendment) -> Text {
   before = syntax.parse(source)
   amended = splice.apply(source, plan(source, before, amendment))
-  after = syntax.parse(amended) catch e { fail Refusal { reason: e.message } }
+  after = read_back(amended)
   bands.check(after) catch e { fail Refusal { reason: "{e}" } }
   amended
 }
 
+fn read_back(written: Str) -> List<Parameter> {
+  syntax.parse(written) catch e { fail Refusal { reason: e.message } }
+}
+
 // An amendment is written once in each version of its section that it has to take effect in.
 fn plan(source: Str, parameters: [Parameter], amendment: Amendment) -> List<Insertion> {
-  entry = amendment.entry()
+  if amendment.path.first_where(name => not syntax.is_name(name)) is some(name) {
+    fail Refusal { reason: "{values.quoted(name)} can't be a name" }
+  }
+
+  root = Section { kind: :plain, members: parameters, if_empty: :empty_file, depth: 0 }
   var insertions = List<Insertion>()
   for day in amendment.days_to_place(parameters) {
-    target = amendment.locate(parameters, 0, day)
-    insertions.push_unique(
-      splice.lay_out(source, spot_by_date(target.versions, amendment.dates), entry)
-    )
+    (spot, entry) = amendment.place(root, day)
+    insertions.push_unique(splice.lay_out(source, spot, entry))
   }
 
   insertions
 }
 
-// The text to insert.
-fn Amendment.entry(self) -> Text {
+// The text to insert, with a section around it for each name of the path from `depth` on. These
+// have no dates, so that later amendments can add to them for any day.
+fn Amendment.entry(self, depth: Size) -> Text {
+  var lines = @version_text()
+  for name in reverse @path[depth..@path.size - 1] {
+    lines = "{name} \{\n{lines}".replace("\n", "\n  ") + "\n}"
+  }
+
+  lines
+}
+
+fn Amendment.version_text(self) -> Text {
   name = @path[@path.size - 1]
   value = checked_value("the value", @value.replace("\r\n", "\n"))
   citation = @citation.map(text => checked_value("the citation", values.quoted(text)))
@@ -58,18 +81,29 @@ fn Amendment.days_to_place(self, parameters: [Parameter]) -> List<Day> {
   history.flat_map(when => when.turning_days()).filter(day => @dates.covers(day)).sorted()
 }
 
-// Follows the path from its name at `depth`, through the sections that the lawmakers knew of.
-fn Amendment.locate(self, parameters: [Parameter], depth: Size, day: Day) -> read Parameter {
-  from parameters
+// The file, or one version of the section that `depth` names of the path lead to.
+type Section { kind: Kind, members: [Parameter], if_empty: Spot, depth: Size }
 
+// Follows the path through the sections that the lawmakers knew of. Returns where to insert what.
+fn Amendment.place(self, section: Section, day: Day) -> (Spot, Text) {
+  depth = section.depth
   reached = @path[..depth + 1].join(".")
-  found = parameters.first_where(parameter => parameter.name == @path[depth])
-    else fail Refusal { reason: "nothing is named {reached} on {day_text(day)}" }
-  if depth + 1 == @path.size { return found }
+  found = section.members.first_where(member => member.name == @path[depth]) else {
+    if not @may_add_names {
+      fail Refusal { reason: "nothing is named {reached} on {day_text(day)}; --new would add it" }
+    }
 
+    entry = @entry(depth)
+    return (section.spot_for_new(entry, AsOf { day, known: @dates.enacted }), entry)
+  }
+
+  if depth + 1 == @path.size { return (spot_by_date(found.versions, @dates), @entry(depth)) }
   if @amended_version(found.versions, day) is some(version)
-      and version.body is :section(_, members) {
-    return @locate(members, depth + 1, day)
+      and version.body is :section(kind, members) {
+    return @place(
+      Section { kind, members, if_empty: :empty_section(version.span), depth: depth + 1 },
+      day,
+    )
   }
 
   wanted = if @dates.is_temporary() { "section" } else { "permanent section" }
@@ -93,4 +127,31 @@ fn spot_by_date(versions: [Version], added: Dates) -> Spot {
     version => (version.dates.effective, version.dates.enacted) <= (added.effective, added.enacted)
   )
   if earlier is some(version) { :after(version.span) } else { :before(versions[0].span) }
+}
+
+// A new band goes before the first that has a higher threshold, and anything else goes last.
+fn Section.spot_for_new(self, entry: Str, at: AsOf) -> Spot {
+  if @kind is :bands and next_threshold(read_back(entry), at) is some(added) {
+    for index, band in @members {
+      if next_threshold(@members[index..index + 1], at) is some(other)
+          and values.is_below(added, other) {
+        return :before(band.versions[0].span)
+      }
+    }
+  }
+
+  last = @members.last() else return @if_empty
+  :after(last.versions[last.versions.size - 1].span)
+}
+
+// One band's threshold in this view, or else the next that it will have.
+fn next_threshold(band: [Parameter], at: AsOf) -> Text? {
+  for other in dates.representative_views(tree.all_dates(band)) {
+    later = AsOf { day: max(at.day, other.day), known: max(at.known, other.known) }
+    if view.resolve(band, later) is [row] and bands.threshold_of(row) is some(found) {
+      return found
+    }
+  }
+
+  none
 }

@@ -63,3 +63,24 @@ test "an amendment that would spoil the file is refused" {
   expect refusal("a = 1 {in_2021}", lasting("a", "2"))
     == "a has two versions with the same start and enactment"
 }
+
+fn adding(path: Str, value: Str) -> Amendment {
+  Amendment { ..lasting(path, value), may_add_names: true }
+}
+
+test "a new name goes last in its section, inside any sections that it needs" {
+  expect amend("s \{\n  a = 1\n}\n", adding("s.t.u.b", "2"))
+    == "s \{\n  a = 1\n  t \{\n    u \{\n      b = 2 {in_2021}\n    }\n  }\n}\n"
+  expect amend("", adding("a", "1")) == "a = 1 {in_2021}\n"
+  expect refusal("", adding(each("", "a.", "cite", "a = 1 b"), "1")).ends_with("can't be a name")
+}
+
+test "a new band goes in the order of thresholds, even beside one that isn't in force yet" {
+  low = `low { threshold = 0 }`
+  high = `high { threshold = 100 }` + each("", " from 2030-01-01 enacted 2029-01-01")
+  source = "t [ {low}; {high} ]"
+  expect amend(source, adding("t.new", `{ threshold = 50 }`))
+    == "t [ {low}; new {in_2021} \{ threshold = 50 }; {high} ]"
+  expect amend(source, adding("t.new", `{ threshold = 500 }`))
+    == "t [ {low}; {high}; new {in_2021} \{ threshold = 500 } ]"
+}

@@ -46,6 +46,7 @@ data Amend {
   through: time.Date?,   // its last day in force, if it's temporary
   enacted: time.Date,    // the day it became known
   cite: Text?,           // the law that makes it
+  new: Bool,             // allow a PATH that isn't in the file yet
   dry_run: Bool,         // print the amended file, and don't save it
 } where effective <= (through else effective), "--through is before --from"
 
@@ -107,7 +108,13 @@ fn Amend.amendment(self, path: Str, value: Str) -> Amendment {
     enacted: @enacted.day_number(),
   }
 
-  Amendment { path: syntax.split_path(path), value, dates: when, citation: @cite }
+  Amendment {
+    path: syntax.split_path(path),
+    value,
+    dates: when,
+    citation: @cite,
+    may_add_names: @new,
+  }
 }
 
 fn save_amendment(file: Path, amendment: Amendment) {

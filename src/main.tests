@@ -126,6 +126,17 @@ test "a refused amendment leaves the file alone" with scenarios {
   })
 }
 
+test "a name is only added with --new" with scenarios {
+  with_tool(() => {
+    command = "amend r.tax levy -0.5% --from 2023-01-01 --through 2023-06-30 --enacted 2022-11-01"
+    expect run_command(command)
+      == refused("r.tax wasn't amended: nothing is named levy on 2023-01-01; --new would add it")
+    expect run_command("{command} --new").exit_code == 0
+    expect read_file("r.tax")
+      == example + "levy = -0.5% from 2023-01-01 through 2023-06-30 enacted 2022-11-01\n"
+  })
+}
+
 table Concurrent | arguments: Str {
   allowance      | uprating
   rival          | "amend r.tax income_tax.allowance 1 --from 2023-01-01 --enacted 2022-11-01"
