@@ -4,6 +4,7 @@ import time
 pub type Day = time.DayNumber
 
 pub const first_day: Day = -719_528  // 0000-01-01
+pub const last_day: Day = 2_932_896  // 9999-12-31
 
 pub fn parse_day(text: Str) -> Day? { time.Date.parse(text)?.day_number() }
 

@@ -13,6 +13,7 @@ import ./render
 import ./syntax
 import ./tree { Parameter }
 import ./view
+import ./warnings
 
 // Reads and amends files of dated tax parameters. A DATE is YYYY-MM-DD, and a PATH is names with
 // dots between them, such as income_tax.allowance.
@@ -69,6 +70,9 @@ Revisions is cli.Cli {
 // The file, or what was asked of it, breaks a rule.
 type Refused { message: Text }
 
+// Nothing but an amendment writes to a file.
+claim never uses files except [files.read, save_amendment]
+
 fn day_or_today(given: time.Date?) -> Day {
   (given else zone.local(system.time_zone()).to_local(Clock.now()).date).day_number()
 }
@@ -117,12 +121,34 @@ fn Amend.amendment(self, path: Str, value: Str) -> Amendment {
   }
 }
 
-fn save_amendment(file: Path, amendment: Amendment) {
+// Returns what it saved.
+fn save_amendment(file: Path, amendment: Amendment) -> Text {
+  var amended = ""
   io.update(file, found => {
     contents = found else fail io.error(file, :missing)
     source = contents.utf8() else fail io.error(file, :not_utf8)
-    amend.amend(source, amendment).into_bytes()
+    amended = amend.amend(source, amendment)
+    copy amended.bytes
   })
+
+  amended
+}
+
+fn amend_file(file: Path, amendment: Amendment, is_dry_run: Bool) -> Text {
+  claim if is_dry_run { io.update never called }
+
+  amended = if is_dry_run {
+    amend.amend(io.read_text(file), amendment)
+  } else {
+    save_amendment(file, amendment)
+  }
+
+  if warnings.find(syntax.parse(amended), amendment.path, amendment.dates) is some(warning) {
+    io.print_error("taxparams: warning: {warning.message}")
+  }
+
+  if is_dry_run { return amended }
+  "amended {amendment.path.join(".")}{render.clauses(amendment.dates, none)}\n"
 }
 
 // Returns what to print.
@@ -131,12 +157,8 @@ fn Command.run(self) -> Text {
     :show(file, path, options) => show(load(file, path), options)
     :changes(file, path, options) => list_changes(load(file, path), options)
     :revisions(file, path, options) => list_revisions(load(file, path), options)
-    :amend(file, path, value, options) => {
-      amendment = options.amendment(path, value)
-      if options.dry_run { return amend.amend(io.read_text(file.path()), amendment) }
-      save_amendment(file.path(), amendment)
-      "amended {path}{render.clauses(amendment.dates, none)}\n"
-    }
+    :amend(file, path, value, options) =>
+      amend_file(file.path(), options.amendment(path, value), options.dry_run)
     :check(file) => {
       _ = load(file, none)
       "ok\n"

@@ -137,6 +137,18 @@ test "a name is only added with --new" with scenarios {
   })
 }
 
+test "an amendment beneath a temporary value is saved with a warning" with scenarios {
+  with_tool(() => {
+    expect run_command("amend r.tax sales_tax.reduced 0.08 --from 2020-09-01 --enacted 2020-08-01")
+      == CommandResult {
+        stdout: "amended sales_tax.reduced from 2020-09-01 enacted 2020-08-01\n",
+        stderr: "taxparams: warning: another version overrides this one on its first day\n",
+      }
+
+    expect run_command("show r.tax --on 2021-01-01").stdout.contains("reduced = 0.08 from")
+  })
+}
+
 table Concurrent | arguments: Str {
   allowance      | uprating
   rival          | "amend r.tax income_tax.allowance 1 --from 2023-01-01 --enacted 2022-11-01"
