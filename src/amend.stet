@@ -4,7 +4,7 @@ import ./dates { AsOf, Dates, Day, day_text }
 import ./render
 import ./splice { Insertion, Spot }
 import ./syntax
-import ./tree { Kind, Parameter, Version }
+import ./tree { Kind, Parameter, Span, Version }
 import ./values
 import ./view
 
@@ -40,14 +40,14 @@ fn plan(source: Str, parameters: [Parameter], amendment: Amendment) -> List<Inse
     fail Refusal { reason: "{values.quoted(name)} can't be a name" }
   }
 
-  root = Section { kind: :plain, members: parameters, if_empty: :empty_file, depth: 0 }
-  var insertions = List<Insertion>()
+  root = Section { kind: :plain, members: parameters, span: none, depth: 0 }
+  var placements = List<Placement>()
   for day in amendment.days_to_place(parameters) {
-    (spot, entry) = amendment.place(root, day)
-    insertions.push_unique(splice.lay_out(source, spot, entry))
+    placement = amendment.place(root, day)
+    if placements.all(other => other.section != placement.section) { placements.push(placement) }
   }
 
-  insertions
+  placements.map(placement => splice.lay_out(source, placement.spot, placement.entry))
 }
 
 // The text to insert, with a section around it for each name of the path from `depth` on. These
@@ -81,11 +81,13 @@ fn Amendment.days_to_place(self, parameters: [Parameter]) -> List<Day> {
   history.flat_map(when => when.turning_days()).filter(day => @dates.covers(day)).sorted()
 }
 
-// The file, or one version of the section that `depth` names of the path lead to.
-type Section { kind: Kind, members: [Parameter], if_empty: Spot, depth: Size }
+// One version of the section that `depth` names of the path lead to. The file itself has no span.
+type Section { kind: Kind, members: [Parameter], span: Span?, depth: Size }
 
-// Follows the path through the sections that the lawmakers knew of. Returns where to insert what.
-fn Amendment.place(self, section: Section, day: Day) -> (Spot, Text) {
+data Placement { section: Span?, spot: Spot, entry: Text }
+
+// Follows the path through the sections that the lawmakers knew of.
+fn Amendment.place(self, section: Section, day: Day) -> Placement {
   depth = section.depth
   reached = @path[..depth + 1].join(".")
   found = section.members.first_where(member => member.name == @path[depth]) else {
@@ -94,16 +96,18 @@ fn Amendment.place(self, section: Section, day: Day) -> (Spot, Text) {
     }
 
     entry = @entry(depth)
-    return (section.spot_for_new(entry, AsOf { day, known: @dates.enacted }), entry)
+    spot = section.spot_for_new(entry, AsOf { day, known: @dates.enacted })
+    return Placement { section: section.span, spot, entry }
   }
 
-  if depth + 1 == @path.size { return (spot_by_date(found.versions, @dates), @entry(depth)) }
+  if depth + 1 == @path.size {
+    spot = spot_by_date(found.versions, @dates)
+    return Placement { section: section.span, spot, entry: @entry(depth) }
+  }
+
   if @amended_version(found.versions, day) is some(version)
       and version.body is :section(kind, members) {
-    return @place(
-      Section { kind, members, if_empty: :empty_section(version.span), depth: depth + 1 },
-      day,
-    )
+    return @place(Section { kind, members, span: version.span, depth: depth + 1 }, day)
   }
 
   wanted = if @dates.is_temporary() { "section" } else { "permanent section" }
@@ -140,7 +144,8 @@ fn Section.spot_for_new(self, entry: Str, at: AsOf) -> Spot {
     }
   }
 
-  last = @members.last() else return @if_empty
+  last = @members.last()
+    else return if @span is some(span) { :empty_section(span) } else { :empty_file }
   :after(last.versions[last.versions.size - 1].span)
 }
 

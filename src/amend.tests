@@ -84,3 +84,12 @@ test "a new band goes in the order of thresholds, even beside one that isn't in 
   expect amend(source, adding("t.new", `{ threshold = 500 }`))
     == "t [ {low}; {high}; new {in_2021} \{ threshold = 500 } ]"
 }
+
+test "a new temporary band is written once, though its neighbor changes during its period" {
+  midyear = "from 2021-07-01 enacted 2020-01-01"
+  band = Amendment { ..passing("t.new", `{ threshold = 1 }`), may_add_names: true }
+  high = "high \{ threshold = 12 } high = repealed {midyear}"
+  expect amend("t [ {high} ]", band) == "t [ new {for_2021} \{ threshold = 1 }; {high} ]"
+  expect refusal("t [ high \{ threshold = 12; threshold = 1 {midyear} } ]", band)
+    .ends_with("the threshold of high (1) isn't above that of new (1)")
+}

@@ -1,0 +1,103 @@
+// Makes generated amendments one after another, and looks at every view after each of them.
+import ./amend { Amendment, Refusal }
+import ./dates { Dates }
+import ./helpers { as_of, day, january, values_in }
+import ./render
+import ./syntax
+import ./view
+
+const first_source = """
+  # A title.
+
+  s cite "S" \{
+    # About a.
+    a = 1.0 from 2020-01-03 enacted 2020-01-03  # Beside a.
+    empty \{}
+  }
+  t [ low \{ threshold = 0 } high \{ threshold = 12; } ]  # The end.
+  """
+
+// The amount replaces N in `value`, and should then show at `leaf`.
+table Target  | path: Str          | value: Str              | leaf: Str {
+  old_value   | "s.a"              | "N"                     | "s.a"
+  new_value   | "s.empty.b"        | "N"                     | "s.empty.b"
+  new_section | "u.v.c"            | "N"                     | "u.v.c"
+  section     | "s"                | "\{\n  a = N # Why.\n}" | "s.a"
+  repeal      | "s"                | "repealed"              | ""
+  low         | "t.low.threshold"  | "N"                     | "t.low.threshold"
+  high        | "t.high.threshold" | "N"                     | "t.high.threshold"
+  new_band    | "t.middle"         | `{ threshold = N }`     | "t.middle.threshold"
+  band_repeal | "t.low"            | "repealed"              | ""
+  whole_table | "t"                | `[ low { threshold = N } high { threshold = 12 } ]` | "t.low.threshold"
+}
+
+type Date = Int where 2 <= it <= 5
+type ExtraDays = Int where 0 <= it <= 2
+type Amount = Int where 0 <= it <= 12
+
+data Step { target: Target, amount: Amount, start: Date, extra_days: ExtraDays?, enacted: Date }
+
+fn Step.amendment(self) -> Amendment {
+  Amendment {
+    path: syntax.split_path(@target.path),
+    value: @target.value.replace("N", "{@amount}"),
+    dates: Dates {
+      effective: day(january(@start)),
+      through: @extra_days.map(extra => day(january(@start + extra))),
+      enacted: day(january(@enacted)),
+    },
+    may_add_names: true,
+  }
+}
+
+fn keeps_every_byte(source: Str, amended: Str) -> Bool {
+  var kept = 0
+  for byte in amended.bytes {
+    if source.get(kept) == byte { kept += 1 }
+  }
+
+  kept == source.size
+}
+
+fn Step.check_views(self, source: Str, amended: Str, is_alone_that_day: Bool) {
+  (before, after) = (syntax.parse(source), syntax.parse(amended))
+  for on in 1..=8 {
+    for known in 1..=6 {
+      at = as_of(january(on), january(known))
+      shown = values_in(after, at)
+      has_expired = @extra_days is some(extra) and on > @start + extra
+      if known < @enacted or on < @start or has_expired {
+        expect render.nodes(view.resolve(after, at)) == render.nodes(view.resolve(before, at))
+      } else if @extra_days is not none and known == @enacted and is_alone_that_day {
+        // The newest temporary amendment shows on every day of its period.
+        expect @target.leaf == "" or shown.get(@target.leaf) == "{@amount}"
+      }
+
+      thresholds = shown.filter_map((path, value) => if path.starts_with("t.") {
+        value.to_int()
+      } else {
+        none
+      })
+
+      for index in 1..thresholds.size { expect thresholds[index - 1] < thresholds[index] }
+    }
+  }
+}
+
+test "amendments only add text, and only change the views that their dates cover" (
+  steps: List<Step>,
+) {
+  var source: Text = first_source, enactments = Set<Int>()
+  for step in steps {
+    amended = amend.amend(source, step.amendment()) catch Refusal(e) {
+      fair_reasons = ["isn't above", "same start and enactment", "section on"]
+      expect fair_reasons.any(reason => e.reason.contains(reason))
+      continue
+    }
+
+    expect keeps_every_byte(source, amended)
+    step.check_views(source, amended, not enactments.has(step.enacted))
+    enactments.add(step.enacted)
+    source = amended
+  }
+}
