@@ -1,0 +1,40 @@
+#!/bin/sh
+# Runs each command of the built program, $PROGRAM, on a whole tax code: 2,000 values with 50 yearly
+# versions each, and a table of 10 bands that's uprated every month for 50 years.
+set -eu
+
+awk 'BEGIN {
+  for (section = 0; section < 100; section++) {
+    print "section" section " {"
+    for (value = 0; value < 20; value++)
+      for (year = 1975; year < 2025; year++)
+        printf "  value%d = %d.00 from %d-%02d-%02d enacted %d-11-05 cite \"Act %d\"\n",
+          value, year, year, section % 12 + 1, value % 4 + 1, year - 1, year - 1
+    print "}"
+  }
+  print "bands ["
+  for (band = 0; band < 10; band++) {
+    print "  band" band " {"
+    for (month = 0; month < 600; month++) {
+      date = sprintf("%d-%02d-01", 1975 + month / 12, month % 12 + 1)
+      print "    threshold = " band * (1000 + month) " from " date " enacted " date
+    }
+    print "  }"
+  }
+  print "]"
+}' > large.tax
+
+"$PROGRAM" check large.tax
+
+"$PROGRAM" changes large.tax --from 1900-01-01 --to 2100-01-01 --known 2100-01-01 > out
+[ "$(wc -l < out)" -eq $((2000 * 50 + 9 * 600 + 1)) ]
+
+"$PROGRAM" revisions large.tax --on 2100-01-01 --from 1900-01-01 --to 2100-01-01 > out
+[ "$(wc -l < out)" -eq $((2000 * 50 + 9 * 600 + 1)) ]
+
+"$PROGRAM" show large.tax --on 2000-12-31 --known 2025-05-31 > before
+"$PROGRAM" amend large.tax section50.value7 0.10 --from 2000-12-15 --enacted 2025-06-01
+"$PROGRAM" show large.tax --on 2000-12-31 --known 2025-05-31 > after
+cmp before after
+"$PROGRAM" show large.tax --on 2000-12-31 --known 2025-06-01 > after
+grep -qF 'value7 = 0.10 from 2000-12-15' after
