@@ -1,6 +1,7 @@
 // Adds an amendment to the source of a parameter file.
 import ./bands
 import ./dates { AsOf, Dates, Day, day_text }
+import ./history
 import ./render
 import ./splice { Insertion, Spot }
 import ./syntax
@@ -23,9 +24,22 @@ pub data Refusal { reason: Text }
 
 // Returns the amended source. It's read back and checked, so no amendment can spoil a file.
 pub fn amend(source: Str, amendment: Amendment) -> Text {
+  // Whoever asks what was known before the enactment gets the same tree from either text.
+  claim if succeeds {
+    syntax.parse(source) returns original
+      and syntax.parse(result) returns updated
+      and every at: AsOf {
+        if at.known < amendment.dates.enacted { view.seen(updated, at) == view.seen(original, at) }
+      }
+  }
+
   before = syntax.parse(source)
   amended = splice.apply(source, plan(source, before, amendment))
   after = read_back(amended)
+  if not history.agree_before(before, after, amendment.dates.enacted) {
+    panic("an amendment only adds versions that have its enactment date")
+  }
+
   bands.check(after) catch e { fail Refusal { reason: "{e}" } }
   amended
 }
@@ -77,8 +91,8 @@ fn checked_value(role: Str, text: Str) -> Text {
 // last for its whole period, during which the section may be replaced.
 fn Amendment.days_to_place(self, parameters: [Parameter]) -> List<Day> {
   if not @dates.is_temporary() { return [@dates.effective] }
-  history = tree.all_dates(tree.narrowed(parameters, @path)) + [@dates]
-  history.flat_map(when => when.turning_days()).filter(day => @dates.covers(day)).sorted()
+  related = tree.all_dates(tree.narrowed(parameters, @path)) + [@dates]
+  related.flat_map(when => when.turning_days()).filter(day => @dates.covers(day)).sorted()
 }
 
 // One version of the section that `depth` names of the path lead to. The file itself has no span.

@@ -33,6 +33,16 @@ pub spec fn is_candidate(dates: Dates, at: AsOf) -> Bool {
   dates.enacted <= at.known and dates.effective <= at.day and not has_expired
 }
 
+// The position of the first candidate that no other overrides.
+pub spec fn winner(versions: [Version], at: AsOf) -> Int? {
+  claim if result is some(index) { 0 <= index < versions.size }
+
+  last = try versions.last()
+  rival = winner(versions[..versions.size - 1], at)
+  is_best = if rival is some(index) { overrides(last.dates, versions[index].dates) } else { true }
+  if is_candidate(last.dates, at) and is_best { versions.size - 1 } else { rival }
+}
+
 // Returns the position of the version that's in force.
 pub fn in_force(versions: [Version], at: AsOf) -> Size? {
   // It's enacted, has begun and hasn't expired, and no other such version overrides it.
@@ -46,8 +56,12 @@ pub fn in_force(versions: [Version], at: AsOf) -> Size? {
     }
   }
 
+  claim result == winner(versions, at)
+
   var best: Size? = none
   for index, version in versions {
+    invariant best == winner(versions[..index], at)
+
     if not version.dates.applies(at) { continue }
     if best is some(rival) and version.dates.rank() <= versions[rival].dates.rank() { continue }
     best = index

@@ -1,16 +1,44 @@
 // The tree that's in force on one day, as it was known on another.
 import ./dates { AsOf, Dates }
-import ./tree { Kind, Parameter }
+import ./tree { Kind, Parameter, Version }
 
 pub data Node { name: Text, dates: Dates, citation: Text?, content: Content }
 
 pub type Content = value(Text) | section(Kind, List<Node>) | repealed
 
+// What `resolve` returns, for the claims that compare views.
+pub spec fn seen(parameters: [Parameter], at: AsOf) -> [Node] {
+  claim result.size <= parameters.size
+
+  last = parameters.last() else return []
+  earlier = seen(parameters[..parameters.size - 1], at)
+  if seen_parameter(last, at) is some(node) { earlier + [node] } else { earlier }
+}
+
+pub spec fn seen_parameter(parameter: Parameter, at: AsOf) -> Node? {
+  seen_version(parameter.name, parameter.versions[try tree.winner(parameter.versions, at)], at)
+}
+
+pub spec fn seen_version(name: Text, version: Version, at: AsOf) -> Node? {
+  content: Content = match version.body {
+    :value(written) => :value(written)
+    :repealed => :repealed
+    :section(_, members) if seen(members, at).size == 0 => return none
+    :section(kind, members) => :section(kind, seen(members, at))
+  }
+
+  Node { name, dates: version.dates, citation: version.citation, content }
+}
+
 pub fn resolve(parameters: [Parameter], at: AsOf) -> List<Node> {
+  claim result == seen(parameters, at)
+
   parameters.filter_map(parameter => resolve_one(parameter, at))
 }
 
 fn resolve_one(parameter: Parameter, at: AsOf) -> Node? {
+  claim result == seen_parameter(parameter, at)
+
   version = parameter.versions[try tree.in_force(parameter.versions, at)]
   content: Content = match version.body {
     :value(written) => :value(written)
