@@ -54,3 +54,29 @@ fn resolve_one(parameter: Parameter, at: AsOf) -> Node? {
 
   Node { name: parameter.name, dates: version.dates, citation: version.citation, content }
 }
+
+// Once a temporary version has expired, its parameter looks as if it had never been written.
+pub proof fn expiry_restores(parameter: Parameter, index: Size, at: AsOf) {
+  require index < parameter.versions.size
+  require parameter.versions[index].dates.through is some(last) and last < at.day
+  claim seen_parameter(parameter, at)
+    == seen_parameter(Parameter { ..parameter, versions: parameter.versions.without(index) }, at)
+
+  others_decide(parameter.versions, index, at)
+}
+
+proof fn others_decide(versions: [Version], index: Int, at: AsOf) {
+  require 0 <= index < versions.size and not tree.is_candidate(versions[index].dates, at)
+  claim match tree.winner(versions.without(index), at) {
+    none => tree.winner(versions, at) is none
+    some(other) => tree.winner(versions, at) == if other < index { other } else { other + 1 }
+  }
+
+  earlier = versions[..versions.size - 1]
+  if index < earlier.size {
+    others_decide(earlier, index, at)
+    prove versions.without(index)[..earlier.size - 1] == earlier.without(index)
+  } else {
+    prove versions.without(index) == earlier
+  }
+}
