@@ -1,6 +1,8 @@
 // The two timelines: when a version is in force, and when it became known.
 import time
 
+part proofs/dates
+
 pub type Day = time.DayNumber
 
 pub const first_day: Day = -719_528  // 0000-01-01
@@ -41,22 +43,47 @@ pub fn Dates.turning_days(self) -> List<Day> {
   }
 }
 
+pub spec fn alike(history: [Dates], a: AsOf, b: AsOf) -> Bool {
+  every when in history { when.applies(a) == when.applies(b) }
+}
+
 // Returns a few views that stand for all: whichever of `history` apply in some view, just the same
 // ones apply in one of these.
 //
 // Nothing changes if a view's knowledge goes back to the latest enactment that applies, and its day
 // then goes back to the latest turning day that's known.
 pub fn representative_views(history: [Dates]) -> List<AsOf> {
-  var distinct = Set.of(history), views = Set<AsOf>()
-  distinct.add(undated)
-  for latest in distinct {
-    for other in distinct {
-      if other.enacted > latest.enacted { continue }
-      for day in other.turning_days() {
-        if latest.covers(day) { views.add(AsOf { day, known: latest.enacted }) }
-      }
-    }
+  claim every at: AsOf {
+    any other in result { alike(history, at, other) }
   }
 
-  views.keys().sorted_by(at => (at.known, at.day))
+  var distinct = Set.of(history), views = Set<AsOf>()
+  distinct.add(undated)
+  for latest in distinct { add_views_of(latest, distinct, edit views) }
+
+  ordered = views.keys().sorted_by(at => (at.known, at.day))
+  prove every at: AsOf {
+    any other in ordered { alike(history, at, other) }
+  } by {
+    has_representative(history, distinct, views, at)
+    prove ordered.has(representative(history, at))
+  }
+
+  ordered
+}
+
+// Adds the turning days in the period of `latest`, as known when it was enacted.
+fn add_views_of(latest: Dates, history: Set<Dates>, edit views: Set<AsOf>) {
+  claim every at: AsOf {
+    if (old views).has(at) { views.has(at) }
+  }
+
+  claim every other in history { has_pair(views, latest, other) }
+
+  for other in history {
+    if other.enacted > latest.enacted { continue }
+    for day in other.turning_days() {
+      if latest.covers(day) { views.add(AsOf { day, known: latest.enacted }) }
+    }
+  }
 }
