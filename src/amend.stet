@@ -33,6 +33,11 @@ pub fn amend(source: Str, amendment: Amendment) -> Text {
       }
   }
 
+  claim if succeeds {
+    syntax.parse(result) returns updated
+      and every at: AsOf { bands.all_tables_rise(view.seen(updated, at)) }
+  }
+
   before = syntax.parse(source)
   amended = splice.apply(source, plan(source, before, amendment))
   after = read_back(amended)
@@ -152,7 +157,7 @@ fn Section.spot_for_new(self, entry: Str, at: AsOf) -> Spot {
   if @kind is :bands and next_threshold(read_back(entry), at) is some(added) {
     for index, band in @members {
       if next_threshold(@members[index..index + 1], at) is some(other)
-          and values.is_below(added, other) {
+          and values.compare(added, other) == -1 {
         return :before(band.versions[0].span)
       }
     }

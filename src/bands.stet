@@ -1,8 +1,10 @@
 // Checks that band thresholds strictly increase on every day, as known on every day.
-import ./dates { AsOf, day_text }
-import ./tree { Parameter }
+import ./dates { AsOf, Dates, day_text }
+import ./tree { Parameter, Version }
 import ./values
 import ./view { Node }
+
+part proofs/bands
 
 pub data BadTable { path: Text, at: AsOf, fault: Fault }
 
@@ -22,39 +24,132 @@ BadTable is Shown {
   }
 }
 
-// One version of a section. What's inside it only counts while it's the one in force.
-type Scope { section: read Parameter, version: Size }
+// Each band that isn't repealed has a threshold, which is above that of the band before it.
+pub spec fn rises(rows: [Node]) -> Bool {
+  thresholds = rows.filter(row => row.content is not :repealed).map(row => threshold_of(row))
+  (every threshold in thresholds { threshold is not none }) and every index in 1..thresholds.size {
+    thresholds[index - 1] is some(lower)
+      and thresholds[index] is some(upper)
+      and values.compare(lower, upper) == -1
+  }
+}
 
-pub fn check(parameters: [Parameter]) { check_within(parameters, []) }
-
-fn check_within(parameters: [Parameter], scopes: [Scope]) {
-  for parameter in parameters {
-    for index, version in parameter.versions {
-      :section(kind, members) = version.body else continue
-      inner = scopes + [Scope { section: parameter, version: index }]
-      if kind is :bands { check_table(members, inner) }
-      check_within(members, inner)
+pub spec fn all_tables_rise(nodes: [Node]) -> Bool {
+  every node in nodes {
+    if node.content is :section(kind, members) {
+      (kind is :plain or rises(members)) and all_tables_rise(members)
     }
   }
 }
 
+pub fn check(parameters: [Parameter]) {
+  claim if succeeds {
+    every at: AsOf { all_tables_rise(view.seen(parameters, at)) }
+  }
+
+  check_within(parameters, [])
+}
+
+// One version of a section. What's inside it only counts while it's the one in force.
+type Scope { section: read Parameter, version: Size }
+
+fn check_within(parameters: [Parameter], scopes: [Scope]) {
+  claim if succeeds {
+    every at: AsOf {
+      if is_open(scopes, at) { all_tables_rise(view.seen(parameters, at)) }
+    }
+  }
+
+  for parameter in parameters { check_versions(parameter, scopes) }
+  prove every at: AsOf {
+    if is_open(scopes, at) { all_tables_rise(view.seen(parameters, at)) }
+  } by {
+    sound_winners_suffice(parameters, at)
+  }
+}
+
+fn check_versions(parameter: Parameter, scopes: [Scope]) {
+  claim if succeeds {
+    every at: AsOf {
+      if is_open(scopes, at) { winner_is_sound(parameter, at) }
+    }
+  }
+
+  for index, version in parameter.versions {
+    invariant every at: AsOf {
+      if is_open(scopes, at) and tree.winner(parameter.versions, at) is some(won) and won < index {
+        is_sound(parameter.versions[won], at)
+      }
+    }
+
+    :section(kind, members) = version.body else continue
+    inner = scopes + [Scope { section: parameter, version: index }]
+    prove every at: AsOf {
+      if is_open(scopes, at) and tree.winner(parameter.versions, at) == index { is_open(inner, at) }
+    }
+
+    if kind is :bands { check_table(members, inner) }
+    check_within(members, inner)
+  }
+}
+
 fn check_table(members: [Parameter], scopes: [Scope]) {
-  outer_dates = scopes.flat_map(scope => scope.section.versions.map(version => version.dates))
-  for at in dates.representative_views(outer_dates + tree.all_dates(members)) {
+  claim if succeeds {
+    every at: AsOf {
+      if is_open(scopes, at) { rises(view.seen(members, at)) }
+    }
+  }
+
+  history = dates_of_table(members, scopes)
+  views = dates.representative_views(history)
+  for index, at in views {
+    invariant every done in views[..index] {
+      if is_open(scopes, done) { rises(view.seen(members, done)) }
+    }
+
     if scopes.all(scope => tree.in_force(scope.section.versions, at) == scope.version)
         and find_fault(view.resolve(members, at)) is some(fault) {
       fail BadTable { path: scopes.map(scope => scope.section.name).join("."), at, fault }
     }
   }
+
+  prove every at: AsOf {
+    if is_open(scopes, at) { rises(view.seen(members, at)) }
+  } by {
+    if views.first_where(other => dates.alike(history, at, other)) is some(checked) {
+      one_view_stands_in(members, scopes, history, at, checked)
+    }
+  }
+}
+
+fn dates_of_table(members: [Parameter], scopes: [Scope]) -> List<Dates> {
+  claim covers_table(result, members, scopes)
+
+  var found = tree.all_dates(members)
+  for scope in scopes {
+    for version in scope.section.versions { found.push(version.dates) }
+  }
+
+  found
 }
 
 fn find_fault(rows: [Node]) -> Fault? {
+  claim (result is none) == rises(rows)
+
   var previous: Band? = none
-  for row in rows {
-    if row.content is :repealed { continue }
+  live = rows.filter(row => row.content is not :repealed)
+  for index, row in live {
+    invariant previous?.threshold == if index == 0 { none } else { threshold_of(live[index - 1]) }
+    invariant every done in 0..index { threshold_of(live[done]) is not none }
+    invariant every done in 1..index {
+      threshold_of(live[done - 1]) is some(low)
+        and threshold_of(live[done]) is some(high)
+        and values.compare(low, high) == -1
+    }
+
     threshold = threshold_of(row) else return :no_threshold(row.name)
     band = Band { name: row.name, threshold }
-    if previous is some(lower) and not values.is_below(lower.threshold, band.threshold) {
+    if previous is some(lower) and values.compare(lower.threshold, band.threshold) != -1 {
       return :not_above(band, lower)
     }
 

@@ -96,11 +96,39 @@ pub fn has_path(parameters: [Parameter], path: [Text]) -> Bool {
     )
 }
 
+pub spec fn has_dates(parameters: [Parameter], when: Dates) -> Bool {
+  any parameter in parameters {
+    any version in parameter.versions { version.has_dates(when) }
+  }
+}
+
+pub spec fn Version.has_dates(self, when: Dates) -> Bool {
+  @dates == when or (@body is :section(_, members) and has_dates(members, when))
+}
+
 // The dates of every version, at any depth.
 pub fn all_dates(parameters: [Parameter]) -> List<Dates> {
+  claim every when: Dates {
+    if has_dates(parameters, when) { result.has(when) }
+  }
+
   var found = List<Dates>()
-  for parameter in parameters {
-    for version in parameter.versions {
+  for index, parameter in parameters {
+    invariant every when: Dates {
+      if has_dates(parameters[..index], when) { found.has(when) }
+    }
+
+    for position, version in parameter.versions {
+      invariant every when: Dates {
+        if has_dates(parameters[..index], when) { found.has(when) }
+      }
+
+      invariant every when: Dates {
+        every done in parameter.versions[..position] {
+          if done.has_dates(when) { found.has(when) }
+        }
+      }
+
       found.push(version.dates)
       if version.body is :section(_, members) { found.append(all_dates(members)) }
     }

@@ -11,11 +11,12 @@ pub fn is_number(written: Str) -> Bool {
   is_digits(whole) and (fraction is not some(places) or is_digits(places))
 }
 
-// Compares two numbers by their exact amounts.
-pub fn is_below(low: Str, high: Str) -> Bool { amount(low).compare(amount(high)) < 0 }
+// Compares two numbers by their exact amounts, and returns -1, 0 or 1. Other values give none.
+pub fn compare(a: Str, b: Str) -> Int? { (try amount(a)).compare(try amount(b)) }
 
-fn amount(number: Str) -> Unbounded {
-  Unbounded.read(number.replace("%", "e-2")) else panic("only numbers are compared")
+fn amount(written: Str) -> Unbounded? {
+  if not is_number(written) { return none }
+  Unbounded.read(written.replace("%", "e-2")) else panic("every number is a decimal")
 }
 
 pub fn quoted(text: Str) -> Text { `"` + text.replace(`\`, `\\`).replace(`"`, `\"`) + `"` }

@@ -1,11 +1,10 @@
-fn compare(a: Str, b: Str) -> Int { Int(is_below(b, a)) - Int(is_below(a, b)) }
-
 test "a number has digits on both sides of its point" {
   expect is_number(each("0", "007", "-0.50", "17.5%"))
   expect not is_number(each("", "-", "%", "1.", ".5", "1.2.3", "1e3", "--1", "1%%", "+1", "true"))
 }
 
 test "numbers are compared by amount, with no rounding" {
+  expect compare("true", "1") is none
   expect compare("9", "10") == -1
   expect compare("-10", "-9.5") == -1
   expect compare("100", "0100.00") == 0
