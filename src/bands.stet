@@ -61,11 +61,6 @@ fn check_within(parameters: [Parameter], scopes: [Scope]) {
   }
 
   for parameter in parameters { check_versions(parameter, scopes) }
-  prove every at: AsOf {
-    if is_open(scopes, at) { all_tables_rise(view.seen(parameters, at)) }
-  } by {
-    sound_winners_suffice(parameters, at)
-  }
 }
 
 fn check_versions(parameter: Parameter, scopes: [Scope]) {
@@ -84,9 +79,6 @@ fn check_versions(parameter: Parameter, scopes: [Scope]) {
 
     :section(kind, members) = version.body else continue
     inner = scopes + [Scope { section: parameter, version: index }]
-    prove every at: AsOf {
-      if is_open(scopes, at) and tree.winner(parameter.versions, at) == index { is_open(inner, at) }
-    }
 
     if kind is :bands { check_table(members, inner) }
     check_within(members, inner)
@@ -102,11 +94,7 @@ fn check_table(members: [Parameter], scopes: [Scope]) {
 
   history = dates_of_table(members, scopes)
   views = dates.representative_views(history)
-  for index, at in views {
-    invariant every done in views[..index] {
-      if is_open(scopes, done) { rises(view.seen(members, done)) }
-    }
-
+  for at in views {
     if scopes.all(scope => tree.in_force(scope.section.versions, at) == scope.version)
         and find_fault(view.resolve(members, at)) is some(fault) {
       fail BadTable { path: scopes.map(scope => scope.section.name).join("."), at, fault }

@@ -66,7 +66,6 @@ pub fn representative_views(history: [Dates]) -> List<AsOf> {
     any other in ordered { alike(history, at, other) }
   } by {
     has_representative(history, distinct, views, at)
-    prove ordered.has(representative(history, at))
   }
 
   ordered

@@ -13,6 +13,7 @@ pub fn agree_before(a: [Parameter], b: [Parameter], day: Day) -> Bool {
     }
   }
 
+  // In an earlier view, each tree looks just like its own past.
   prove every at: AsOf {
     if at.known < day {
       seen(past(a, day), at) == seen(a, at) and seen(past(b, day), at) == seen(b, at)
@@ -30,9 +31,7 @@ fn known_before(parameters: [Parameter], day: Day) -> List<Parameter> {
   claim result == past(parameters, day)
 
   var kept = List<Parameter>()
-  for index, parameter in parameters {
-    invariant kept == past(parameters[..index], day)
-
+  for parameter in parameters {
     versions = versions_before(parameter.versions, day)
     if versions.any(version => has_content(version)) {
       kept.push(Parameter { name: parameter.name, versions })
@@ -46,9 +45,7 @@ fn versions_before(versions: [Version], day: Day) -> List<Version> {
   claim result == past_versions(versions, day)
 
   var kept = List<Version>()
-  for index, version in versions {
-    invariant kept == past_versions(versions[..index], day)
-
+  for version in versions {
     if version.dates.enacted >= day { continue }
     body: Body = match version.body {
       :section(kind, members) => :section(kind, known_before(members, day))

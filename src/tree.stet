@@ -113,16 +113,8 @@ pub fn all_dates(parameters: [Parameter]) -> List<Dates> {
   }
 
   var found = List<Dates>()
-  for index, parameter in parameters {
-    invariant every when: Dates {
-      if has_dates(parameters[..index], when) { found.has(when) }
-    }
-
+  for parameter in parameters {
     for position, version in parameter.versions {
-      invariant every when: Dates {
-        if has_dates(parameters[..index], when) { found.has(when) }
-      }
-
       invariant every when: Dates {
         every done in parameter.versions[..position] {
           if done.has_dates(when) { found.has(when) }

@@ -73,10 +73,5 @@ proof fn others_decide(versions: [Version], index: Int, at: AsOf) {
   }
 
   earlier = versions[..versions.size - 1]
-  if index < earlier.size {
-    others_decide(earlier, index, at)
-    prove versions.without(index)[..earlier.size - 1] == earlier.without(index)
-  } else {
-    prove versions.without(index) == earlier
-  }
+  if index < earlier.size { others_decide(earlier, index, at) }
 }

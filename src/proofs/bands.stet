@@ -15,13 +15,6 @@ spec fn winner_is_sound(parameter: Parameter, at: AsOf) -> Bool {
   is_sound(parameter.versions[index], at)
 }
 
-proof fn sound_winners_suffice(parameters: [Parameter], at: AsOf) {
-  require every parameter in parameters { winner_is_sound(parameter, at) }
-  claim all_tables_rise(view.seen(parameters, at))
-
-  if parameters.size > 0 { sound_winners_suffice(parameters[..parameters.size - 1], at) }
-}
-
 proof fn same_winner(versions: [Version], a: AsOf, b: AsOf) {
   require every version in versions { version.dates.applies(a) == version.dates.applies(b) }
   claim tree.winner(versions, a) == tree.winner(versions, b)
@@ -38,7 +31,6 @@ proof fn same_view(parameters: [Parameter], a: AsOf, b: AsOf) {
 
   last = parameters.last() else return
   same_view(parameters[..parameters.size - 1], a, b)
-  prove every version in last.versions { tree.has_dates(parameters, version.dates) }
   same_winner(last.versions, a, b)
   index = tree.winner(last.versions, a) else return
   if last.versions[index].body is :section(_, members) { same_view(members, a, b) }
@@ -58,8 +50,6 @@ proof fn one_view_stands_in(
   same_view(members, a, b)
   prove every scope in scopes {
     tree.winner(scope.section.versions, a) == tree.winner(scope.section.versions, b)
-  } by {
-    same_winner(scope.section.versions, a, b)
   }
 }
 

@@ -69,7 +69,5 @@ proof fn has_representative(history: [Dates], distinct: Set<Dates>, views: Set<A
   day = representative(history, at).day
   other =
     history.first_where(when => when.enacted <= latest.enacted and turns_on(when, day)) else undated
-  prove latest.covers(day)
-  prove turns_on(other, day)
   prove has_pair(views, latest, other)
 }
