@@ -23,3 +23,29 @@ SPEC.md is silent on these. Each has the answer that the program gives today.
 6. Amending only adds to my file. Every comment and old version stays, and an amendment that's
    refused or interrupted leaves the file as it was.
 7. The list of changes misses nothing, even a value that came and went between my two dates.
+
+## Other rules
+Files
+- A file is UTF-8. A name is an ASCII letter and then letters, digits, `_` or `-`, and isn't `from`,
+  `through`, `enacted` or `cite`. A text stays on one line, and its only escapes are `\"` and `\\`.
+- Dates and citations may go before or after a value, and on another line. `;` is optional.
+- The versions of a name are written together, and are all values, all sections or all tables.
+- Two versions of a name can't share a start and an enactment, unless just one is temporary.
+- Sections nest fewer than 1,000 deep.
+
+Views and changes
+- Today is the local date.
+- `show` prints a repeal in place of what it repealed, and leaves out a section with nothing in force.
+- A value has changed if it's written differently, so 0.5 to 0.50 is listed. A new citation alone isn't.
+- A change cites its new version, or else the version of the section that brought it in.
+
+Amendments
+- A permanent amendment goes in the permanent version of its section for its first day, as known at
+  its enactment. It's refused if there's none.
+- A temporary amendment goes in each version of its section that's in force during its period, as
+  known at its enactment. It's refused if the section is out of force on any of those days.
+- Each amendment has to leave the bands in order. To move thresholds past each other's old values,
+  move the leading one first, or replace the table.
+- A new band goes in the order of thresholds, and any other new name goes last in its section.
+- An amendment is saved with a warning if another version overrides it on its first day, or if it
+  replaces a section that holds a later amendment.
