@@ -7,12 +7,11 @@ import time
 import zone
 import ./amend { Amendment }
 import ./bands
-import ./changes
 import ./dates { AsOf, Dates, Day, day_text }
+import ./query { Query }
 import ./render
 import ./syntax
 import ./tree { Parameter }
-import ./view
 import ./warnings
 
 // Reads and amends files of dated tax parameters. A DATE is YYYY-MM-DD, and a PATH is names with
@@ -77,33 +76,29 @@ fn day_or_today(given: time.Date?) -> Day {
   (given else zone.local(system.time_zone()).to_local(Clock.now()).date).day_number()
 }
 
-// Reads and checks the file, and keeps the part at `path`, or all of it.
-fn load(file: cli.File, path: Text?) -> List<Parameter> {
+fn load(file: cli.File) -> List<Parameter> {
   parameters = syntax.parse(io.read_text(file.path()))
   bands.check(parameters)
-  dotted = path else return parameters
-  names = syntax.split_path(dotted)
-  if not tree.has_path(parameters, names) { fail Refused { message: "nothing is named {dotted}" } }
-  tree.narrowed(parameters, names)
+  parameters
 }
 
-fn show(parameters: [Parameter], options: Show) -> Text {
-  at = AsOf { day: day_or_today(options.on), known: day_or_today(options.known) }
-  "# In force on {day_text(at.day)}, as known on {day_text(at.known)}\n"
-    + render.nodes(view.resolve(parameters, at))
+fn ask(file: cli.File, path: Text?, query: Query) -> Text {
+  names: List<Text> = if path is some(dotted) { syntax.split_path(dotted) } else { [] }
+  query.answer(load(file), names)
+    else fail Refused { message: "nothing is named {names.join(".")}" }
 }
 
-fn list_changes(parameters: [Parameter], options: Changes) -> Text {
-  known = day_or_today(options.known)
-  lines(changes.in_force(parameters, options.start.day_number(), options.end.day_number(), known))
+fn Show.query(self) -> Query {
+  :show(AsOf { day: day_or_today(@on), known: day_or_today(@known) })
 }
 
-fn list_revisions(parameters: [Parameter], options: Revisions) -> Text {
-  day = options.on.day_number()
-  lines(changes.revisions(parameters, options.start.day_number(), options.end.day_number(), day))
+fn Changes.query(self) -> Query {
+  :changes(@start.day_number(), @end.day_number(), day_or_today(@known))
 }
 
-fn lines(listed: [changes.Change]) -> Text { listed.map(change => "{change}\n").join("") }
+fn Revisions.query(self) -> Query {
+  :revisions(@start.day_number(), @end.day_number(), @on.day_number())
+}
 
 fn Amend.amendment(self, path: Str, value: Str) -> Amendment {
   when = Dates {
@@ -154,13 +149,13 @@ fn amend_file(file: Path, amendment: Amendment, is_dry_run: Bool) -> Text {
 // Returns what to print.
 fn Command.run(self) -> Text {
   match self {
-    :show(file, path, options) => show(load(file, path), options)
-    :changes(file, path, options) => list_changes(load(file, path), options)
-    :revisions(file, path, options) => list_revisions(load(file, path), options)
+    :show(file, path, options) => ask(file, path, options.query())
+    :changes(file, path, options) => ask(file, path, options.query())
+    :revisions(file, path, options) => ask(file, path, options.query())
     :amend(file, path, value, options) =>
       amend_file(file.path(), options.amendment(path, value), options.dry_run)
     :check(file) => {
-      _ = load(file, none)
+      _ = load(file)
       "ok\n"
     }
   }
