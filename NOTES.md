@@ -14,7 +14,8 @@ SPEC.md is silent on these. Each has the answer that the program gives today.
   that old law can be entered in any order. It changes views from its enactment date on.
 
 ## Rules that must always hold
-1. An amendment never changes what I see for a day of knowledge before its enactment.
+1. An amendment never changes what I see for a day of knowledge before its enactment: not the
+   output, the message or the exit code, with or without a PATH.
 2. I'm shown the version that was in force on my day, out of those enacted by my day of knowledge.
 3. When a temporary value expires, I get what I'd have got if it had never been there.
 4. Band thresholds strictly increase on every day, as known on every day. A file or an amendment
@@ -35,6 +36,8 @@ Files
 
 Views and changes
 - Today is the local date.
+- A PATH is refused unless a value or a repeal at or below it was enacted by the day of knowledge,
+  which for `revisions` is `--to`. So an empty section is refused too.
 - `show` prints a repeal in place of what it repealed, and leaves out a section with nothing in force.
 - A value has changed if it's written differently, so 0.5 to 0.50 is listed. A new citation alone isn't.
 - A change cites its new version, or else the version of the section that brought it in.

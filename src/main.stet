@@ -84,8 +84,9 @@ fn load(file: cli.File) -> List<Parameter> {
 
 fn ask(file: cli.File, path: Text?, query: Query) -> Text {
   names: List<Text> = if path is some(dotted) { syntax.split_path(dotted) } else { [] }
-  query.answer(load(file), names)
-    else fail Refused { message: "nothing is named {names.join(".")}" }
+  query.answer(load(file), names) else fail Refused {
+    message: "nothing is named {names.join(".")}, as known on {day_text(query.known())}",
+  }
 }
 
 fn Show.query(self) -> Query {

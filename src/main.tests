@@ -137,6 +137,30 @@ test "a name is only added with --new" with scenarios {
   })
 }
 
+test "a path stays unknown until it's enacted" with scenarios {
+  with_tool(() => {
+    command = each(
+      "show r.tax carbon --on 2024-01-01 --known",
+      "changes r.tax carbon --from 2020-01-01 --to 2030-01-01 --known",
+      "revisions r.tax carbon --on 2024-01-01 --from 2020-01-01 --to",
+    )
+    unknown = refused("r.tax: nothing is named carbon, as known on 2023-10-31")
+    expect run_command("{command} 2023-10-31") == unknown
+    expect run_command(
+      "amend r.tax carbon.rate 25.00 --new --from 2024-01-01 --enacted 2023-11-01"
+    ).exit_code == 0
+    expect run_command("{command} 2023-10-31") == unknown
+    expect run_command("{command} 2023-11-01").stdout.contains("25.00")
+  })
+}
+
+test "a path that's enacted but not yet in force has an empty view" with scenarios {
+  with_tool(() => {
+    expect run_command("show r.tax sales_tax.reduced --on 2019-12-31 --known 2019-11-05")
+      == printed("# In force on 2019-12-31, as known on 2019-11-05")
+  })
+}
+
 test "an amendment beneath a temporary value is saved with a warning" with scenarios {
   with_tool(() => {
     expect run_command("amend r.tax sales_tax.reduced 0.08 --from 2020-09-01 --enacted 2020-08-01")
@@ -171,7 +195,8 @@ test "each failure has its message and exit code" with scenarios {
   with_tool(() => {
     write_file("bad.tax", "a = 1\nb")
     expect run_command("show bad.tax") == refused(`bad.tax:2:2: expected =, { or [`)
-    expect run_command("show r.tax currency.x") == refused("r.tax: nothing is named currency.x")
+    expect run_command("show r.tax currency.x --known 2021-01-01")
+      == refused("r.tax: nothing is named currency.x, as known on 2021-01-01")
     expect run_command("show x")
       == CommandResult { exit_code: 2, stderr: "taxparams: x: no such file or folder\n" }
     expect run_command("show r.tax --on 2021-02-29").exit_code == 2

@@ -10,10 +10,18 @@ pub type Query =
   | changes(start: Day, end: Day, known: Day)
   | revisions(start: Day, end: Day, day: Day)
 
-// An empty path asks about the whole tree. Returns none if nothing is at `path`.
+// The latest day of knowledge that's asked about.
+pub fn Query.known(self) -> Day {
+  match self {
+    :show(at) => at.known
+    :changes(_, _, known) | :revisions(_, known, _) => known
+  }
+}
+
+// An empty path asks about the whole tree. Returns none if nothing was known at `path`.
 pub fn Query.answer(self, parameters: [Parameter], path: [Text]) -> Text? {
   if path.is_empty() { return @text(parameters) }
-  if not tree.has_path(parameters, path) { return none }
+  if not tree.has_path(parameters, path, @known()) { return none }
   @text(tree.narrowed(parameters, path))
 }
 

@@ -2,6 +2,7 @@
 import ./amend { Amendment, Refusal }
 import ./dates { Dates }
 import ./helpers { as_of, day, january, values_in }
+import ./query { Query }
 import ./render
 import ./syntax
 import ./view
@@ -84,10 +85,9 @@ fn Step.check_views(self, source: Str, amended: Str, is_alone_that_day: Bool) {
   }
 }
 
-test "amendments only add text, and only change the views that their dates cover" (
-  steps: List<Step>,
-) {
-  var source: Text = first_source, enactments = Set<Int>()
+// Calls `check` on each step that's accepted, with the source before and after it.
+fn for_each_accepted<E>(steps: [Step], check: fn(Step, Str, Str) fails E) {
+  var source: Text = first_source
   for step in steps {
     amended = amend.amend(source, step.amendment()) catch Refusal(e) {
       fair_reasons = ["isn't above", "same start and enactment", "section on"]
@@ -95,9 +95,50 @@ test "amendments only add text, and only change the views that their dates cover
       continue
     }
 
+    check(step, source, amended)
+    source = amended
+  }
+}
+
+test "amendments only add text, and only change the views that their dates cover" (
+  steps: List<Step>,
+) {
+  var enactments = Set<Int>()
+  for_each_accepted(steps, (step, source, amended) => {
     expect keeps_every_byte(source, amended)
     step.check_views(source, amended, not enactments.has(step.enacted))
     enactments.add(step.enacted)
-    source = amended
+  })
+}
+
+// The whole tree, each leaf, each section above one, and a name below each that's never there.
+fn all_paths() -> Set<List<Text>> {
+  var paths = Set<List<Text>>()
+  for target in Target.all {
+    names = syntax.split_path("{target.leaf}.typo")
+    for size in 0..=names.size { paths.add(copy names[..size]) }
   }
+
+  paths
+}
+
+test "no answer for an earlier day of knowledge changes, whatever its path" (
+  steps: List<Step>,
+  days_earlier: ExtraDays,
+) {
+  for_each_accepted(steps, (step, source, amended) => {
+    (before, after) = (syntax.parse(source), syntax.parse(amended))
+    (on, known) = (day(january(step.start)), day(january(step.enacted)) - 1 - days_earlier)
+    queries: List<Query> = [
+      :show(dates.AsOf { day: on, known }),
+      :changes(dates.first_day, dates.last_day, known),
+      :revisions(dates.first_day, known, on),
+    ]
+
+    for path in all_paths() {
+      for asked in queries {
+        expect asked.answer(after, path) == asked.answer(before, path)
+      }
+    }
+  })
 }

@@ -1,5 +1,5 @@
 // The parameters with all of their versions, and the choice of the version that's in force.
-import ./dates { AsOf, Dates }
+import ./dates { AsOf, Dates, Day }
 
 pub data Parameter { name: Text, versions: List<Version> }
 
@@ -86,14 +86,23 @@ fn Version.with_body(self, take body: Body) -> Version {
   Version { dates: @dates, citation: @citation, body, span: @span }
 }
 
-// Whether anything is written at `path`, for any date.
-pub fn has_path(parameters: [Parameter], path: [Text]) -> Bool {
-  [name, ..] = path else return true
-  found = parameters.first_where(parameter => parameter.name == name) else return false
-  path.size == 1
-    or found.versions.any(
-      version => version.body is :section(_, members) and has_path(members, path[1..])
-    )
+// Whether a value or a repeal at or below `path` was enacted by `known`, with the sections around
+// it. A section doesn't count by itself, since those that an amendment adds have no dates.
+pub fn has_path(parameters: [Parameter], path: [Text], known: Day) -> Bool {
+  for parameter in parameters {
+    if path is [name, ..] and parameter.name != name { continue }
+    for version in parameter.versions {
+      if version.dates.enacted > known { continue }
+      is_found = match version.body {
+        :section(_, members) => has_path(members, path[min(1, path.size)..], known)
+        else => path.size <= 1
+      }
+
+      if is_found { return true }
+    }
+  }
+
+  false
 }
 
 pub spec fn has_dates(parameters: [Parameter], when: Dates) -> Bool {
