@@ -47,6 +47,7 @@ Amendments
   its enactment. It's refused if there's none.
 - A temporary amendment goes in each version of its section that's in force during its period, as
   known at its enactment. It's refused if the section is out of force on any of those days.
+- A file whose bands are already out of order can't be amended. It has to be mended by hand.
 - Each amendment has to leave the bands in order. To move thresholds past each other's old values,
   move the leading one first, or replace the table.
 - A new band goes in the order of thresholds, and any other new name goes last in its section.

@@ -39,6 +39,10 @@ pub fn amend(source: Str, amendment: Amendment) -> Text {
   }
 
   before = syntax.parse(source)
+
+  // Mending a refused file would turn its refusals into answers, for earlier days of knowledge too.
+  bands.check(before)
+
   amended = splice.apply(source, plan(source, before, amendment))
   after = read_back(amended)
   if not history.agree_before(before, after, amendment.dates.enacted) {

@@ -99,6 +99,21 @@ test "a file whose bands are out of order on any date is refused" with scenarios
   })
 }
 
+test "amend refuses such a file too, even with an amendment that would mend it" with scenarios {
+  with_tool(() => {
+    clashing = example.replace("40000", "150000")
+    write_file("r.tax", clashing)
+    expect run_command(
+      "amend r.tax income_tax.bands.top.threshold 200000 --from 2022-01-01 --enacted 2021-11-02"
+    )
+      == refused(
+        "r.tax: in income_tax.bands on 2022-01-01, as known on 2021-11-02, "
+          + "the threshold of top (150000) isn't above that of higher (150000)"
+      )
+    expect read_file("r.tax") == clashing
+  })
+}
+
 const uprating = "amend r.tax income_tax.allowance 13000.00 --from 2023-01-01 --enacted 2022-11-01"
 
 test "amend adds one line, and a dry run only prints the result" with scenarios {
