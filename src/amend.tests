@@ -93,3 +93,42 @@ test "a new temporary band is written once, though its neighbor changes during i
   expect refusal("t [ high \{ threshold = 12; threshold = 1 {midyear} } ]", band)
     .ends_with("the threshold of high (1) isn't above that of new (1)")
 }
+
+table Gap | text: Str {
+  nothing | ""
+  space   | " "
+  line    | "\n\t"
+  crlf    | "\r\n"
+  comment | " # } é;\n"
+}
+
+test "an amendment gives the same tree however the file is laid out" (gaps: [Gap; 16]) {
+  later = `a=3 from 2022-01-01 enacted 2019-01-01 cite"#"`
+  pieces = [
+    "s",
+    "\{",
+    later,
+    `b="x"`,
+    "e",
+    "\{",
+    "}",
+    "}",
+    "c",
+    "=",
+    "1",
+    ";",
+    `d="y"`,
+    "t",
+    "[",
+    "]",
+  ]
+  var source = ""
+  for index, piece in pieces { source += piece + gaps[index].text }
+
+  at = AsOf { day: helpers.day("2021-01-01"), known: dates.last_day }
+  for path in ["s", "s.a", "s.b", "s.e", "s.e.new", "s.new", "c", "d", "t.new", "new.new"] {
+    amendment = adding(path, "repealed")
+    expect view.resolve(syntax.parse(amend(source, amendment)), at)
+      == view.resolve(syntax.parse(amend(pieces.join("\n"), amendment)), at)
+  }
+}

@@ -11,6 +11,8 @@ pub fn lay_out(source: Str, spot: Spot, entry: Str) -> Insertion {
   (offset, text) = match spot {
     :after(span) if is_last_on_line(source, span.end) =>
       (line_end(source, span.end), indented("\n{entry}", source, span))
+    :after(span) if source.get(span.end) is some(next) and next.is_letter() =>
+      (span.end, indented("; {entry}; ", source, span))
     :after(span) => (span.end, indented("; {entry}", source, span))
     :before(span) if is_first_on_line(source, span.start) => (
       start_with_comments(source, span.start),

@@ -37,6 +37,10 @@ test "a line that holds several entries gets one more" {
   expect before_last("a = 1; b = 2") == "a = 1; new = 9; b = 2"
 }
 
+test "an entry is kept apart from a name that follows with no space" {
+  expect after_first(`a="x"b=2`) == `a="x"; new = 9; b=2`
+}
+
 test "an empty section or file gets its first entry" {
   expect inside_first(`s {}`) == `s { new = 9 }`
   expect inside_first(" s \{ # Empty.\n }") == " s \{ # Empty.\n   new = 9\n }"
