@@ -35,3 +35,43 @@ fn leaves(nodes: [Node], prefix: Str) -> List<(Text, Text)> {
 
   found
 }
+
+pub type Whole = Int where 0 <= it <= 12
+pub type Zeros = Int where 0 <= it <= 2
+
+pub table Fraction | thousandths: Int {
+  zero             | 0
+  small            | 5
+  twentieth        | 50
+  half             | 500
+  nearly_one       | 999
+}
+
+// An amount, and one of the ways to write it. There are few amounts, so that two are often equal.
+pub data Number {
+  is_negative: Bool = false,
+  whole: Whole,
+  fraction: Fraction = :zero,
+  leading_zeros: Zeros = 0,
+  trailing_zeros: Zeros = 0,
+  is_percentage: Bool = false,
+}
+
+pub fn Number.thousandths(self) -> Int {
+  (@whole * 1000 + @fraction.thousandths) * if @is_negative { -1 } else { 1 }
+}
+
+pub Number is Shown {
+  fn text(self) -> Text {
+    places = if @is_percentage { 1 } else { 3 }
+    digits = @thousandths().abs().zero_pad(places + 1)
+    var fraction: Text = digits.last_bytes(places)
+    while fraction.ends_with("0") { _ = fraction.pop() }
+    fraction += "0".repeat(@trailing_zeros)
+
+    var written = if @is_negative { "-" } else { "" }
+    written += "0".repeat(@leading_zeros) + digits[..digits.size - places]
+    if not fraction.is_empty() { written += ".{fraction}" }
+    if @is_percentage { written + "%" } else { written }
+  }
+}

@@ -2,12 +2,11 @@
 // one week, so that every day can be tried as known on every day.
 import ./bands
 import ./changes
-import ./helpers { as_of, day, january, values_in }
+import ./helpers { Number, as_of, day, january, values_in }
 import ./syntax
 
 type Date = Int where 2 <= it <= 6
 type ExtraDays = Int where 0 <= it <= 2
-type Amount = Int where 0 <= it <= 12
 
 data When { start: Date, extra_days: ExtraDays?, enacted: Date }
 
@@ -15,7 +14,7 @@ data When { start: Date, extra_days: ExtraDays?, enacted: Date }
 data Dated<T> { when: When, content: T? }
 
 // The amendments to the thresholds of two bands, which start at 0 and 12.
-data Table { low: List<Dated<Amount>>, high: List<Dated<Amount>> }
+data Table { low: List<Dated<Number>>, high: List<Dated<Number>> }
 
 fn When.text(self) -> Text {
   through = if @extra_days is some(extra) { " through {january(@start + extra)}" } else { "" }
@@ -38,7 +37,7 @@ fn untied<T: Copy>(versions: [Dated<T>]) -> List<Dated<T>> {
   kept
 }
 
-fn band_source(name: Str, first: Int, versions: [Dated<Amount>]) -> Text {
+fn band_source(name: Str, first: Int, versions: [Dated<Number>]) -> Text {
   var source = "{name} \{ threshold = {first} }\n"
   for version in untied(versions) {
     body = if version.content is some(amount) { "\{ threshold = {amount} }" } else { "repealed" }
@@ -88,21 +87,27 @@ fn topmost<T: Copy>(versions: [Dated<T>], take first: T?, on: Int, known: Int) -
   top
 }
 
-fn thresholds(tables: [Dated<Table>], on: Int, known: Int) -> Map<Text, Int> {
-  var found = Map<Text, Int>()
+fn thresholds(tables: [Dated<Table>], on: Int, known: Int) -> Map<Text, Number> {
+  var found = Map<Text, Number>()
   rows = topmost(tables, none, on, known) else return found
-  if topmost<Amount>(rows.low, 0, on, known) is some(low) { found["t.low.threshold"] = low }
-  if topmost<Amount>(rows.high, 12, on, known) is some(high) { found["t.high.threshold"] = high }
+  if topmost(rows.low, Number { whole: 0 }, on, known) is some(low) {
+    found["t.low.threshold"] = low
+  }
+
+  if topmost(rows.high, Number { whole: 12 }, on, known) is some(high) {
+    found["t.high.threshold"] = high
+  }
+
   found
 }
 
-fn differences(date: Int, before: Map<Text, Int>, after: Map<Text, Int>) -> List<Text> {
+fn differences(date: Int, before: Map<Text, Number>, after: Map<Text, Number>) -> List<Text> {
   ["t.high.threshold", "t.low.threshold"]
-    .filter(path => before.get(path) != after.get(path))
+    .filter(path => shown(before.get(path)) != shown(after.get(path)))
     .map(path => "{january(date)} {path}: {shown(before.get(path))} -> {shown(after.get(path))}")
 }
 
-fn shown(amount: Int?) -> Text {
+fn shown(amount: Number?) -> Text {
   if amount is some(number) { "{number}" } else { "none" }
 }
 
@@ -114,7 +119,9 @@ test "every view, and the verdict on the bands, match the model" (tables: List<D
       expected = thresholds(tables, on, known)
       expect values_in(parameters, as_of(january(on), january(known)))
         == Map.of_pairs(expected.map((path, amount) => (path, "{amount}")))
-      if expected.values() is [low, high] and low >= high { has_clash = true }
+      if expected.values() is [low, high] and low.thousandths() >= high.thousandths() {
+        has_clash = true
+      }
     }
   }
 

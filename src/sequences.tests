@@ -1,7 +1,7 @@
 // Makes generated amendments one after another, and looks at every view after each of them.
 import ./amend { Amendment, Refusal }
 import ./dates { Dates }
-import ./helpers { as_of, day, january, values_in }
+import ./helpers { Number, as_of, day, january, values_in }
 import ./query { Query }
 import ./render
 import ./syntax
@@ -34,9 +34,8 @@ table Target  | path: Str          | value: Str              | leaf: Str {
 
 type Date = Int where 2 <= it <= 5
 type ExtraDays = Int where 0 <= it <= 2
-type Amount = Int where 0 <= it <= 12
 
-data Step { target: Target, amount: Amount, start: Date, extra_days: ExtraDays?, enacted: Date }
+data Step { target: Target, amount: Number, start: Date, extra_days: ExtraDays?, enacted: Date }
 
 fn Step.amendment(self) -> Amendment {
   Amendment {
@@ -60,6 +59,12 @@ fn keeps_every_byte(source: Str, amended: Str) -> Bool {
   kept == source.size
 }
 
+// A float is exact enough for these few digits, and shares nothing with the program's comparison.
+fn thousandths(written: Str) -> F64 {
+  amount = written.trim_suffix("%").to_float() else panic("a threshold is a number")
+  (amount * if written.ends_with("%") { 10.0 } else { 1000.0 }).round()
+}
+
 fn Step.check_views(self, source: Str, amended: Str, is_alone_that_day: Bool) {
   (before, after) = (syntax.parse(source), syntax.parse(amended))
   for on in 1..=8 {
@@ -75,7 +80,7 @@ fn Step.check_views(self, source: Str, amended: Str, is_alone_that_day: Bool) {
       }
 
       thresholds = shown.filter_map((path, value) => if path.starts_with("t.") {
-        value.to_int()
+        thousandths(value)
       } else {
         none
       })
