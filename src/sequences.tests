@@ -1,11 +1,12 @@
 // Makes generated amendments one after another, and looks at every view after each of them.
 import ./amend { Amendment, Refusal }
-import ./dates { Dates }
+import ./dates { AsOf, Dates }
 import ./helpers { Number, as_of, day, january, values_in }
 import ./query { Query }
 import ./render
 import ./syntax
 import ./view
+import ./warnings
 
 const first_source = """
   # A title.
@@ -116,6 +117,76 @@ test "amendments only add text, and only change the views that their dates cover
   })
 }
 
+fn is_within(path: Str, outer: Str) -> Bool { "{path}.".starts_with("{outer}.") }
+
+fn Step.applies(self, on: Int, known: Int) -> Bool {
+  @enacted <= known and @start <= on and not (@extra_days is some(extra) and on > @start + extra)
+}
+
+// Whether this step can hide `other`, where both apply. A temporary step is written in all the
+// sections that were known, and a permanent one only in that of its first day.
+fn Step.may_hide(self, other: Step) -> Bool {
+  if not is_within(other.target.path, @target.path) { return false }
+  is_temporary = @extra_days is not none
+  match (@target.path == other.target.path, other.extra_days) {
+    (true, none) => is_temporary or (@start, @enacted) > (other.start, other.enacted)
+    (true, some(_)) => is_temporary and (@enacted, @start) > (other.enacted, other.start)
+    (false, none) => is_temporary or @start > other.start or @enacted > other.enacted
+    (false, some(_)) => @enacted > other.enacted
+  }
+}
+
+// All the values at or below its path, while it's in force.
+fn Step.values(self) -> List<(Text, Text)> {
+  match @target {
+    :repeal | :band_repeal => []
+    :whole_table => [(@target.leaf, "{@amount}"), ("t.high.threshold", "12")]
+    else => [(@target.leaf, "{@amount}")]
+  }
+}
+
+test "an amendment shows as written unless it's overridden, and leaves all else alone" (
+  steps: List<Step>,
+) {
+  // The dated version in `first_source`.
+  var earlier: List<Step> = [
+    Step {
+      target: :old_value,
+      amount: Number { whole: 1 },
+      start: 3,
+      extra_days: none,
+      enacted: 3,
+    },
+  ]
+
+  for_each_accepted(steps, (step, source, amended) => {
+    (before, after) = (syntax.parse(source), syntax.parse(amended))
+    for on in 1..=8 {
+      for known in 1..=6 {
+        if not step.applies(on, known) { continue }
+        at = as_of(january(on), january(known))
+        shown = values_in(after, at)
+        expect shown.filter((path, _) => not is_within(path, step.target.path))
+          == values_in(before, at).filter((path, _) => not is_within(path, step.target.path))
+        if earlier.any(other => other.applies(on, known) and other.may_hide(step)) { continue }
+        expect shown.filter((path, _) => is_within(path, step.target.path))
+          == Map.of_pairs(step.values())
+      }
+    }
+
+    earlier.push(step)
+  })
+}
+
+test "a value that doesn't show on its first day gets a warning" (steps: List<Step>) {
+  for_each_accepted(steps, (step, _, amended) => {
+    (after, amendment) = (syntax.parse(amended), step.amendment())
+    shown = values_in(after, as_of(january(step.start)))
+    expect step.values().all(((path, value)) => shown.get(path) == value)
+      or warnings.find(after, amendment.path, amendment.dates) == :overridden
+  })
+}
+
 // The whole tree, each leaf, each section above one, and a name below each that's never there.
 fn all_paths() -> Set<List<Text>> {
   var paths = Set<List<Text>>()
@@ -135,7 +206,7 @@ test "no answer for an earlier day of knowledge changes, whatever its path" (
     (before, after) = (syntax.parse(source), syntax.parse(amended))
     (on, known) = (day(january(step.start)), day(january(step.enacted)) - 1 - days_earlier)
     queries: List<Query> = [
-      :show(dates.AsOf { day: on, known }),
+      :show(AsOf { day: on, known }),
       :changes(dates.first_day, dates.last_day, known),
       :revisions(dates.first_day, known, on),
     ]
