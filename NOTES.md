@@ -40,7 +40,8 @@ Views and changes
   which for `revisions` is `--to`. So an empty section is refused too.
 - `show` prints a repeal in place of what it repealed, and leaves out a section with nothing in force.
 - A value has changed if it's written differently, so 0.5 to 0.50 is listed. A new citation alone isn't.
-- A change cites its new version, or else the version of the section that brought it in.
+- A change cites its new version, or else the version of the section that brought the value in or
+  dropped it. A PATH makes no difference to that.
 
 Amendments
 - A permanent amendment goes in the permanent version of its section for its first day, as known at

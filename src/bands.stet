@@ -24,9 +24,11 @@ BadTable is Shown {
   }
 }
 
-// Each band that isn't repealed has a threshold, which is above that of the band before it.
+spec fn is_band(row: Node) -> Bool { row.content is not :repealed and not view.is_hollow(row) }
+
+// Each band in force has a threshold, which is above that of the band before it.
 pub spec fn rises(rows: [Node]) -> Bool {
-  thresholds = rows.filter(row => row.content is not :repealed).map(row => threshold_of(row))
+  thresholds = rows.filter(row => is_band(row)).map(row => threshold_of(row))
   (every threshold in thresholds { threshold is not none }) and every index in 1..thresholds.size {
     thresholds[index - 1] is some(lower)
       and thresholds[index] is some(upper)
@@ -125,7 +127,7 @@ fn find_fault(rows: [Node]) -> Fault? {
   claim (result is none) == rises(rows)
 
   var previous: Band? = none
-  live = rows.filter(row => row.content is not :repealed)
+  live = rows.filter(row => row.content is not :repealed and not row.holds_nothing())
   for index, row in live {
     invariant previous?.threshold == if index == 0 { none } else { threshold_of(live[index - 1]) }
     invariant every done in 0..index { threshold_of(live[done]) is not none }

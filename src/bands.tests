@@ -46,6 +46,10 @@ test "the bands on either side of a repealed one are compared" {
     == "in t from the start, the threshold of c (1) isn't above that of a (2)"
 }
 
+test "a band with nothing in force doesn't count" {
+  expect problem(`t [ a cite "A" { threshold = 1 from 2021-01-01 enacted 2020-01-01 } ]`) == ""
+}
+
 test "a band that's in force needs a threshold" {
   band = each(
     `a = 1`,

@@ -73,7 +73,7 @@ fn Context.compare_one(
   edit changes: List<Change>,
 ) {
   path = @prefix + name
-  cause = if after is some(node) and before?.dates != node.dates { node.citation } else { @cause }
+  cause = if after is some(node) and is_cause(before, node) { node.citation } else { @cause }
   if value_of(before) != value_of(after) {
     citation = after?.citation else cause
     changes.push(Change {
@@ -87,6 +87,12 @@ fn Context.compare_one(
 
   inner = Context { day: @day, prefix: path + ".", cause }
   inner.compare(members_of(before), members_of(after), edit changes)
+}
+
+// A version with no dates and no citation came in with its section, which stays the cause.
+fn is_cause(before: read Node?, after: Node) -> Bool {
+  is_new = before?.dates != after.dates or before?.citation != after.citation
+  is_new and not tree.is_bare(after.dates, after.citation)
 }
 
 fn value_of(node: read Node?) -> Text? {

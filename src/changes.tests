@@ -16,6 +16,18 @@ test "a new version of a section lists what it alters, adds and drops, under its
   ]
 }
 
+test "a new name is cited by the section that brought it in" {
+  expect during_2020(`s from 2020-06-01 enacted 2020-01-01 cite "A" { a = 1; t { b = 2 } }`)
+    == [`2020-06-01 s.a: none -> 1 cite "A"`, `2020-06-01 s.t.b: none -> 2 cite "A"`]
+}
+
+test "a section is cited for what it drops, even if nothing else is left to list" {
+  source = `s { a = 1 } s from 2020-06-01 enacted 2020-01-01 cite "A" ` + each(`{}`, `{ b = 2 }`)
+  part = tree.narrowed(syntax.parse(source), ["s", "a"])
+  expect in_force(part, dates.first_day, dates.last_day, dates.last_day).map(change => "{change}")
+    == [`2020-06-01 s.a: 1 -> none cite "A"`]
+}
+
 test "a repeal is cited for all that it removes" {
   expect during_2020(`s { a = 1 } s = repealed from 2020-06-01 enacted 2020-01-01 cite "R"`)
     == [`2020-06-01 s.a: 1 -> none cite "R"`]

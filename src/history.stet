@@ -59,5 +59,7 @@ fn versions_before(versions: [Version], day: Day) -> List<Version> {
 }
 
 fn has_content(version: Version) -> Bool {
-  not (version.body is :section(_, members) and members.size == 0)
+  not (version.body is :section(_, members)
+    and members.size == 0
+    and tree.is_bare(version.dates, version.citation))
 }

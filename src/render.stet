@@ -5,6 +5,7 @@ import ./view { Node }
 pub fn nodes(shown: [Node], indent: Str = "") -> Text {
   var output = ""
   for node in shown {
+    if node.holds_nothing() { continue }
     suffix = clauses(node.dates, node.citation)
     output.add(indent + node.name)
     match node.content {

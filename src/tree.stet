@@ -16,6 +16,9 @@ pub table Kind | open: Str | close: Str {
   bands        | "["       | "]"
 }
 
+// Whether a version is written with no dates and no citation.
+pub fn is_bare(when: Dates, citation: Text?) -> Bool { when == dates.undated and citation is none }
+
 // The rules of precedence, as README.md gives them.
 pub spec fn overrides(winner: Dates, loser: Dates) -> Bool {
   starts_later = winner.effective > loser.effective

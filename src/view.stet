@@ -6,6 +6,17 @@ pub data Node { name: Text, dates: Dates, citation: Text?, content: Content }
 
 pub type Content = value(Text) | section(Kind, List<Node>) | repealed
 
+pub spec fn is_hollow(node: Node) -> Bool {
+  node.content is :section(_, members) and every member in members { is_hollow(member) }
+}
+
+// Whether it's a section with no value and no repeal, at any depth.
+pub fn Node.holds_nothing(self) -> Bool {
+  claim result == is_hollow(self)
+
+  @content is :section(_, members) and members.all(member => member.holds_nothing())
+}
+
 // What `resolve` returns, for the claims that compare views.
 pub spec fn seen(parameters: [Parameter], at: AsOf) -> [Node] {
   claim result.size <= parameters.size
@@ -23,7 +34,9 @@ pub spec fn seen_version(name: Text, version: Version, at: AsOf) -> Node? {
   content: Content = match version.body {
     :value(written) => :value(written)
     :repealed => :repealed
-    :section(_, members) if seen(members, at).size == 0 => return none
+    :section(_, members)
+      if seen(members, at).size == 0 and tree.is_bare(version.dates, version.citation) =>
+        return none
     :section(kind, members) => :section(kind, seen(members, at))
   }
 
@@ -46,8 +59,9 @@ fn resolve_one(parameter: Parameter, at: AsOf) -> Node? {
     :section(kind, members) => {
       nodes = resolve(members, at)
 
-      // Otherwise the name of a new section would show before anything in it was enacted.
-      if nodes.is_empty() { return none }
+      // A section that an amendment adds is bare, and mustn't be seen before it's enacted. Any
+      // other is kept though it's empty, so that it can be cited for what it dropped.
+      if nodes.is_empty() and tree.is_bare(version.dates, version.citation) { return none }
       :section(kind, nodes)
     }
   }
