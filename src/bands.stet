@@ -26,13 +26,24 @@ BadTable is Shown {
 
 spec fn is_band(row: Node) -> Bool { row.content is not :repealed and not view.is_hollow(row) }
 
-// Each band in force has a threshold, which is above that of the band before it.
+// The value of a band's member "threshold", if that's a number.
+spec fn threshold(band: Node) -> Text? {
+  :section(_, members) = band.content else return none
+  index = try members.find_where(member => member.name == "threshold")
+  if members[index].content is :value(written) and values.is_number(written) {
+    written
+  } else {
+    none
+  }
+}
+
+// Each band in force has a threshold, whose exact amount is above that of the band before it.
 pub spec fn rises(rows: [Node]) -> Bool {
-  thresholds = rows.filter(row => is_band(row)).map(row => threshold_of(row))
-  (every threshold in thresholds { threshold is not none }) and every index in 1..thresholds.size {
+  thresholds = rows.filter(row => is_band(row)).map(row => threshold(row))
+  (every found in thresholds { found is not none }) and every index in 1..thresholds.size {
     thresholds[index - 1] is some(lower)
       and thresholds[index] is some(upper)
-      and values.compare(lower, upper) == -1
+      and values.is_below(lower, upper)
   }
 }
 
@@ -129,16 +140,16 @@ fn find_fault(rows: [Node]) -> Fault? {
   var previous: Band? = none
   live = rows.filter(row => row.content is not :repealed and not row.holds_nothing())
   for index, row in live {
-    invariant previous?.threshold == if index == 0 { none } else { threshold_of(live[index - 1]) }
-    invariant every done in 0..index { threshold_of(live[done]) is not none }
+    invariant previous?.threshold == if index == 0 { none } else { threshold(live[index - 1]) }
+    invariant every done in 0..index { threshold(live[done]) is not none }
     invariant every done in 1..index {
-      threshold_of(live[done - 1]) is some(low)
-        and threshold_of(live[done]) is some(high)
-        and values.compare(low, high) == -1
+      threshold(live[done - 1]) is some(low)
+        and threshold(live[done]) is some(high)
+        and values.is_below(low, high)
     }
 
-    threshold = threshold_of(row) else return :no_threshold(row.name)
-    band = Band { name: row.name, threshold }
+    found = threshold_of(row) else return :no_threshold(row.name)
+    band = Band { name: row.name, threshold: found }
     if previous is some(lower) and values.compare(lower.threshold, band.threshold) != -1 {
       return :not_above(band, lower)
     }
@@ -151,6 +162,8 @@ fn find_fault(rows: [Node]) -> Fault? {
 
 // Returns none unless the row has a threshold that's a number.
 pub fn threshold_of(row: Node) -> Text? {
+  claim result == threshold(row)
+
   :section(_, members) = row.content else return none
   :value(written) =
     (try members.first_where(member => member.name == "threshold")).content else return none
