@@ -2,6 +2,7 @@
 import ./bands
 import ./dates { AsOf, Dates, Day, day_text }
 import ./history
+import ./paths
 import ./render
 import ./splice { Insertion, Spot }
 import ./syntax
@@ -100,7 +101,7 @@ fn checked_value(role: Str, text: Str) -> Text {
 // last for its whole period, during which the section may be replaced.
 fn Amendment.days_to_place(self, parameters: [Parameter]) -> List<Day> {
   if not @dates.is_temporary() { return [@dates.effective] }
-  related = tree.all_dates(tree.narrowed(parameters, @path)) + [@dates]
+  related = tree.all_dates(paths.narrowed(parameters, @path)) + [@dates]
   related.flat_map(when => when.turning_days()).filter(day => @dates.covers(day)).sorted()
 }
 

@@ -1,4 +1,5 @@
 import ./helpers { day }
+import ./paths
 import ./syntax
 
 fn during_2020(source: Str) -> List<Text> {
@@ -23,7 +24,7 @@ test "a new name is cited by the section that brought it in" {
 
 test "a section is cited for what it drops, even if nothing else is left to list" {
   source = `s { a = 1 } s from 2020-06-01 enacted 2020-01-01 cite "A" ` + each(`{}`, `{ b = 2 }`)
-  part = tree.narrowed(syntax.parse(source), ["s", "a"])
+  part = paths.narrowed(syntax.parse(source), ["s", "a"])
   expect in_force(part, dates.first_day, dates.last_day, dates.last_day).map(change => "{change}")
     == [`2020-06-01 s.a: 1 -> none cite "A"`]
 }

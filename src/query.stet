@@ -1,6 +1,7 @@
 // What show, changes and revisions print.
 import ./changes { Change }
 import ./dates { AsOf, Day, day_text }
+import ./paths
 import ./render
 import ./tree { Parameter }
 import ./view
@@ -21,8 +22,8 @@ pub fn Query.known(self) -> Day {
 // An empty path asks about the whole tree. Returns none if nothing was known at `path`.
 pub fn Query.answer(self, parameters: [Parameter], path: [Text]) -> Text? {
   if path.is_empty() { return @text(parameters) }
-  if not tree.has_path(parameters, path, @known()) { return none }
-  @text(tree.narrowed(parameters, path))
+  if not paths.has_path(parameters, path, @known()) { return none }
+  @text(paths.narrowed(parameters, path))
 }
 
 fn Query.text(self, parameters: [Parameter]) -> Text {

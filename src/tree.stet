@@ -1,5 +1,5 @@
 // The parameters with all of their versions, and the choice of the version that's in force.
-import ./dates { AsOf, Dates, Day }
+import ./dates { AsOf, Dates }
 
 pub data Parameter { name: Text, versions: List<Version> }
 
@@ -71,41 +71,6 @@ pub fn in_force(versions: [Version], at: AsOf) -> Size? {
   }
 
   best
-}
-
-// Keeps just what's at `path`, with every version of the sections that lead to it.
-pub fn narrowed(parameters: [Parameter], path: [Text]) -> List<Parameter> {
-  [name, ..] = path else return copy parameters
-  found = parameters.first_where(parameter => parameter.name == name) else return []
-  versions = found.versions.map(version => {
-    :section(kind, members) = version.body else return version
-    version.with_body(:section(kind, narrowed(members, path[1..])))
-  })
-
-  [Parameter { name, versions }]
-}
-
-fn Version.with_body(self, take body: Body) -> Version {
-  Version { dates: @dates, citation: @citation, body, span: @span }
-}
-
-// Whether a value or a repeal at or below `path` was enacted by `known`, with the sections around
-// it. A section doesn't count by itself, since those that an amendment adds have no dates.
-pub fn has_path(parameters: [Parameter], path: [Text], known: Day) -> Bool {
-  for parameter in parameters {
-    if path is [name, ..] and parameter.name != name { continue }
-    for version in parameter.versions {
-      if version.dates.enacted > known { continue }
-      is_found = match version.body {
-        :section(_, members) => has_path(members, path[min(1, path.size)..], known)
-        else => path.size <= 1
-      }
-
-      if is_found { return true }
-    }
-  }
-
-  false
 }
 
 pub spec fn has_dates(parameters: [Parameter], when: Dates) -> Bool {
