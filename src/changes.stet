@@ -1,7 +1,9 @@
 // Lists how values change between two dates, along either timeline.
-import ./dates { AsOf, Day, day_text }
+import ./dates { AsOf, Dates, Day, day_text }
 import ./tree { Parameter }
-import ./view { Node }
+import ./view { Node, seen }
+
+part proofs/changes
 
 pub data Change { day: Day, path: Text, before: Text?, after: Text?, citation: Text? }
 
@@ -12,36 +14,97 @@ Change is Shown {
   }
 }
 
+// One of a view's two days moves, and the other is fixed.
+pub type Timeline = in_force(known: Day) | knowledge(day: Day)
+
+pub fn Timeline.view_on(self, step: Day) -> AsOf {
+  match self {
+    :in_force(known) => AsOf { day: step, known }
+    :knowledge(day) => AsOf { day, known: step }
+  }
+}
+
+// Compares every day after `start` and up to `end` with the day before.
+pub spec fn day_by_day(
+  parameters: [Parameter],
+  start: Day,
+  end: Day,
+  timeline: Timeline,
+) -> [Change] {
+  decreases end - start
+
+  // No real list is that long, but one in a proof could be.
+  if end <= start or parameters.size > Size.max_items() { return [] }
+  earlier = day_by_day(parameters, start, end - 1, timeline)
+  before = seen(parameters, timeline.view_on(end - 1))
+  after = seen(parameters, timeline.view_on(end))
+  if before == after { earlier } else { earlier + differences(end, before, after) }
+}
+
 // What changes in force after `start` and up to `end`, as it was known on one day.
 pub fn in_force(parameters: [Parameter], start: Day, end: Day, known: Day) -> List<Change> {
-  enacted = tree.all_dates(parameters).filter(when => when.enacted <= known)
-  along(parameters, start, end, enacted.flat_map(when => when.turning_days()), day => AsOf {
-    day,
-    known,
-  })
+  along(parameters, start, end, :in_force(known))
 }
 
 // How the enactments after `start` and up to `end` revised the law for one day.
 pub fn revisions(parameters: [Parameter], start: Day, end: Day, day: Day) -> List<Change> {
-  covering = tree.all_dates(parameters).filter(when => when.covers(day))
-  along(parameters, start, end, covering.map(when => when.enacted), known => AsOf { day, known })
+  along(parameters, start, end, :knowledge(day))
 }
 
-// Compares the view at each of `steps` with the one before it.
-fn along(
-  parameters: [Parameter],
-  start: Day,
-  end: Day,
-  steps: [Day],
-  view_at: fn(Day) -> AsOf,
-) -> List<Change> {
-  var changes = List<Change>(), before = view.resolve(parameters, view_at(start))
-  for day in Set.of(steps).keys().filter(step => start < step <= end).sorted() {
-    after = view.resolve(parameters, view_at(day))
-    Context { day, prefix: "", cause: none }.compare(before, after, edit changes)
+fn along(parameters: [Parameter], start: Day, end: Day, timeline: Timeline) -> List<Change> {
+  claim result == day_by_day(parameters, start, end, timeline)
+
+  days = timeline.steps(parameters, start, end)
+  var changes = List<Change>(), before = view.resolve(parameters, timeline.view_on(start))
+  spec var reached: Day = start
+  for index, day in days {
+    invariant reached == if index == 0 { start } else { days[index - 1] }
+    invariant before == seen(parameters, timeline.view_on(reached))
+    invariant changes == day_by_day(parameters, start, reached, timeline)
+
+    proof quiet_days_add_nothing(parameters, start, reached, day - 1, timeline)
+    after = view.resolve(parameters, timeline.view_on(day))
+    if before != after { changes.append(differences(day, before, after)) }
     before = after
+    spec reached = day
   }
 
+  proof quiet_days_add_nothing(parameters, start, reached, max(start, end), timeline)
+  changes
+}
+
+// The days after `start` and up to `end` on which the view may change, in order.
+fn Timeline.steps(self, parameters: [Parameter], start: Day, end: Day) -> List<Day> {
+  claim every day in result { start < day <= end }
+  claim every later in 0..result.size {
+    every earlier in 0..later { result[earlier] < result[later] }
+  }
+
+  claim every day: Day {
+    if start < day <= end and not result.has(day) { is_quiet(parameters, day, self) }
+  }
+
+  var days = Set<Day>()
+  history = tree.all_dates(parameters)
+  for index, when in history {
+    invariant every day: Day {
+      every done in history[..index] {
+        if turns(done, day, self) { days.has(day) }
+      }
+    }
+
+    match self {
+      :in_force(known) => if when.enacted <= known { days.extend(when.turning_days()) }
+      :knowledge(day) => if when.covers(day) { days.add(when.enacted) }
+    }
+  }
+
+  days.keys().filter(day => start < day <= end).sorted()
+}
+
+fn differences(day: Day, before: [Node], after: [Node]) -> List<Change> {
+  var changes = List<Change>()
+  Context { day, prefix: "", cause: none }.compare(before, after, edit changes)
   changes
 }
 

@@ -89,3 +89,25 @@ proof fn others_decide(versions: [Version], index: Int, at: AsOf) {
   earlier = versions[..versions.size - 1]
   if index < earlier.size { others_decide(earlier, index, at) }
 }
+
+proof fn same_winner(versions: [Version], a: AsOf, b: AsOf) {
+  require every version in versions { version.dates.applies(a) == version.dates.applies(b) }
+  claim tree.winner(versions, a) == tree.winner(versions, b)
+
+  if versions.size > 0 { same_winner(versions[..versions.size - 1], a, b) }
+}
+
+// Two views in which the same versions apply are the same.
+pub proof fn same_view(parameters: [Parameter], a: AsOf, b: AsOf) {
+  require every when: Dates {
+    if tree.has_dates(parameters, when) { when.applies(a) == when.applies(b) }
+  }
+
+  claim seen(parameters, a) == seen(parameters, b)
+
+  last = parameters.last() else return
+  same_view(parameters[..parameters.size - 1], a, b)
+  same_winner(last.versions, a, b)
+  index = tree.winner(last.versions, a) else return
+  if last.versions[index].body is :section(_, members) { same_view(members, a, b) }
+}

@@ -15,27 +15,6 @@ spec fn winner_is_sound(parameter: Parameter, at: AsOf) -> Bool {
   is_sound(parameter.versions[index], at)
 }
 
-proof fn same_winner(versions: [Version], a: AsOf, b: AsOf) {
-  require every version in versions { version.dates.applies(a) == version.dates.applies(b) }
-  claim tree.winner(versions, a) == tree.winner(versions, b)
-
-  if versions.size > 0 { same_winner(versions[..versions.size - 1], a, b) }
-}
-
-proof fn same_view(parameters: [Parameter], a: AsOf, b: AsOf) {
-  require every when: Dates {
-    if tree.has_dates(parameters, when) { when.applies(a) == when.applies(b) }
-  }
-
-  claim view.seen(parameters, a) == view.seen(parameters, b)
-
-  last = parameters.last() else return
-  same_view(parameters[..parameters.size - 1], a, b)
-  same_winner(last.versions, a, b)
-  index = tree.winner(last.versions, a) else return
-  if last.versions[index].body is :section(_, members) { same_view(members, a, b) }
-}
-
 proof fn one_view_stands_in(
   members: [Parameter],
   scopes: [Scope],
@@ -47,7 +26,7 @@ proof fn one_view_stands_in(
   claim is_open(scopes, a) == is_open(scopes, b)
   claim view.seen(members, a) == view.seen(members, b)
 
-  same_view(members, a, b)
+  view.same_view(members, a, b)
   prove every scope in scopes {
     tree.winner(scope.section.versions, a) == tree.winner(scope.section.versions, b)
   }

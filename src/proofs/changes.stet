@@ -1,0 +1,37 @@
+// Why the days that `along` skips have no changes.
+part of changes
+
+// Whether a version applies on just one of `day` and the day before.
+spec fn turns(when: Dates, day: Day, timeline: Timeline) -> Bool {
+  day > dates.first_day
+    and when.applies(timeline.view_on(day - 1)) != when.applies(timeline.view_on(day))
+}
+
+spec fn is_quiet(parameters: [Parameter], day: Day, timeline: Timeline) -> Bool {
+  every when: Dates {
+    if tree.has_dates(parameters, when) { not turns(when, day, timeline) }
+  }
+}
+
+proof fn quiet_days_add_nothing(
+  parameters: [Parameter],
+  start: Day,
+  reached: Day,
+  end: Day,
+  timeline: Timeline,
+) {
+  require start <= reached <= end
+  require every day: Day {
+    if reached < day <= end { is_quiet(parameters, day, timeline) }
+  }
+
+  decreases end - reached
+  claim seen(parameters, timeline.view_on(end)) == seen(parameters, timeline.view_on(reached))
+  claim day_by_day(parameters, start, end, timeline)
+    == day_by_day(parameters, start, reached, timeline)
+
+  if end == reached { return }
+  quiet_days_add_nothing(parameters, start, reached, end - 1, timeline)
+  prove is_quiet(parameters, end, timeline)
+  view.same_view(parameters, timeline.view_on(end - 1), timeline.view_on(end))
+}
