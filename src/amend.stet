@@ -34,6 +34,13 @@ pub fn amend(source: Str, amendment: Amendment) -> Text {
       }
   }
 
+  // Nor does it change a view before it starts or after it expires, or any other path in any view.
+  claim if succeeds {
+    syntax.parse(source) returns original
+      and syntax.parse(result) returns updated
+      and history.keeps_the_rest(original, updated, amendment.path, amendment.dates)
+  }
+
   claim if succeeds {
     syntax.parse(result) returns updated
       and every at: AsOf { bands.all_tables_rise(view.seen(updated, at)) }
@@ -46,8 +53,8 @@ pub fn amend(source: Str, amendment: Amendment) -> Text {
 
   amended = splice.apply(source, plan(source, before, amendment))
   after = read_back(amended)
-  if not history.agree_before(before, after, amendment.dates.enacted) {
-    panic("an amendment only adds versions that have its enactment date")
+  if not history.only_differ_at(before, after, amendment.path, amendment.dates) {
+    panic("an amendment only adds versions that have its path and its dates")
   }
 
   bands.check(after) catch e { fail Refusal { reason: "{e}" } }

@@ -1,38 +1,64 @@
-// What a file says was known before some day. Files that agree on that give the same earlier views.
-import ./dates { AsOf, Day }
-import ./tree { Body, Parameter, Span, Version, winner }
-import ./view { seen, seen_parameter, seen_version }
+// Checks that an amendment left all the rest of the tree as it was.
+import ./dates { AsOf, Dates, Day }
+import ./paths { is_known, is_known_inside, part_at, part_inside }
+import ./tree { Body, Parameter, Version, is_candidate, winner }
+import ./view { seen, seen_parameter }
 
 part proofs/history
 
-// Whether the two trees hold the same versions, out of those enacted before `day`.
-pub fn agree_before(a: [Parameter], b: [Parameter], day: Day) -> Bool {
-  claim if result {
-    every at: AsOf {
-      if at.known < day { seen(a, at) == seen(b, at) }
-    }
-  }
-
-  // In an earlier view, each tree looks just like its own past.
-  prove every at: AsOf {
-    if at.known < day {
-      seen(past(a, day), at) == seen(a, at) and seen(past(b, day), at) == seen(b, at)
-    }
-  } by {
-    past_looks_the_same(a, day, at)
-    past_looks_the_same(b, day, at)
-  }
-
-  known_before(a, day) == known_before(b, day)
+// Whether neither path leads to or through the other.
+pub spec fn are_apart(a: [Text], b: [Text]) -> Bool {
+  a.size > 0 and b.size > 0 and (a[0] != b[0] or are_apart(a[1..], b[1..]))
 }
 
-// Leaves out later enactments, the sections that only they fill, and positions in the source.
-fn known_before(parameters: [Parameter], day: Day) -> List<Parameter> {
-  claim result == past(parameters, day)
+// What an amendment at `path`, with the dates `added`, mustn't change.
+pub spec fn keeps_the_rest(
+  before: [Parameter],
+  after: [Parameter],
+  path: [Text],
+  added: Dates,
+) -> Bool {
+  other_views = every at: AsOf {
+    if not is_candidate(added, at) { seen(after, at) == seen(before, at) }
+  }
+
+  other_paths = every at: AsOf {
+    every other: List<Text> {
+      if are_apart(path, other) {
+        part_at(seen(after, at), other) == part_at(seen(before, at), other)
+      }
+    }
+  }
+
+  earlier_names = every known: Day {
+    every other: List<Text> {
+      if known < added.enacted {
+        is_known(after, other, known) == is_known(before, other, known)
+      }
+    }
+  }
+
+  other_views and other_paths and earlier_names
+}
+
+// Whether the trees only differ in the versions at `path` that have the dates `added`.
+pub fn only_differ_at(before: [Parameter], after: [Parameter], path: [Text], added: Dates) -> Bool {
+  claim if result { keeps_the_rest(before, after, path, added) }
+
+  proof undoing_keeps_the_rest(before, path, added)
+  proof undoing_keeps_the_rest(after, path, added)
+  undo(before, path, added) == undo(after, path, added)
+}
+
+// Leaves out those versions, the bare sections that are then empty, and positions in the source.
+// `path` is empty in the sections that it doesn't go through.
+fn undo(parameters: [Parameter], path: [Text], added: Dates) -> List<Parameter> {
+  claim result == undone(parameters, path, added)
 
   var kept = List<Parameter>()
   for parameter in parameters {
-    versions = versions_before(parameter.versions, day)
+    own_path = if path is [name, ..] and parameter.name == name { path } else { path[..0] }
+    versions = undo_versions(parameter.versions, own_path, added)
     if versions.any(version => has_content(version)) {
       kept.push(Parameter { name: parameter.name, versions })
     }
@@ -41,14 +67,14 @@ fn known_before(parameters: [Parameter], day: Day) -> List<Parameter> {
   kept
 }
 
-fn versions_before(versions: [Version], day: Day) -> List<Version> {
-  claim result == past_versions(versions, day)
+fn undo_versions(versions: [Version], path: [Text], added: Dates) -> List<Version> {
+  claim result == undone_versions(versions, path, added)
 
   var kept = List<Version>()
   for version in versions {
-    if version.dates.enacted >= day { continue }
+    if path.size == 1 and version.dates == added { continue }
     body: Body = match version.body {
-      :section(kind, members) => :section(kind, known_before(members, day))
+      :section(kind, members) => :section(kind, undo(members, path[min(1, path.size)..], added))
       else => version.body
     }
 
@@ -59,7 +85,6 @@ fn versions_before(versions: [Version], day: Day) -> List<Version> {
 }
 
 fn has_content(version: Version) -> Bool {
-  not (version.body is :section(_, members)
-    and members.size == 0
-    and tree.is_bare(version.dates, version.citation))
+  is_empty = version.body is :section(_, members) and members.size == 0
+  not (is_empty and tree.is_bare(version.dates, version.citation))
 }

@@ -1,17 +1,24 @@
-import ./helpers
+import ./helpers { permanent }
 import ./syntax
 
-fn agree(a: Str, b: Str) -> Bool {
-  agree_before(syntax.parse(a), syntax.parse(b), helpers.day("2020-06-01"))
+const added = "from 2019-01-01 enacted 2020-06-01"
+
+fn only_amends(a: Str, b: Str, path: Str) -> Bool {
+  only_differ_at(
+    syntax.parse(a),
+    syntax.parse(b),
+    syntax.split_path(path),
+    permanent("2019-01-01", "2020-06-01"),
+  )
 }
 
-test "later enactments, their new sections and the layout make no difference" {
-  later = "from 2019-01-01 enacted 2020-06-01"
-  expect agree(`s { a = 1 }`, "# Moved.\ns \{ a = 1; a = 2 {later}; t \{ b = 3 {later} } }")
+test "the amendment, its new sections and the layout make no difference" {
+  expect only_amends(`s { a = 1 }`, "# Moved.\ns \{ a = 1; a = 2 {added} }", "s.a")
+  expect only_amends(`s { a = 1 }`, "s \{ a = 1; t \{ b = 3 {added} } }", "s.t.b")
 }
 
-test "any change to what was known earlier is noticed" {
-  expect not agree(
+test "any other change is noticed" {
+  expect not only_amends(
     `s { a = 1 }`,
     each(
       `s { a = 1.0 }`,
@@ -19,6 +26,10 @@ test "any change to what was known earlier is noticed" {
       `s { b = 1 }`,
       `s {}`,
       `s { a = 1; a = 2 from 2030-01-01 enacted 2020-05-31 }`,
+      `s { a = 1; a = 2 from 2019-01-01 enacted 2020-06-02 }`,
+      `s { a = 1; b = 2 from 2019-01-01 enacted 2020-06-01 }`,
+      `s { a = 1 } a = 2 from 2019-01-01 enacted 2020-06-01`,
     ),
+    "s.a",
   )
 }

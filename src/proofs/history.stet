@@ -1,13 +1,13 @@
-// Why leaving out later enactments changes no earlier view.
+// Why undoing an amendment changes nothing outside its dates and its path.
 part of history
 
-// What `known_before` returns.
-spec fn past(parameters: [Parameter], day: Day) -> [Parameter] {
+// What `undo` returns.
+spec fn undone(parameters: [Parameter], path: [Text], added: Dates) -> [Parameter] {
   claim result.size <= parameters.size
 
   last = parameters.last() else return []
-  earlier = past(parameters[..parameters.size - 1], day)
-  versions = past_versions(last.versions, day)
+  earlier = undone(parameters[..parameters.size - 1], path, added)
+  versions = undone_versions(last.versions, path_for(last, path), added)
   if versions.any(version => has_content(version)) {
     earlier + [Parameter { name: last.name, versions }]
   } else {
@@ -15,58 +15,188 @@ spec fn past(parameters: [Parameter], day: Day) -> [Parameter] {
   }
 }
 
-spec fn past_versions(versions: [Version], day: Day) -> [Version] {
+spec fn path_for(parameter: Parameter, path: [Text]) -> [Text] {
+  if path.size > 0 and parameter.name == path[0] { path } else { [] }
+}
+
+spec fn undone_versions(versions: [Version], path: [Text], added: Dates) -> [Version] {
   claim result.size <= versions.size
 
   last = versions.last() else return []
-  earlier = past_versions(versions[..versions.size - 1], day)
-  if last.dates.enacted < day { earlier + [past_version(last, day)] } else { earlier }
+  earlier = undone_versions(versions[..versions.size - 1], path, added)
+  if path.size == 1 and last.dates == added { return earlier }
+  earlier + [undone_version(last, path[min(1, path.size)..], added)]
 }
 
-spec fn past_version(version: Version, day: Day) -> Version {
+spec fn undone_version(version: Version, inner: [Text], added: Dates) -> Version {
   body: Body = match version.body {
-    :section(kind, members) => :section(kind, past(members, day))
+    :section(kind, members) => :section(kind, undone(members, inner, added))
     else => version.body
   }
 
   Version { dates: version.dates, citation: version.citation, body }
 }
 
-proof fn past_looks_the_same(parameters: [Parameter], day: Day, at: AsOf) {
-  require at.known < day
-  claim seen(past(parameters, day), at) == seen(parameters, at)
+spec fn undone_parameter(parameter: Parameter, path: [Text], added: Dates) -> Parameter {
+  Parameter { name: parameter.name, versions: undone_versions(parameter.versions, path, added) }
+}
+
+proof fn undoing_keeps_the_rest(parameters: [Parameter], path: [Text], added: Dates) {
+  claim keeps_the_rest(parameters, undone(parameters, path, added), path, added)
+
+  rest = undone(parameters, path, added)
+  prove every at: AsOf {
+    if not is_candidate(added, at) { seen(rest, at) == seen(parameters, at) }
+  } by {
+    keeps_view(parameters, path, added, at)
+  }
+
+  prove every at: AsOf {
+    every other: List<Text> {
+      if are_apart(path, other) {
+        part_at(seen(rest, at), other) == part_at(seen(parameters, at), other)
+      }
+    }
+  } by {
+    keeps_part(parameters, path, added, at, other)
+  }
+
+  prove every known: Day {
+    every other: List<Text> {
+      if known < added.enacted {
+        is_known(rest, other, known) == is_known(parameters, other, known)
+      }
+    }
+  } by {
+    keeps_names(parameters, path, added, other, known)
+  }
+}
+
+proof fn keeps_winner(versions: [Version], path: [Text], added: Dates, at: AsOf) {
+  require path.size != 1 or not is_candidate(added, at)
+  claim match winner(versions, at) {
+    none => winner(undone_versions(versions, path, added), at) is none
+    some(index) => winner(undone_versions(versions, path, added), at) is some(kept)
+      and undone_versions(versions, path, added)[kept]
+        == undone_version(versions[index], path[min(1, path.size)..], added)
+  }
+
+  if versions.size > 0 { keeps_winner(versions[..versions.size - 1], path, added, at) }
+}
+
+proof fn keeps_view(parameters: [Parameter], path: [Text], added: Dates, at: AsOf) {
+  require path.size == 0 or not is_candidate(added, at)
+  claim seen(undone(parameters, path, added), at) == seen(parameters, at)
 
   last = parameters.last() else return
-  past_looks_the_same(parameters[..parameters.size - 1], day, at)
-  past_parameter_looks_the_same(last, day, at)
+  keeps_view(parameters[..parameters.size - 1], path, added, at)
+  keeps_node(last, path_for(last, path), added, at)
+  unseen_without_content(undone_parameter(last, path_for(last, path), added), at)
 }
 
-proof fn past_parameter_looks_the_same(parameter: Parameter, day: Day, at: AsOf) {
-  require at.known < day
-  claim seen_parameter(
-    Parameter { name: parameter.name, versions: past_versions(parameter.versions, day) },
-    at,
-  ) == seen_parameter(parameter, at)
-  claim if seen_parameter(parameter, at) is not none {
-    past_versions(parameter.versions, day).any(version => has_content(version))
-  }
+proof fn keeps_node(parameter: Parameter, path: [Text], added: Dates, at: AsOf) {
+  require path.size == 0 or not is_candidate(added, at)
+  claim seen_parameter(undone_parameter(parameter, path, added), at)
+    == seen_parameter(parameter, at)
 
-  past_has_the_same_winner(parameter.versions, day, at)
+  keeps_winner(parameter.versions, path, added, at)
   if winner(parameter.versions, at) is some(index)
       and parameter.versions[index].body is :section(_, members) {
-    past_looks_the_same(members, day, at)
+    keeps_view(members, path[min(1, path.size)..], added, at)
   }
 }
 
-proof fn past_has_the_same_winner(versions: [Version], day: Day, at: AsOf) {
-  require at.known < day
-  claim match winner(versions, at) {
-    none => winner(past_versions(versions, day), at) is none
-    some(index) => winner(past_versions(versions, day), at) is some(kept)
-      and past_versions(versions, day)[kept] == past_version(versions[index], day)
-  }
+proof fn unseen_without_content(parameter: Parameter, at: AsOf) {
+  claim seen_parameter(parameter, at) is none
+    or parameter.versions.any(version => has_content(version))
+}
 
-  if versions.size > 0 {
-    past_has_the_same_winner(versions[..versions.size - 1], day, at)
+spec fn seen_inside(parameter: Parameter, at: AsOf, inner: [Text]) -> view.Node? {
+  part_inside(try seen_parameter(parameter, at), inner)
+}
+
+proof fn part_of_one_more(earlier: [Parameter], last: Parameter, at: AsOf, path: [Text]) {
+  require path.size > 0
+  claim part_at(seen(earlier + [last], at), path)
+    == if last.name == path[0] and seen_inside(last, at, path[1..]) is some(node) {
+      part_at(seen(earlier, at), path) + [node]
+    } else {
+      part_at(seen(earlier, at), path)
+    }
+}
+
+proof fn keeps_part(parameters: [Parameter], path: [Text], added: Dates, at: AsOf, other: [Text]) {
+  require are_apart(path, other)
+  claim part_at(seen(undone(parameters, path, added), at), other)
+    == part_at(seen(parameters, at), other)
+
+  last = parameters.last() else return
+  earlier = parameters[..parameters.size - 1]
+  kept = undone_parameter(last, path_for(last, path), added)
+  keeps_part(earlier, path, added, at, other)
+  unseen_without_content(kept, at)
+  part_of_one_more(earlier, last, at, other)
+  part_of_one_more(undone(earlier, path, added), kept, at, other)
+  if last.name != other[0] { return }
+  if last.name == path[0] {
+    keeps_part_inside(last, path, added, at, other[1..])
+  } else {
+    keeps_node(last, [], added, at)
+  }
+}
+
+proof fn keeps_part_inside(
+  parameter: Parameter,
+  path: [Text],
+  added: Dates,
+  at: AsOf,
+  inner: [Text],
+) {
+  require path.size > 1, are_apart(path[1..], inner)
+  claim seen_inside(undone_parameter(parameter, path, added), at, inner)
+    == seen_inside(parameter, at, inner)
+
+  keeps_winner(parameter.versions, path, added, at)
+  if winner(parameter.versions, at) is some(index)
+      and parameter.versions[index].body is :section(_, members) {
+    keeps_part(members, path[1..], added, at, inner)
+  }
+}
+
+spec fn any_known(versions: [Version], inner: [Text], known: Day) -> Bool {
+  any version in versions { is_known_inside(version, inner, known) }
+}
+
+proof fn keeps_names(
+  parameters: [Parameter],
+  path: [Text],
+  added: Dates,
+  other: [Text],
+  known: Day,
+) {
+  require known < added.enacted
+  claim is_known(undone(parameters, path, added), other, known)
+    == is_known(parameters, other, known)
+
+  last = parameters.last() else return
+  keeps_names(parameters[..parameters.size - 1], path, added, other, known)
+  keeps_names_inside(last.versions, path_for(last, path), added, other[min(1, other.size)..], known)
+}
+
+proof fn keeps_names_inside(
+  versions: [Version],
+  path: [Text],
+  added: Dates,
+  inner: [Text],
+  known: Day,
+) {
+  require known < added.enacted
+  claim any_known(undone_versions(versions, path, added), inner, known)
+    == any_known(versions, inner, known)
+
+  last = versions.last() else return
+  keeps_names_inside(versions[..versions.size - 1], path, added, inner, known)
+  if last.body is :section(_, members) {
+    keeps_names(members, path[min(1, path.size)..], added, inner, known)
   }
 }
