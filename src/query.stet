@@ -1,10 +1,16 @@
 // What show, changes and revisions print.
-import ./changes { Change }
+import ./amend { Amendment }
+import ./bands
+import ./changes { Change, Timeline }
 import ./dates { AsOf, Day, day_text }
+import ./history
 import ./paths
 import ./render
+import ./syntax
 import ./tree { Parameter }
 import ./view
+
+part proofs/query
 
 pub type Query =
   | show(AsOf)
@@ -39,3 +45,29 @@ fn heading(at: AsOf) -> Text {
 }
 
 fn lines(listed: [Change]) -> Text { listed.map(change => "{change}\n").join("") }
+
+// An amendment changes no answer for an earlier day of knowledge, and no refusal either: both texts
+// can be read and pass the check, and the same paths are unknown.
+pub proof fn earlier_answers_stay(
+  source: Str,
+  amendment: Amendment,
+  query: Query,
+  path: List<Text>,
+) {
+  require query.known() < amendment.dates.enacted
+  claim if amend.amend(source, amendment) returns amended {
+    syntax.parse(source) returns before
+      and syntax.parse(amended) returns after
+      and bands.check(before) returns _
+      and bands.check(after) returns _
+      and if query.answer(before, path) returns first and query.answer(after, path) returns second {
+        first == second
+      }
+  }
+
+  if amend.amend(source, amendment) returns amended
+      and syntax.parse(source) returns before
+      and syntax.parse(amended) returns after {
+    same_answer(before, after, query, path)
+  }
+}
