@@ -1,6 +1,7 @@
 // Adds an amendment to the source of a parameter file.
 import ./bands
 import ./dates { AsOf, Dates, Day, day_text }
+import ./effect
 import ./history
 import ./paths
 import ./render
@@ -41,6 +42,15 @@ pub fn amend(source: Str, amendment: Amendment) -> Text {
       and history.keeps_the_rest(original, updated, amendment.path, amendment.dates)
   }
 
+  // It shows as it was given, in every view that its dates cover, unless something may hide it.
+  claim if succeeds {
+    syntax.parse(result) returns updated and amendment.version() returns added and every at: AsOf {
+      if tree.is_candidate(amendment.dates, at) {
+        effect.takes_effect(updated, amendment.path, added, at)
+      }
+    }
+  }
+
   claim if succeeds {
     syntax.parse(result) returns updated
       and every at: AsOf { bands.all_tables_rise(view.seen(updated, at)) }
@@ -55,6 +65,10 @@ pub fn amend(source: Str, amendment: Amendment) -> Text {
   after = read_back(amended)
   if not history.only_differ_at(before, after, amendment.path, amendment.dates) {
     panic("an amendment only adds versions that have its path and its dates")
+  }
+
+  if not effect.is_placed(after, amendment.path, amendment.version()) {
+    panic("an amendment is written where it takes effect")
   }
 
   bands.check(after) catch e { fail Refusal { reason: "{e}" } }
@@ -94,13 +108,19 @@ fn Amendment.entry(self, depth: Size) -> Text {
 
 fn Amendment.version_text(self) -> Text {
   name = @path[@path.size - 1]
-  value = checked_value("the value", @value.replace("\r\n", "\n"))
-  citation = @citation.map(text => checked_value("the citation", values.quoted(text)))
+  value = checked_value("the value", @value.replace("\r\n", "\n")).written
+  citation = @citation.map(text => checked_value("the citation", values.quoted(text)).written)
   clauses = render.clauses(@dates, citation)
   if value[0] is '{' | '[' { "{name}{clauses} {value}" } else { "{name} = {value}{clauses}" }
 }
 
-fn checked_value(role: Str, text: Str) -> Text {
+// What the inserted text has to read back as.
+fn Amendment.version(self) -> Version {
+  body = checked_value("the value", @value).body
+  Version { dates: @dates, citation: @citation.map(text => values.quoted(text)), body }
+}
+
+fn checked_value(role: Str, text: Str) -> syntax.Value {
   syntax.one_value(text) catch e { fail Refusal { reason: "in {role}, {e.message}" } }
 }
 
@@ -108,8 +128,7 @@ fn checked_value(role: Str, text: Str) -> Text {
 // last for its whole period, during which the section may be replaced.
 fn Amendment.days_to_place(self, parameters: [Parameter]) -> List<Day> {
   if not @dates.is_temporary() { return [@dates.effective] }
-  related = tree.all_dates(paths.narrowed(parameters, @path)) + [@dates]
-  related.flat_map(when => when.turning_days()).filter(day => @dates.covers(day)).sorted()
+  @dates.representative_days(tree.all_dates(paths.narrowed(parameters, @path)))
 }
 
 // One version of the section that `depth` names of the path lead to. The file itself has no span.

@@ -43,6 +43,39 @@ pub fn Dates.turning_days(self) -> List<Day> {
   }
 }
 
+pub spec fn cover_alike(history: [Dates], a: Day, b: Day) -> Bool {
+  every when in history { when.covers(a) == when.covers(b) }
+}
+
+// Returns a few days, in order, that stand for this whole period: whichever of `history` cover some
+// day of it, just the same ones cover one of these.
+pub fn Dates.representative_days(self, history: [Dates]) -> List<Day> {
+  claim every day: Day {
+    if @covers(day) {
+      any other in result { cover_alike(history, other, day) }
+    }
+  }
+
+  var days: List<Day> = [@effective]
+  for index, when in history {
+    invariant days.has(@effective)
+    invariant every done in history[..index] { has_turns(days, done, self) }
+
+    days.append(when.turning_days().filter(day => @covers(day)))
+  }
+
+  ordered = days.sorted()
+  prove every day: Day {
+    if @covers(day) {
+      any other in ordered { cover_alike(history, other, day) }
+    }
+  } by {
+    has_representative_day(history, ordered, self, day)
+  }
+
+  ordered
+}
+
 pub spec fn alike(history: [Dates], a: AsOf, b: AsOf) -> Bool {
   every when in history { when.applies(a) == when.applies(b) }
 }

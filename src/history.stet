@@ -50,6 +50,32 @@ pub fn only_differ_at(before: [Parameter], after: [Parameter], path: [Text], add
   undo(before, path, added) == undo(after, path, added)
 }
 
+// Whether two versions only differ in their layout.
+pub fn is_same_version(a: Version, b: Version) -> Bool {
+  claim if result {
+    every at: AsOf {
+      every name: Text {
+        view.seen_version(name, a, at) == view.seen_version(name, b, at)
+      }
+    }
+  }
+
+  if a.dates != b.dates or a.citation != b.citation { return false }
+  if a.body is :section(kind, members) and b.body is :section(other_kind, others) {
+    prove every at: AsOf {
+      seen(undone(members, [], a.dates), at) == seen(members, at)
+        and seen(undone(others, [], a.dates), at) == seen(others, at)
+    } by {
+      keeps_view(members, [], a.dates, at)
+      keeps_view(others, [], a.dates, at)
+    }
+
+    return kind == other_kind and undo(members, [], a.dates) == undo(others, [], a.dates)
+  }
+
+  a.body == b.body
+}
+
 // Leaves out those versions, the bare sections that are then empty, and positions in the source.
 // `path` is empty in the sections that it doesn't go through.
 fn undo(parameters: [Parameter], path: [Text], added: Dates) -> List<Parameter> {

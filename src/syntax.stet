@@ -28,15 +28,18 @@ pub fn parse(source: Str) -> List<Parameter> {
   parse_parameters(edit input, none) catch TooDeep(_) { fail input.error(too_deep) }
 }
 
-// Returns the one value or section in `text`, without any spaces or comments around it.
-pub fn one_value(text: Str) -> Text {
+// `written` has no spaces or comments around it.
+pub data Value { written: Text, body: Body }
+
+// Reads the one value or section in `text`.
+pub fn one_value(text: Str) -> Value {
   var input = scan.new(text, scan.Comments { line: "#" })
   _ = input.skip_to_token()
   start = input.offset()
-  _ = parse_body(edit input) catch TooDeep(_) { fail input.error(too_deep) }
-  value = input.text_since(start)
+  body = parse_body(edit input) catch TooDeep(_) { fail input.error(too_deep) }
+  written = input.text_since(start)
   input.expect_end()
-  value
+  Value { written, body }
 }
 
 pub fn split_path(dotted: Str) -> List<Text> { dotted.split('.').map(name => Text(name)) }

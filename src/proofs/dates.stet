@@ -1,4 +1,4 @@
-// Why `representative_views` misses nothing.
+// Why `representative_views` and `representative_days` miss nothing.
 part of dates
 
 spec fn turns_on(when: Dates, day: Int) -> Bool {
@@ -70,4 +70,20 @@ proof fn has_representative(history: [Dates], distinct: Set<Dates>, views: Set<A
   other =
     history.first_where(when => when.enacted <= latest.enacted and turns_on(when, day)) else undated
   prove has_pair(views, latest, other)
+}
+
+spec fn has_turns(days: [Day], when: Dates, period: Dates) -> Bool {
+  every day: Day {
+    if turns_on(when, day) and period.covers(day) { days.has(day) }
+  }
+}
+
+proof fn has_representative_day(history: [Dates], days: [Day], period: Dates, day: Day) {
+  require days.has(period.effective), every when in history { has_turns(days, when, period) }
+  require period.covers(day)
+  claim any other in days { cover_alike(history, other, day) }
+
+  turn: Day = max(latest_turn(history, AsOf { day, known: last_day }), period.effective)
+  prove days.has(turn)
+  prove cover_alike(history, turn, day)
 }
