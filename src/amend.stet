@@ -26,6 +26,8 @@ pub data Refusal { reason: Text }
 
 // Returns the amended source. It's read back and checked, so no amendment can spoil a file.
 pub fn amend(source: Str, amendment: Amendment) -> Text {
+  claim if succeeds { splice.only_adds(source, result) }
+
   // Whoever asks what was known before the enactment gets the same tree from either text.
   claim if succeeds {
     syntax.parse(source) returns original

@@ -2,6 +2,8 @@
 // alone.
 import ./tree { Span }
 
+part proofs/splice
+
 pub type Spot = after(Span) | before(Span) | empty_section(Span) | empty_file
 
 pub data Insertion { offset: Size, text: Text }
@@ -30,15 +32,29 @@ pub fn lay_out(source: Str, spot: Spot, entry: Str) -> Insertion {
   Insertion { offset, text: if has_crlf { text.replace("\n", "\r\n") } else { text } }
 }
 
+// Whether `longer` has every byte of `source`, in order.
+pub spec fn only_adds(source: [u8], longer: [u8]) -> Bool {
+  wanted = source.last() else return true
+  last = longer.last() else return false
+  rest = longer[..longer.size - 1]
+  only_adds(source, rest) or (last == wanted and only_adds(source[..source.size - 1], rest))
+}
+
 // Each offset is one in `source`, before anything is inserted.
 pub fn apply(source: Str, insertions: [Insertion]) -> Text {
+  claim only_adds(source, result)
+
   var output = "", copied: Size = 0
   for insertion in insertions.sorted_by(each => each.offset) {
+    invariant copied <= source.size and only_adds(source.bytes[..copied], output)
+
+    proof one_more_piece(source, copied, insertion.offset, output, insertion.text)
     output.add(source[copied..insertion.offset])
     output.add(insertion.text)
     copied = insertion.offset
   }
 
+  proof one_more_piece(source, copied, source.size, output, [])
   output + source[copied..]
 }
 
