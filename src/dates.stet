@@ -57,12 +57,7 @@ pub fn Dates.representative_days(self, history: [Dates]) -> List<Day> {
   }
 
   var days: List<Day> = [@effective]
-  for index, when in history {
-    invariant days.has(@effective)
-    invariant every done in history[..index] { has_turns(days, done, self) }
-
-    days.append(when.turning_days().filter(day => @covers(day)))
-  }
+  for when in history { days.append(when.turning_days().filter(day => @covers(day))) }
 
   ordered = days.sorted()
   prove every day: Day {

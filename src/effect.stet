@@ -46,6 +46,7 @@ pub fn is_placed(parameters: [Parameter], path: [Text], added: Version) -> Bool 
     if is_candidate(added.dates, at) { takes_effect(parameters, path, added, at) }
   } by {
     if days.first_where(day => dates.cover_alike(hosts, day, at.day)) is some(checked) {
+      // One of the days that were checked stands for this view's.
       prove have_same_hosts(parameters, path, added.dates, checked, at.day)
     }
   }
@@ -133,13 +134,7 @@ fn section_dates(parameters: [Parameter], path: [Text]) -> List<Dates> {
   var found = List<Dates>()
   [name, _, ..] = path else return found
   section = parameters.first_where(parameter => parameter.name == name) else return found
-  for index, version in section.versions {
-    invariant every when: Dates {
-      every done in section.versions[..index] {
-        if is_on_path_in(done, path[1..], when) { found.has(when) }
-      }
-    }
-
+  for version in section.versions {
     found.push(version.dates)
     if version.body is :section(_, members) { found.append(section_dates(members, path[1..])) }
   }

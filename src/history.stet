@@ -67,6 +67,8 @@ pub fn is_same_version(a: Version, b: Version) -> Bool {
         and seen(undone(others, [], a.dates), at) == seen(others, at)
     } by {
       keeps_view(members, [], a.dates, at)
+
+      // The same goes for the other side.
       keeps_view(others, [], a.dates, at)
     }
 

@@ -46,8 +46,6 @@ pub fn apply(source: Str, insertions: [Insertion]) -> Text {
 
   var output = "", copied: Size = 0
   for insertion in insertions.sorted_by(each => each.offset) {
-    invariant copied <= source.size and only_adds(source.bytes[..copied], output)
-
     proof one_more_piece(source, copied, insertion.offset, output, insertion.text)
     output.add(source[copied..insertion.offset])
     output.add(insertion.text)

@@ -63,7 +63,6 @@ fn scaled_digits(written: [u8], zeros: Size) -> List<u8> {
 
   var digits = written.filter(byte => byte.is_digit())
   for added in 0..zeros {
-    invariant all_digits(digits)
     invariant value_of_digits(digits, 10) == numerator(written).abs() * Int(10).power(added)
 
     digits.push('0')
@@ -80,8 +79,6 @@ fn compare_digits(a: [u8], b: [u8]) -> Int {
   for place in reverse 0..max(a.size, b.size) {
     invariant order == (without_last(a, place) - without_last(b, place)).sign()
 
-    proof one_more_digit(a, place)
-    proof one_more_digit(b, place)
     if order == 0 { order = (digit_at(a, place) - digit_at(b, place)).sign() }
   }
 

@@ -32,6 +32,5 @@ proof fn quiet_days_add_nothing(
 
   if end == reached { return }
   quiet_days_add_nothing(parameters, start, reached, end - 1, timeline)
-  prove is_quiet(parameters, end, timeline)
   view.same_view(parameters, timeline.view_on(end - 1), timeline.view_on(end))
 }

@@ -91,7 +91,6 @@ proof fn keeps_view(parameters: [Parameter], path: [Text], added: Dates, at: AsO
   last = parameters.last() else return
   keeps_view(parameters[..parameters.size - 1], path, added, at)
   keeps_node(last, path_for(last, path), added, at)
-  unseen_without_content(undone_parameter(last, path_for(last, path), added), at)
 }
 
 proof fn keeps_node(parameter: Parameter, path: [Text], added: Dates, at: AsOf) {

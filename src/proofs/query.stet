@@ -15,6 +15,7 @@ proof fn same_answer(a: [Parameter], b: [Parameter], query: Query, path: [Text])
   }
 
   if path.size == 0 {
+    // With no path, the text is that of the whole tree.
     same_text(a, b, query)
   } else if paths.narrowed(a, path) returns part_a and paths.narrowed(b, path) returns part_b {
     same_text(part_a, part_b, query)

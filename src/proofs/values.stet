@@ -1,4 +1,4 @@
-// Why the first digit that differs decides between two whole numbers.
+// Terms for the proof that the first digit that differs decides between two whole numbers.
 part of values
 
 spec fn all_digits(bytes: [u8]) -> Bool {
@@ -8,10 +8,4 @@ spec fn all_digits(bytes: [u8]) -> Bool {
 // The number that's left when the last `count` digits are dropped.
 spec fn without_last(digits: [u8], count: Int) -> Int {
   value_of_digits(digits[..max(digits.size - max(count, 0), 0)], 10)
-}
-
-proof fn one_more_digit(digits: [u8], place: Size) {
-  require all_digits(digits)
-  claim without_last(digits, place)
-    == without_last(digits, place + 1) * 10 + digit_at(digits, place)
 }
