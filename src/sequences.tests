@@ -91,17 +91,46 @@ fn Step.check_views(self, source: Str, amended: Str, is_alone_that_day: Bool) {
   }
 }
 
-// Calls `check` on each step that's accepted, with the source before and after it.
-fn for_each_accepted<E>(steps: [Step], check: fn(Step, Str, Str) fails E) {
+// Whether the steps before this one could be the cause of such a refusal.
+fn Step.may_be_refused(self, reason: Str, earlier: [Step]) -> Bool {
+  if reason.contains("isn't above") { return is_within(@target.path, "t") }
+  earlier.any(other => if other.target.path == @target.path {
+    reason.contains("same start and enactment")
+      and (other.start, other.enacted, other.extra_days is none)
+        == (@start, @enacted, @extra_days is none)
+  } else {
+    reason.contains("section on")
+      and other.target.value == "repealed"
+      and is_within(@target.path, other.target.path)
+      and other.enacted <= @enacted
+      and other.start <= @start + (@extra_days else 0)
+  })
+}
+
+// Calls `check` on each step that's accepted, with the source before and after it, and the steps
+// that were accepted earlier.
+fn for_each_accepted<E>(steps: [Step], check: fn(Step, Str, Str, [Step]) fails E) {
   var source: Text = first_source
+
+  // The dated version in `first_source`.
+  var earlier: List<Step> = [
+    Step {
+      target: :old_value,
+      amount: Number { whole: 1 },
+      start: 3,
+      extra_days: none,
+      enacted: 3,
+    },
+  ]
+
   for step in steps {
     amended = amend.amend(source, step.amendment()) catch Refusal(e) {
-      fair_reasons = ["isn't above", "same start and enactment", "section on"]
-      expect fair_reasons.any(reason => e.reason.contains(reason))
+      expect step.may_be_refused(e.reason, earlier)
       continue
     }
 
-    check(step, source, amended)
+    check(step, source, amended, earlier)
+    earlier.push(step)
     source = amended
   }
 }
@@ -109,11 +138,9 @@ fn for_each_accepted<E>(steps: [Step], check: fn(Step, Str, Str) fails E) {
 test "amendments only add text, and only change the views that their dates cover" (
   steps: List<Step>,
 ) {
-  var enactments = Set<Int>()
-  for_each_accepted(steps, (step, source, amended) => {
+  for_each_accepted(steps, (step, source, amended, earlier) => {
     expect keeps_every_byte(source, amended)
-    step.check_views(source, amended, not enactments.has(step.enacted))
-    enactments.add(step.enacted)
+    step.check_views(source, amended, earlier[1..].all(other => other.enacted != step.enacted))
   })
 }
 
@@ -148,18 +175,7 @@ fn Step.values(self) -> List<(Text, Text)> {
 test "an amendment shows as written unless it's overridden, and leaves all else alone" (
   steps: List<Step>,
 ) {
-  // The dated version in `first_source`.
-  var earlier: List<Step> = [
-    Step {
-      target: :old_value,
-      amount: Number { whole: 1 },
-      start: 3,
-      extra_days: none,
-      enacted: 3,
-    },
-  ]
-
-  for_each_accepted(steps, (step, source, amended) => {
+  for_each_accepted(steps, (step, source, amended, earlier) => {
     (before, after) = (syntax.parse(source), syntax.parse(amended))
     for on in 1..=8 {
       for known in 1..=6 {
@@ -173,13 +189,11 @@ test "an amendment shows as written unless it's overridden, and leaves all else 
           == Map.of_pairs(step.values())
       }
     }
-
-    earlier.push(step)
   })
 }
 
 test "a value that doesn't show on its first day gets a warning" (steps: List<Step>) {
-  for_each_accepted(steps, (step, _, amended) => {
+  for_each_accepted(steps, (step, _, amended, _) => {
     (after, amendment) = (syntax.parse(amended), step.amendment())
     shown = values_in(after, as_of(january(step.start)))
     expect step.values().all(((path, value)) => shown.get(path) == value)
@@ -202,7 +216,7 @@ test "no answer for an earlier day of knowledge changes, whatever its path" (
   steps: List<Step>,
   days_earlier: ExtraDays,
 ) {
-  for_each_accepted(steps, (step, source, amended) => {
+  for_each_accepted(steps, (step, source, amended, _) => {
     (before, after) = (syntax.parse(source), syntax.parse(amended))
     (on, known) = (day(january(step.start)), day(january(step.enacted)) - 1 - days_earlier)
     queries: List<Query> = [
