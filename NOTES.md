@@ -12,6 +12,8 @@ SPEC.md is silent on these. Each has the answer that the program gives today.
   with any amendments that are written inside the version that it replaces.
 - **May an amendment be recorded late,** with an enactment date before others in the file? Yes, so
   that old law can be entered in any order. It changes views from its enactment date on.
+- **Is a PATH that wasn't yet enacted on the day of knowledge an error?** Yes, like a mistyped one,
+  since rule 1 doesn't let the two be told apart. The other choice is an empty view for both.
 
 ## Rules that must always hold
 1. An amendment never changes what I see for a day of knowledge before its enactment: not the
@@ -24,6 +26,8 @@ SPEC.md is silent on these. Each has the answer that the program gives today.
 6. Amending only adds to my file. Every comment and old version stays, and an amendment that's
    refused or interrupted leaves the file as it was.
 7. The list of changes misses nothing, even a value that came and went between my two dates.
+8. An amendment that's accepted is in force for its dates, unless another version overrides it or
+   replaces its section. It changes nothing outside its path.
 
 ## Other rules
 Files

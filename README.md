@@ -73,17 +73,37 @@ A version of a section replaces all of that section. Each band in force needs a 
 that of the band before it. NOTES.md has the smaller rules.
 
 ## What's proved, and what isn't
-These are proved for any tree that has been read from a file:
+The proofs start from the tree that has been read from a file, and cover the calls that don't panic.
+
+**Proved**
 - The version that's chosen was enacted in time, has begun, hasn't expired, and isn't overridden
   under the rules above. One is chosen whenever there is one.
 - After a temporary version expires, its parameter looks as if that version had never been written.
-- If a tree passes the check, as every amended one has to, its thresholds strictly increase on every
-  day, as known on every day. Finding a band's threshold and comparing two decimals are only tested,
-  and so is that a good file passes.
+- A PATH gives just that part of the whole view. It's refused just when no value or repeal at or
+  below it had been enacted, with the sections around it, by the day of knowledge.
+- If a tree passes the check, as it has to before and after an amendment, its thresholds strictly
+  increase on every day, as known on every day. That's by their exact amounts, with any sign,
+  fraction or `%`. That a good file passes is only tested, and so is which words count as numbers.
+- `changes` and `revisions` list what comparing every day with the day before would. The comparison
+  of two days, with its citations, is only tested.
+- The amended text has every byte of the old one, in order.
 
-History is checked on every amendment: the new text is read back and compared with the old before
-it's saved. It's proved that if this check passes, no view from before the enactment has changed.
+**Checked on every amendment.** The new text is read back and checked before it's saved, and if that
+fails, the command panics and saves nothing. It's proved that if the checks pass:
+- `show`, `changes` and `revisions` give the same text as before for any day of knowledge before the
+  enactment, with any PATH, and refuse the same paths. Turning a refusal into a message and an exit
+  code is only tested.
+- No view changes for a day before the amendment starts or after it expires, and no path outside the
+  amended one changes in any view.
+- In every view that its dates cover, the amendment is in force with the value, dates and citation
+  that were given, unless a version of the same name overrides it, or a version of a section around
+  it hides it. Only a section that was enacted later can hide a temporary amendment. One that's
+  temporary or starts later can also hide a permanent one.
 
-The rest is tested: reading and printing, with decimals as written; the command line and picking out
-a path; the lists of changes, against a slow model; where an amendment goes, and that it only adds
-text; and that saving survives a crash, a power cut and a second run at the same time.
+**Only tested**
+- Reading and printing, with decimals as written, and the command line.
+- All that `show`, `changes` and `revisions` print, and the verdict on the bands, against slow models.
+  Their generated files have dates, repeals and citations at every depth, and decimals in every form.
+- That a valid amendment is accepted and passes the checks above, where its text goes, and its warnings.
+- That a refused amendment leaves the file alone, and that saving survives a crash, a power cut and
+  a second run at the same time.
