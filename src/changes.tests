@@ -29,6 +29,11 @@ test "a section is cited for what it drops, even if nothing else is left to list
     == [`2020-06-01 s.a: 1 -> none cite "A"`]
 }
 
+test "a value's own citation comes first, even if the old value had the same" {
+  source = `s { a = 1 cite "B" } s from 2020-06-01 enacted 2020-01-01 cite "A" { a = 2 cite "B" }`
+  expect during_2020(source) == [`2020-06-01 s.a: 1 -> 2 cite "B"`]
+}
+
 test "a repeal is cited for all that it removes" {
   expect during_2020(`s { a = 1 } s = repealed from 2020-06-01 enacted 2020-01-01 cite "R"`)
     == [`2020-06-01 s.a: 1 -> none cite "R"`]
