@@ -43,11 +43,15 @@ pub spec fn day_by_day(
 
 // What changes in force after `start` and up to `end`, as it was known on one day.
 pub fn in_force(parameters: [Parameter], start: Day, end: Day, known: Day) -> List<Change> {
+  claim result == day_by_day(parameters, start, end, :in_force(known))
+
   along(parameters, start, end, :in_force(known))
 }
 
 // How the enactments after `start` and up to `end` revised the law for one day.
 pub fn revisions(parameters: [Parameter], start: Day, end: Day, day: Day) -> List<Change> {
+  claim result == day_by_day(parameters, start, end, :knowledge(day))
+
   along(parameters, start, end, :knowledge(day))
 }
 

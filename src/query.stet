@@ -27,6 +27,15 @@ pub fn Query.known(self) -> Day {
 
 // An empty path asks about the whole tree. Returns none if nothing was known at `path`.
 pub fn Query.answer(self, parameters: [Parameter], path: [Text]) -> Text? {
+  claim (result is none) == (path.size > 0 and not paths.is_known(parameters, path, @known()))
+  claim if result is some(printed) {
+    if path.size == 0 {
+      printed == @text(parameters)
+    } else {
+      printed == @text(paths.narrowed(parameters, path))
+    }
+  }
+
   if path.is_empty() { return @text(parameters) }
   if not paths.has_path(parameters, path, @known()) { return none }
   @text(paths.narrowed(parameters, path))
