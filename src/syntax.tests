@@ -67,3 +67,8 @@ test "damaged input is read or refused, with no panic" (position: u16, new_byte:
   if new_byte is some(byte) { input[index] = byte } else { input.truncate(index) }
   _ = problem(input.utf8_lossy())
 }
+
+test "a comment that ends with a bare CR doesn't hide the version after it" {
+  expect problem("a = 1 # Old.\ra = 2 from 2021-01-01 enacted 2020-01-01\r")
+    == "1:13: a line has to end with LF or CR LF"
+}
