@@ -72,3 +72,37 @@ test "a comment that ends with a bare CR doesn't hide the version after it" {
   expect problem("a = 1 # Old.\ra = 2 from 2021-01-01 enacted 2020-01-01\r")
     == "1:13: a line has to end with LF or CR LF"
 }
+
+// All that Unicode counts as the end of a line, and what a botched conversion leaves.
+table LineEnd | text: Str {
+  lf          | "\n"
+  cr_lf       | "\r\n"
+  cr_cr_lf    | "\r\r\n"
+  new_page    | "\n\u{c}"
+  cr          | "\r"
+  line_tab    | "\u{b}"
+  form_feed   | "\u{c}"
+  next_line   | "\u{85}"
+  line        | "\u{2028}"
+  paragraph   | "\u{2029}"
+}
+
+test "however its lines end, a text is refused or has every line read" (
+  lines: List<(Bool, LineEnd)>,
+) {
+  var source = ""
+  for index, (has_comment, end) in lines {
+    source += "a{index} = 1" + (if has_comment { " # Why." } else { "" }) + end.text
+  }
+
+  parameters = parse(source) catch _ {
+    expect lines.any(((_, end)) => not end.text.has('\n'))
+    return
+  }
+
+  expect parameters.size == lines.size
+}
+
+test "a comment can't hide a second line of an amendment's value" (end: LineEnd) {
+  expect one_value("1 # Why.{end.text}2") fails scan.ParseError { .. }
+}
