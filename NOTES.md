@@ -33,6 +33,7 @@ SPEC.md is silent on these. Each has the answer that the program gives today.
 Files
 - A file is UTF-8. A name is an ASCII letter and then letters, digits, `_` or `-`, and isn't `from`,
   `through`, `enacted` or `cite`. A text stays on one line, and its only escapes are `\"` and `\\`.
+- Lines end with LF or CR LF. Another line break with text on both sides, such as a bare CR, is refused.
 - Dates and citations may go before or after a value, and on another line. `;` is optional.
 - The versions of a name are written together, and are all values, all sections or all tables.
 - Two versions of a name can't share a start and an enactment, unless just one is temporary.

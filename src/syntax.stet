@@ -23,7 +23,7 @@ data Clauses {
 }
 
 pub fn parse(source: Str) -> List<Parameter> {
-  var input = scan.new(source, scan.Comments { line: "#" })
+  var input = scanner(source)
   _ = input.eat("\u{feff}")
   parse_parameters(edit input, none) catch TooDeep(_) { fail input.error(too_deep) }
 }
@@ -33,13 +33,27 @@ pub data Value { written: Text, body: Body }
 
 // Reads the one value or section in `text`.
 pub fn one_value(text: Str) -> Value {
-  var input = scan.new(text, scan.Comments { line: "#" })
+  var input = scanner(text)
   _ = input.skip_to_token()
   start = input.offset()
   body = parse_body(edit input) catch TooDeep(_) { fail input.error(too_deep) }
   written = input.text_since(start)
   input.expect_end()
   Value { written, body }
+}
+
+// A comment runs to the next LF, so it would hide a line that an editor shows after another break.
+fn scanner(text: Str) -> Scanner {
+  var lines = scan.new(text)
+  while lines.skip_to_token() is not none {
+    _ = lines.eat_chars_while(c => c is not '\n'..='\r' | '\u{85}' | '\u{2028}' | '\u{2029}')
+    line_break = lines.offset()
+    if not lines.eat_until('\n').is_blank() {
+      fail lines.error_at(line_break, "a line has to end with LF or CR LF")
+    }
+  }
+
+  scan.new(text, scan.Comments { line: "#" })
 }
 
 pub fn split_path(dotted: Str) -> List<Text> { dotted.split('.').map(name => Text(name)) }
