@@ -75,6 +75,17 @@ test "a new name goes last in its section, inside any sections that it needs" {
   expect refusal("", adding(each("", "a.", "cite", "a = 1 b"), "1")).ends_with("can't be a name")
 }
 
+test "a table can't come back as a plain section, whose thresholds wouldn't be checked" {
+  source = `s { t [ a { threshold = 1 } ] }`
+  reason = "s.t can't be both a band table and a section"
+  expect refusal(source, lasting("s", `{ t { a { threshold = 5 } b { threshold = 1 } } }`))
+    == reason
+
+  // Here it's --new that would write the plain section.
+  without_table = source + ` s from 2020-01-01 enacted 2020-01-01 {}`
+  expect refusal(without_table, adding("s.t.a", `{ threshold = 5 }`)) == reason
+}
+
 test "a new band goes in the order of thresholds, even beside one that isn't in force yet" {
   low = `low { threshold = 0 }`
   high = `high { threshold = 100 }` + each("", " from 2030-01-01 enacted 2029-01-01")
