@@ -61,6 +61,29 @@ test "the versions of a name are together, of one shape, and never tie" {
   expect problem("a = 1; a2 = 2; a-b = 3") == ""
 }
 
+type Name = a | b
+
+// One version of s, which holds one section, which holds another.
+data Nest { outer: (Name, Kind), inner: (Name, Kind) }
+
+test "a file is refused just when some path is both a table and a section" (
+  first: Nest,
+  second: Nest,
+  third: Nest?,
+) {
+  var source = "", kinds = Set<(Text, Kind)>()
+  for index, nest in [first, second, third else first] {
+    ((outer, outer_kind), (inner, inner_kind)) = (nest.outer, nest.inner)
+    source += "s from {helpers.january(index + 1)} enacted 2019-01-01 \{ {outer} {outer_kind.open} "
+    source += "{inner} {inner_kind.open}{inner_kind.close} {outer_kind.close} }\n"
+    kinds.add(("{outer}", outer_kind))
+    kinds.add(("{outer}.{inner}", inner_kind))
+  }
+
+  is_mixed = kinds.any(((path, kind)) => kind is :bands and kinds.has((path, :plain)))
+  expect if is_mixed { problem(source).contains("can't be both") } else { problem(source) == "" }
+}
+
 test "damaged input is read or refused, with no panic" (position: u16, new_byte: u8?) {
   var input = copy every_form.bytes
   index = Int(position) % input.size
