@@ -36,6 +36,8 @@ Files
 - Lines end with LF or CR LF. Another line break with text on both sides, such as a bare CR, is refused.
 - Dates and citations may go before or after a value, and on another line. `;` is optional.
 - The versions of a name are written together, and are all values, all sections or all tables.
+  In another version of the section around it, a value may become a section or a table, or the
+  reverse. But a path is never both a table and a plain section.
 - Two versions of a name can't share a start and an enactment, unless just one is temporary.
 - Sections nest fewer than 1,000 deep.
 

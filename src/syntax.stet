@@ -25,7 +25,26 @@ data Clauses {
 pub fn parse(source: Str) -> List<Parameter> {
   var input = scanner(source)
   _ = input.eat("\u{feff}")
-  parse_parameters(edit input, none) catch TooDeep(_) { fail input.error(too_deep) }
+  parameters = parse_parameters(edit input, none) catch TooDeep(_) { fail input.error(too_deep) }
+  var kinds = Map<Text, Kind>()
+  check_kinds(input, parameters, "", edit kinds)
+  parameters
+}
+
+// A table mustn't become a plain section, whose thresholds aren't checked, even in another version
+// of a section around it. `kinds` has each path that has been met.
+fn check_kinds(input: Scanner, parameters: [Parameter], prefix: Str, edit kinds: Map<Text, Kind>) {
+  for parameter in parameters {
+    for version in parameter.versions {
+      :section(kind, members) = version.body else continue
+      path = prefix + parameter.name
+      if kinds.get_or_insert(path, kind) != kind {
+        fail input.error_at(version.span.start, "{path} can't be both a band table and a section")
+      }
+
+      check_kinds(input, members, path + ".", edit kinds)
+    }
+  }
 }
 
 // `written` has no spaces or comments around it.
@@ -108,7 +127,6 @@ fn parse_parameter(edit input: Scanner, name: Str) -> Parameter {
       fail input.error_at(start, "{name} has two versions with the same start and enactment")
     }
 
-    // Otherwise a table could be replaced by a plain section, whose thresholds aren't checked.
     if shape_of(version.body) is some(shape) { shapes.push_unique(shape) }
     if shapes is [first, second] {
       fail input.error_at(start, "{name} can't be both {first} and {second}")
