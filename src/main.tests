@@ -176,6 +176,16 @@ test "a path that's enacted but not yet in force has an empty view" with scenari
   })
 }
 
+test "a path doesn't show a value that once had the name of its section" with scenarios {
+  with_tool(() => {
+    write_file("s.tax", `s { a = 1 } s from 2021-01-01 enacted 2020-01-01 { a { b = 2 } }`)
+    expect run_command("show s.tax s.a.b --on 2020-06-01 --known 2020-06-01")
+      == printed("# In force on 2020-06-01, as known on 2020-06-01")
+    expect run_command("changes s.tax s.a.b --from 2020-01-01 --to 2022-01-01 --known 2020-06-01")
+      == printed("2021-01-01 s.a.b: none -> 2")
+  })
+}
+
 test "an amendment beneath a temporary value is saved with a warning" with scenarios {
   with_tool(() => {
     expect run_command("amend r.tax sales_tax.reduced 0.08 --from 2020-09-01 --enacted 2020-08-01")
