@@ -26,6 +26,27 @@ pub spec fn part_inside(node: Node, path: [Text]) -> Node? {
   Node { ..node, content: :section(kind, kept) }
 }
 
+// Whether every value in a view is at or below `path`.
+spec fn stays_within(nodes: [Node], path: [Text]) -> Bool {
+  path.size == 0 or every node in nodes {
+    node.name == path[0] and match node.content {
+      :value(_) => path.size == 1
+      :section(_, members) => stays_within(members, path[1..])
+      :repealed => true
+    }
+  }
+}
+
+// Whoever asks for one path is never given the value of another.
+pub proof fn no_other_values(nodes: [Node], path: [Text]) {
+  claim stays_within(part_at(nodes, path), path)
+
+  if path.size == 0 { return }
+  last = nodes.last() else return
+  no_other_values(nodes[..nodes.size - 1], path)
+  if last.content is :section(_, members) { no_other_values(members, path[1..]) }
+}
+
 // Keeps just what's at `path`, with every version of the sections that lead to it.
 pub fn narrowed(parameters: [Parameter], path: [Text]) -> List<Parameter> {
   claim every at: AsOf { seen(result, at) == part_at(seen(parameters, at), path) }

@@ -15,7 +15,8 @@ data Entry { parent: Size?, path: List<Text>, when: When, citation: Text, form: 
 
 type Form = number(Number) | repealed | section | band_table
 
-// The names that may be inside each name. t is a table, and a name with none is a value.
+// The names that may be inside each name. t is a table, and a name with none is a value. So
+// are u and t, in some versions of s.
 fn names_inside(path: [Text]) -> List<Text> {
   match path.last() else "" {
     "" => ["a", "s", "t"]
@@ -58,10 +59,11 @@ fn draw_dates(edit rng: Rng, name: Str, calm: Int) -> List<When> {
 fn draw_entries(edit rng: Rng, edit file: List<Entry>, parent: Size?, outer: [Text], calm: Int) {
   for name in names_inside(outer) {
     path = outer + [name]
+    is_value = names_inside(path).is_empty() or (outer is ["s"] and rng.below(4) == 0)
     for when in draw_dates(edit rng, name, calm) {
       form: Form = if when != no_dates and rng.below(6) == 0 {
         :repealed
-      } else if names_inside(path).is_empty() {
+      } else if is_value {
         :number(draw_number(edit rng, path))
       } else if name == "t" {
         :band_table
@@ -174,14 +176,14 @@ test "show matches the model, for any path" (seed: u64) {
   for on in 1..=8 {
     for known in 1..=5 {
       path = draw_path(edit rng)
-      shown = visible(file, on, known).values()
+      (shown, leaves) = (visible(file, on, known).values(), leaves_within(file, path))
 
       // The repeal of a section above the path is shown too.
       chosen = shown
         .filter(index => {
           other = file[index].path
-          not file[index].is_section()
-            and other.first_items(path.size) == path.first_items(other.size)
+          leaves.has(index)
+            or (file[index].form is :repealed and path.first_items(other.size) == other)
         })
         .flat_map(leaf => lineage(file, leaf))
       expected =
