@@ -20,10 +20,14 @@ pub spec fn part_at(nodes: [Node], path: [Text]) -> [Node] {
 }
 
 pub spec fn part_inside(node: Node, path: [Text]) -> Node? {
-  :section(kind, members) = node.content else return node
-  kept = part_at(members, path)
-  if kept.size == 0 and tree.is_bare(node.dates, node.citation) { return none }
-  Node { ..node, content: :section(kind, kept) }
+  content: view.Content = match node.content {
+    :section(kind, members) => :section(kind, part_at(members, path))
+    :value(_) if path.size > 0 => :section(:plain, [])
+    else => node.content
+  }
+
+  if content is :section(_, []) and tree.is_bare(node.dates, node.citation) { return none }
+  Node { ..node, content }
 }
 
 // Whether every value in a view is at or below `path`.
@@ -77,6 +81,8 @@ fn narrowed_inside(parameter: Parameter, path: [Text]) -> Parameter {
 
     body: tree.Body = match version.body {
       :section(kind, members) => :section(kind, narrowed(members, path))
+      // A value has nothing below it, but its version still overrides others, and can be cited.
+      :value(_) if path.size > 0 => :section(:plain, [])
       else => version.body
     }
 

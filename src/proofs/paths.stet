@@ -6,6 +6,7 @@ spec fn is_narrowed(kept: Version, whole: Version, path: [Text]) -> Bool {
     :section(kind, members) => kept.body is :section(kept_kind, kept_members)
       and kept_kind == kind
       and every at: AsOf { seen(kept_members, at) == part_at(seen(members, at), path) }
+    :value(_) if path.size > 0 => kept.body is :section(:plain, [])
     else => kept.body == whole.body
   }
 }
