@@ -38,3 +38,16 @@ awk 'BEGIN {
 cmp before after
 "$PROGRAM" show large.tax --on 2000-12-31 --known 2025-06-01 > after
 grep -qF 'value7 = 0.10 from 2000-12-15' after
+
+# A section with 20 tables, which is replaced as a whole every month.
+awk 'BEGIN {
+  for (month = 0; month < 1000; month++) {
+    date = sprintf("%d-%02d-01", 1940 + month / 12, month % 12 + 1)
+    print "code from " date " enacted " date " {"
+    for (table = 0; table < 20; table++)
+      print "  table" table " [ low { threshold = 0 } high { threshold = " month + 1 " } ]"
+    print "}"
+  }
+}' > replaced.tax
+
+timeout 30 "$PROGRAM" check replaced.tax
