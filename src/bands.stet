@@ -105,8 +105,8 @@ fn check_table(members: [Parameter], scopes: [Scope]) {
     }
   }
 
-  history = dates_of_table(members, scopes)
-  views = dates.representative_views(history)
+  (history, rivals) = dates_of_table(members, scopes)
+  views = dates.representative_views(history, rivals)
   for at in views {
     if scopes.all(scope => tree.in_force(scope.section.versions, at) == scope.version)
         and find_fault(view.resolve(members, at)) is some(fault) {
@@ -117,21 +117,23 @@ fn check_table(members: [Parameter], scopes: [Scope]) {
   prove every at: AsOf {
     if is_open(scopes, at) { rises(view.seen(members, at)) }
   } by {
-    if views.first_where(other => dates.alike(history, at, other)) is some(checked) {
-      one_view_stands_in(members, scopes, history, at, checked)
+    if views.first_where(other => dates.stands_for(history, rivals, other, at)) is some(checked) {
+      one_view_stands_in(members, scopes, history, rivals, at, checked)
     }
   }
 }
 
-fn dates_of_table(members: [Parameter], scopes: [Scope]) -> List<Dates> {
-  claim covers_table(result, members, scopes)
+// The dates of what's in a table and of the versions that hold it, and then those of their rivals.
+fn dates_of_table(members: [Parameter], scopes: [Scope]) -> (List<Dates>, List<Dates>) {
+  claim covers_table(result.0, result.1, members, scopes)
 
-  var found = tree.all_dates(members)
+  var history = tree.all_dates(members), rivals = List<Dates>()
   for scope in scopes {
-    for version in scope.section.versions { found.push(version.dates) }
+    history.push(scope.section.versions[scope.version].dates)
+    for version in scope.section.versions { rivals.push(version.dates) }
   }
 
-  found
+  (history, rivals)
 }
 
 fn find_fault(rows: [Node]) -> Fault? {

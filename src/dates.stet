@@ -75,32 +75,41 @@ pub spec fn alike(history: [Dates], a: AsOf, b: AsOf) -> Bool {
   every when in history { when.applies(a) == when.applies(b) }
 }
 
+// Whether the same of `history` apply in both views, and `other` brings in no more of `rivals`.
+pub spec fn stands_for(history: [Dates], rivals: [Dates], other: AsOf, at: AsOf) -> Bool {
+  alike(history, at, other) and every when in rivals {
+    if when.applies(other) { when.applies(at) }
+  }
+}
+
 // Returns a few views that stand for all: whichever of `history` apply in some view, just the same
-// ones apply in one of these.
+// ones apply in one of these. `rivals` are versions that only matter by overriding them.
 //
-// Nothing changes if a view's knowledge goes back to the latest enactment that applies, and its day
-// then goes back to the latest turning day that's known.
-pub fn representative_views(history: [Dates]) -> List<AsOf> {
+// Nothing in `history` changes if a view's knowledge goes back to its latest enactment that
+// applies, and its day then goes back to the latest turning day that's known. That can only lose
+// rivals.
+pub fn representative_views(history: [Dates], rivals: [Dates] = []) -> List<AsOf> {
   claim every at: AsOf {
-    any other in result { alike(history, at, other) }
+    any other in result { stands_for(history, rivals, other, at) }
   }
 
   var distinct = Set.of(history), views = Set<AsOf>()
   distinct.add(undated)
-  for latest in distinct { add_views_of(latest, distinct, edit views) }
+  others = distinct.keys() + rivals
+  for latest in distinct { add_views_of(latest, others, edit views) }
 
   ordered = views.keys().sorted_by(at => (at.known, at.day))
   prove every at: AsOf {
-    any other in ordered { alike(history, at, other) }
+    any other in ordered { stands_for(history, rivals, other, at) }
   } by {
-    has_representative(history, distinct, views, at)
+    has_representative(history, rivals, distinct, others, views, at)
   }
 
   ordered
 }
 
 // Adds the turning days in the period of `latest`, as known when it was enacted.
-fn add_views_of(latest: Dates, history: Set<Dates>, edit views: Set<AsOf>) {
+fn add_views_of(latest: Dates, history: [Dates], edit views: Set<AsOf>) {
   claim every at: AsOf {
     if (old views).has(at) { views.has(at) }
   }

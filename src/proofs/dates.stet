@@ -41,11 +41,11 @@ spec fn own_turn(when: Dates, day: Day) -> Day {
   }
 }
 
-spec fn representative(history: [Dates], at: AsOf) -> AsOf {
-  claim alike(history, at, result)
+spec fn representative(history: [Dates], others: [Dates], at: AsOf) -> AsOf {
+  claim alike(others, AsOf { day: at.day, known: result.known }, result)
 
   known = latest_applying(history, at).enacted
-  AsOf { day: latest_turn(history, AsOf { day: at.day, known }), known }
+  AsOf { day: latest_turn(others, AsOf { day: at.day, known }), known }
 }
 
 // Whether `views` has those that the pair `latest` and `other` calls for.
@@ -57,18 +57,28 @@ spec fn has_pair(views: Set<AsOf>, latest: Dates, other: Dates) -> Bool {
   }
 }
 
-proof fn has_representative(history: [Dates], distinct: Set<Dates>, views: Set<AsOf>, at: AsOf) {
+proof fn has_representative(
+  history: [Dates],
+  rivals: [Dates],
+  distinct: Set<Dates>,
+  others: [Dates],
+  views: Set<AsOf>,
+  at: AsOf,
+) {
   require distinct.has(undated), every when in history { distinct.has(when) }
+  require every when in distinct { others.has(when) }
+  require every when in rivals { others.has(when) }
   require every latest in distinct {
-    every other in distinct { has_pair(views, latest, other) }
+    every other in others { has_pair(views, latest, other) }
   }
 
-  claim views.has(representative(history, at))
+  claim views.has(representative(history, others, at))
+  claim stands_for(history, rivals, representative(history, others, at), at)
 
   latest = latest_applying(history, at)
-  day = representative(history, at).day
+  day = representative(history, others, at).day
   other =
-    history.first_where(when => when.enacted <= latest.enacted and turns_on(when, day)) else undated
+    others.first_where(when => when.enacted <= latest.enacted and turns_on(when, day)) else undated
   prove has_pair(views, latest, other)
 }
 
