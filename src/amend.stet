@@ -3,7 +3,6 @@ import ./bands
 import ./dates { AsOf, Dates, Day, day_text }
 import ./effect
 import ./history
-import ./paths
 import ./render
 import ./splice { Insertion, Spot }
 import ./syntax
@@ -130,7 +129,7 @@ fn checked_value(role: Str, text: Str) -> syntax.Value {
 // last for its whole period, during which the section may be replaced.
 fn Amendment.days_to_place(self, parameters: [Parameter]) -> List<Day> {
   if not @dates.is_temporary() { return [@dates.effective] }
-  @dates.representative_days(tree.all_dates(paths.narrowed(parameters, @path)))
+  @dates.representative_days(effect.section_dates(parameters, @path))
 }
 
 // One version of the section that `depth` names of the path lead to. The file itself has no span.
@@ -157,9 +156,10 @@ fn Amendment.place(self, section: Section, day: Day) -> Placement {
     return Placement { section: section.span, spot, entry: @entry(depth) }
   }
 
-  if @amended_version(found.versions, day) is some(version)
-      and version.body is :section(kind, members) {
-    return @place(Section { kind, members, span: version.span, depth: depth + 1 }, day)
+  if @amended_version(found.versions, day) is some(index)
+      and found.versions[index].body is :section(kind, members) {
+    span = found.versions[index].span
+    return @place(Section { kind, members, span, depth: depth + 1 }, day)
   }
 
   wanted = if @dates.is_temporary() { "section" } else { "permanent section" }
@@ -169,12 +169,9 @@ fn Amendment.place(self, section: Section, day: Day) -> Placement {
 }
 
 // A permanent amendment goes beneath any temporary version, so that it doesn't expire with it.
-fn Amendment.amended_version(self, versions: [Version], day: Day) -> read Version? {
-  from versions
-
-  eligible = versions.filter(version => @dates.is_temporary() or not version.dates.is_temporary())
-  chosen = eligible[try tree.in_force(eligible, AsOf { day, known: @dates.enacted })]
-  versions.first_where(version => version.dates == chosen.dates)
+fn Amendment.amended_version(self, versions: [Version], day: Day) -> Size? {
+  at = AsOf { day, known: @dates.enacted }
+  tree.in_force_among(versions, at, when => @dates.is_temporary() or not when.is_temporary())
 }
 
 // Versions are kept in order of their first days, and then of their enactment.

@@ -108,8 +108,9 @@ fn check_table(members: [Parameter], scopes: [Scope]) {
   (history, rivals) = dates_of_table(members, scopes)
   views = dates.representative_views(history, rivals)
   for at in views {
-    if scopes.all(scope => tree.in_force(scope.section.versions, at) == scope.version)
-        and find_fault(view.resolve(members, at)) is some(fault) {
+    // Faults are rare, and the sections may have long histories, so they're asked about last.
+    if find_fault(view.resolve(members, at)) is some(fault)
+        and scopes.all(scope => tree.in_force(scope.section.versions, at) == scope.version) {
       fail BadTable { path: scopes.map(scope => scope.section.name).join("."), at, fault }
     }
   }

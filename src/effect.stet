@@ -126,7 +126,7 @@ fn is_untied(versions: [Version], index: Size) -> Bool {
 }
 
 // The dates of every version of the sections that lead to `path`.
-fn section_dates(parameters: [Parameter], path: [Text]) -> List<Dates> {
+pub fn section_dates(parameters: [Parameter], path: [Text]) -> List<Dates> {
   claim every when: Dates {
     if is_on_path(parameters, path, when) { result.has(when) }
   }

@@ -73,6 +73,18 @@ pub fn in_force(versions: [Version], at: AsOf) -> Size? {
   best
 }
 
+// Returns the position of the version that would be in force, if only some of them counted.
+pub fn in_force_among(versions: [Version], at: AsOf, counts: fn(Dates) -> Bool) -> Size? {
+  var best: Size? = none
+  for index, version in versions {
+    if not counts(version.dates) or not version.dates.applies(at) { continue }
+    if best is some(rival) and version.dates.rank() <= versions[rival].dates.rank() { continue }
+    best = index
+  }
+
+  best
+}
+
 pub spec fn has_dates(parameters: [Parameter], when: Dates) -> Bool {
   any parameter in parameters {
     any version in parameter.versions { version.has_dates(when) }

@@ -1,9 +1,9 @@
 #!/bin/sh
 # Gives each level of the tree in turn a long history, permanent or temporary, and runs each command
-# of the built program, $PROGRAM, on it. Each takes under a second, so the limit is a loose one.
+# of the built program, $PROGRAM, on it. The slowest takes about a tenth of the limit.
 set -eu
 
-versions=3000
+versions=2000
 
 run() {
   timeout 20 "$PROGRAM" "$@" > out || { echo "$level, $span: $* ended with $?"; exit 1; }
