@@ -96,6 +96,13 @@ test "a new band goes in the order of thresholds, even beside one that isn't in 
     == "t [ {low}; {high}; new {in_2021} \{ threshold = 500 } ]"
 }
 
+test "a new band isn't put out of order by one that it's never in force with" {
+  later = "from 2030-01-01 enacted 2020-01-01"
+  rows = "a {later} \{ threshold = 100 } b \{ threshold = 10; threshold = 200 {later} }"
+  band = Amendment { ..passing("t.new", `{ threshold = 50 }`), may_add_names: true }
+  expect amend("t [ {rows} ]", band) == "t [ {rows}; new {for_2021} \{ threshold = 50 } ]"
+}
+
 test "a new temporary band is written once, though its neighbor changes during its period" {
   midyear = "from 2021-07-01 enacted 2020-01-01"
   band = Amendment { ..passing("t.new", `{ threshold = 1 }`), may_add_names: true }
