@@ -1,4 +1,5 @@
-import ./helpers { permanent, temporary }
+import random { Rng }
+import ./helpers { january, permanent, temporary }
 
 const in_2021 = "from 2021-01-01 enacted 2020-12-01"
 const for_2021 = "from 2021-01-01 through 2021-12-31 enacted 2020-12-01"
@@ -110,6 +111,51 @@ test "a new temporary band is written once, though its neighbor changes during i
   expect amend("t [ {high} ]", band) == "t [ new {for_2021} \{ threshold = 1 }; {high} ]"
   expect refusal("t [ high \{ threshold = 12; threshold = 1 {midyear} } ]", band)
     .ends_with("the threshold of high (1) isn't above that of new (1)")
+}
+
+fn draw_dates(edit rng: Rng) -> Dates {
+  (start, enacted) = (1 + rng.below(5), january(1 + rng.below(3)))
+  if rng.below(2) == 0 { return permanent(january(start), enacted) }
+  temporary(january(start), january(start + rng.below(3)), enacted)
+}
+
+fn draw_clauses(edit rng: Rng) -> Text { render.clauses(draw_dates(edit rng), none) }
+
+fn draw_band(edit rng: Rng) -> Text {
+  var members = "threshold = {rng.below(9)}"
+  if rng.below(2) == 0 {
+    members += "; threshold = {rng.below(9)}{draw_clauses(edit rng)}"
+  }
+
+  "\{ {members} }"
+}
+
+fn is_in_order(source: Str) -> Bool {
+  bands.check(syntax.parse(source)) catch bands.BadTable(_) { return false }
+  true
+}
+
+test "a new band is accepted just when there's a place in its table where it fits" (seed: u64) {
+  var rng = random.new(seed)
+  for _ in 0..30 {
+    rows = ["a", "b", "c"].map(name => "{name}{draw_clauses(edit rng)} {draw_band(edit rng)}")
+
+    // Only the views in which the table is in force count.
+    repeal = "repealed{draw_clauses(edit rng)}"
+    ending = if rng.below(2) == 0 { "] t = {repeal} }" } else { "] } s = {repeal}" }
+    source = "s \{ t [ {rows.join(" ")} {ending}"
+    if not is_in_order(source) { continue }
+
+    band = Amendment { ..adding("s.t.new", draw_band(edit rng)), dates: draw_dates(edit rng) }
+    reason = refusal(source, band)
+    if reason.contains("section on") { continue }
+    fits = [0, 1, 2, 3].any(place => {
+      by_hand = rows[..place] + [band.version_text()] + rows[place..]
+      is_in_order("s \{ t [ {by_hand.join(" ")} {ending}")
+    })
+
+    expect reason.is_empty() == fits
+  }
 }
 
 table Gap | text: Str {
