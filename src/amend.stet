@@ -1,5 +1,5 @@
 // Adds an amendment to the source of a parameter file.
-import ./bands
+import ./bands { Scope }
 import ./dates { AsOf, Dates, Day, day_text }
 import ./effect
 import ./history
@@ -86,7 +86,7 @@ fn plan(source: Str, parameters: [Parameter], amendment: Amendment) -> List<Inse
     fail Refusal { reason: "{values.quoted(name)} can't be a name" }
   }
 
-  root = Section { kind: :plain, members: parameters, span: none, depth: 0 }
+  root = Section { kind: :plain, members: parameters, span: none, scopes: [] }
   var placements = List<Placement>()
   for day in amendment.days_to_place(parameters) {
     placement = amendment.place(root, day)
@@ -132,14 +132,14 @@ fn Amendment.days_to_place(self, parameters: [Parameter]) -> List<Day> {
   @dates.representative_days(effect.section_dates(parameters, @path))
 }
 
-// One version of the section that `depth` names of the path lead to. The file itself has no span.
-type Section { kind: Kind, members: [Parameter], span: Span?, depth: Size }
+// One version of a section, with the versions that lead to it. The file itself has no span.
+type Section { kind: Kind, members: [Parameter], span: Span?, scopes: List<Scope> }
 
 data Placement { section: Span?, spot: Spot, entry: Text }
 
 // Follows the path through the sections that the lawmakers knew of.
 fn Amendment.place(self, section: Section, day: Day) -> Placement {
-  depth = section.depth
+  depth = section.scopes.size
   reached = @path[..depth + 1].join(".")
   found = section.members.first_where(member => member.name == @path[depth]) else {
     if not @may_add_names {
@@ -158,8 +158,8 @@ fn Amendment.place(self, section: Section, day: Day) -> Placement {
 
   if @amended_version(found.versions, day) is some(index)
       and found.versions[index].body is :section(kind, members) {
-    span = found.versions[index].span
-    return @place(Section { kind, members, span, depth: depth + 1 }, day)
+    scopes = section.scopes + [Scope { section: found, version: index }]
+    return @place(Section { kind, members, span: found.versions[index].span, scopes }, day)
   }
 
   wanted = if @dates.is_temporary() { "section" } else { "permanent section" }
@@ -182,15 +182,10 @@ fn spot_by_date(versions: [Version], added: Dates) -> Spot {
   if earlier is some(version) { :after(version.span) } else { :before(versions[0].span) }
 }
 
-// A new band goes before the first that has a higher threshold, and anything else goes last.
+// A new band goes in the order of thresholds, and anything else goes last.
 fn Section.spot_for_new(self, entry: Str, at: AsOf) -> Spot {
-  if @kind is :bands and next_threshold(read_back(entry), at) is some(added) {
-    for index, band in @members {
-      if next_threshold(@members[index..index + 1], at) is some(other)
-          and values.compare(added, other) == -1 {
-        return :before(band.versions[0].span)
-      }
-    }
+  if @kind is :bands and @members.get(@place_for_band(read_back(entry), at)) is some(next) {
+    return :before(next.versions[0].span)
   }
 
   last = @members.last()
@@ -198,13 +193,25 @@ fn Section.spot_for_new(self, entry: Str, at: AsOf) -> Spot {
   :after(last.versions[last.versions.size - 1].span)
 }
 
+// Where it has the choice, a new band goes before the first that has or will have a higher
+// threshold.
+fn Section.place_for_band(self, band: [Parameter], at: AsOf) -> Size {
+  added = next_threshold(band, at) else return @members.size
+  for index in 0..@members.size {
+    if next_threshold(@members[index..index + 1], at) is some(other)
+        and values.compare(added, other) == -1 {
+      return bands.nearest_fit(band, index, @members, @scopes)
+    }
+  }
+
+  bands.nearest_fit(band, @members.size, @members, @scopes)
+}
+
 // One band's threshold in this view, or else the next that it will have.
 fn next_threshold(band: [Parameter], at: AsOf) -> Text? {
   for other in dates.representative_views(tree.all_dates(band)) {
     later = AsOf { day: max(at.day, other.day), known: max(at.known, other.known) }
-    if view.resolve(band, later) is [row] and bands.threshold_of(row) is some(found) {
-      return found
-    }
+    if bands.threshold_at(band, later) is some(found) { return found }
   }
 
   none

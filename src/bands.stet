@@ -64,7 +64,11 @@ pub fn check(parameters: [Parameter]) {
 }
 
 // One version of a section. What's inside it only counts while it's the one in force.
-type Scope { section: read Parameter, version: Size }
+pub data Scope { section: read Parameter, version: Size }
+
+fn are_in_force(scopes: [Scope], at: AsOf) -> Bool {
+  scopes.all(scope => tree.in_force(scope.section.versions, at) == scope.version)
+}
 
 fn check_within(parameters: [Parameter], scopes: [Scope]) {
   claim if succeeds {
@@ -109,8 +113,7 @@ fn check_table(members: [Parameter], scopes: [Scope]) {
   views = dates.representative_views(history, rivals)
   for at in views {
     // Faults are rare, and the sections may have long histories, so they're asked about last.
-    if find_fault(view.resolve(members, at)) is some(fault)
-        and scopes.all(scope => tree.in_force(scope.section.versions, at) == scope.version) {
+    if find_fault(view.resolve(members, at)) is some(fault) and are_in_force(scopes, at) {
       fail BadTable { path: scopes.map(scope => scope.section.name).join("."), at, fault }
     }
   }
@@ -164,11 +167,39 @@ fn find_fault(rows: [Node]) -> Fault? {
 }
 
 // Returns none unless the row has a threshold that's a number.
-pub fn threshold_of(row: Node) -> Text? {
+fn threshold_of(row: Node) -> Text? {
   claim result == threshold(row)
 
   :section(_, members) = row.content else return none
   :value(written) =
     (try members.first_where(member => member.name == "threshold")).content else return none
   if values.is_number(written) { written } else { none }
+}
+
+// `band` is a list of one.
+pub fn threshold_at(band: [Parameter], at: AsOf) -> Text? {
+  threshold_of(try view.resolve(band, at).first())
+}
+
+// The place among `members` that's nearest to `wanted` and keeps a new band in order in every view.
+// If there's no such place, the check refuses the one that this returns.
+pub fn nearest_fit(band: [Parameter], wanted: Size, members: [Parameter], scopes: [Scope]) -> Size {
+  (history, rivals) = dates_of_table(members + band, scopes)
+  var place = wanted
+
+  // The earliest view has the last word, so that a refusal names the later one that clashes.
+  for at in reverse dates.representative_views(history, rivals) {
+    added = threshold_at(band, at) else continue
+    var needed = place
+    for index in 0..members.size {
+      other = threshold_at(members[index..index + 1], at) else continue
+      order = values.compare(other, added)
+      if order == -1 { needed = max(needed, index + 1) }
+      if order == 1 { needed = min(needed, index) }
+    }
+
+    if needed != place and are_in_force(scopes, at) { place = needed }
+  }
+
+  place
 }
