@@ -21,3 +21,11 @@ test "replacing a section that holds a later amendment gets a warning" {
   expect warning("s \{ a = 1 from 2020-01-01 enacted 2020-01-01 } s {added} \{ a = 2 }", "s")
     is none
 }
+
+test "that goes for a section that's only replaced after the first day" {
+  later = "from 2021-08-01 enacted 2021-07-01"
+  year = helpers.temporary("2021-01-01", "2021-12-31", "2020-12-01")
+  source = "s \{ a = 1 } s from 2021-06-01 enacted 2020-01-01 \{ a = 2; a = 3 {later} }"
+    + " s {added} through 2021-12-31 \{ a = 9 }"
+  expect find(syntax.parse(source), ["s"], year) == :hides_later
+}
