@@ -1,5 +1,5 @@
 import random { Rng }
-import ./helpers { january, permanent, temporary }
+import ./helpers { draw_dates, permanent, temporary }
 
 const in_2021 = "from 2021-01-01 enacted 2020-12-01"
 const for_2021 = "from 2021-01-01 through 2021-12-31 enacted 2020-12-01"
@@ -111,12 +111,6 @@ test "a new temporary band is written once, though its neighbor changes during i
   expect amend("t [ {high} ]", band) == "t [ new {for_2021} \{ threshold = 1 }; {high} ]"
   expect refusal("t [ high \{ threshold = 12; threshold = 1 {midyear} } ]", band)
     .ends_with("the threshold of high (1) isn't above that of new (1)")
-}
-
-fn draw_dates(edit rng: Rng) -> Dates {
-  (start, enacted) = (1 + rng.below(5), january(1 + rng.below(3)))
-  if rng.below(2) == 0 { return permanent(january(start), enacted) }
-  temporary(january(start), january(start + rng.below(3)), enacted)
 }
 
 fn draw_clauses(edit rng: Rng) -> Text { render.clauses(draw_dates(edit rng), none) }

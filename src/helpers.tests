@@ -1,3 +1,4 @@
+import random { Rng }
 import ./dates { AsOf, Dates, Day }
 import ./tree { Parameter }
 import ./view { Node }
@@ -17,6 +18,12 @@ pub fn temporary(effective: Str, through: Str, enacted: Str) -> Dates {
 }
 
 pub fn january(date: Int) -> Text { "2020-01-{date.zero_pad(2)}" }
+
+pub fn draw_dates(edit rng: Rng) -> Dates {
+  (start, enacted) = (1 + rng.below(5), january(1 + rng.below(3)))
+  if rng.below(2) == 0 { return permanent(january(start), enacted) }
+  temporary(january(start), january(start + rng.below(3)), enacted)
+}
 
 // Every value in a view, by its path, in order.
 pub fn values_in(parameters: [Parameter], at: AsOf) -> Map<Text, Text> {

@@ -1,4 +1,6 @@
-import ./helpers { permanent }
+import random { Rng }
+import ./amend { Amendment, Refusal }
+import ./helpers { as_of, draw_dates, january, permanent, values_in }
 import ./syntax
 
 const added = "from 2021-01-01 enacted 2020-12-01"
@@ -28,4 +30,40 @@ test "that goes for a section that's only replaced after the first day" {
   source = "s \{ a = 1 } s from 2021-06-01 enacted 2020-01-01 \{ a = 2; a = 3 {later} }"
     + " s {added} through 2021-12-31 \{ a = 9 }"
   expect find(syntax.parse(source), ["s"], year) == :hides_later
+}
+
+test "no later amendment is hidden on any day without a warning" (seed: u64) {
+  var rng = random.new(seed)
+  var source: Text = `s { t { a = -1 } }`
+
+  // The dates of each accepted amendment to s.t.a, by the value that it gave.
+  var given = Map<Text, Dates>()
+  for step in 0..12 {
+    (path, value) = match rng.below(4) {
+      0 => ("s", "\{ t \{ a = -1 } }")
+      1 => ("s.t", if rng.below(3) == 0 { "repealed" } else { "\{ a = -1 }" })
+      else => ("s.t.a", "{step}")
+    }
+
+    when = draw_dates(edit rng)
+    amendment = Amendment { path: syntax.split_path(path), value, dates: when }
+    amended = amend.amend(source, amendment) catch Refusal(_) { continue }
+    (before, after) = (syntax.parse(source), syntax.parse(amended))
+    later =
+      given.filter((_, other) => other.effective > when.effective or other.enacted > when.enacted)
+    is_warned = find(after, amendment.path, when) == :hides_later
+    if path == "s.t.a" {
+      expect not is_warned
+      given[value] = when
+    } else {
+      for on in 1..=8 {
+        at = as_of(january(on))
+        if values_in(before, at).get("s.t.a") is some(shown) and later.has(shown) {
+          expect is_warned or values_in(after, at).get("s.t.a") == shown
+        }
+      }
+    }
+
+    source = amended
+  }
 }
