@@ -59,5 +59,5 @@ Amendments
 - Each amendment has to leave the bands in order. To move thresholds past each other's old values,
   move the leading one first, or replace the table.
 - A new band goes in the order of thresholds, and any other new name goes last in its section.
-- An amendment is saved with a warning if another version overrides it on its first day, or if it
-  replaces a section that holds a later amendment.
+- An amendment is saved with a warning if another version overrides it on its first day, and with
+  another if, on any of its days, it replaces a section that holds a later amendment.

@@ -139,7 +139,7 @@ fn amend_file(file: Path, amendment: Amendment, is_dry_run: Bool) -> Text {
     save_amendment(file, amendment)
   }
 
-  if warnings.find(syntax.parse(amended), amendment.path, amendment.dates) is some(warning) {
+  for warning in warnings.find(syntax.parse(amended), amendment.path, amendment.dates) {
     io.print_error("taxparams: warning: {warning.message}")
   }
 

@@ -197,7 +197,7 @@ test "a value that doesn't show on its first day gets a warning" (steps: List<St
     (after, amendment) = (syntax.parse(amended), step.amendment())
     shown = values_in(after, as_of(january(step.start)))
     expect step.values().all(((path, value)) => shown.get(path) == value)
-      or warnings.find(after, amendment.path, amendment.dates) == :overridden
+      or warnings.find(after, amendment.path, amendment.dates).has(:overridden)
   })
 }
 

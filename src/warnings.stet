@@ -8,19 +8,39 @@ pub table Warning | message: Str {
 }
 
 // `parameters` already has the amendment, which is at `path` and has the dates `added`.
-pub fn find(parameters: [Parameter], path: [Text], added: Dates) -> Warning? {
+pub fn find(parameters: [Parameter], path: [Text], added: Dates) -> List<Warning> {
+  var found = List<Warning>()
+  if is_overridden(parameters, path, added) { found.push(:overridden) }
+  if hides_later(parameters, path, added) { found.push(:hides_later) }
+  found
+}
+
+fn is_overridden(parameters: [Parameter], path: [Text], added: Dates) -> Bool {
   at = AsOf { day: added.effective, known: dates.last_day }
-  found = parameters.first_where(parameter => parameter.name == path[0]) else return :overridden
-  winner = found.versions[tree.in_force(found.versions, at) else return :overridden]
+  found = parameters.first_where(parameter => parameter.name == path[0]) else return true
+  winner = found.versions[tree.in_force(found.versions, at) else return true]
+  if path.size == 1 { return winner.dates != added }
+  :section(_, members) = winner.body else return true
+  is_overridden(members, path[1..], added)
+}
+
+// A temporary amendment may be in several versions of its section, and replace several in each.
+fn hides_later(parameters: [Parameter], path: [Text], added: Dates) -> Bool {
+  found = parameters.first_where(parameter => parameter.name == path[0]) else return false
+  versions = found.versions
   if path.size > 1 {
-    :section(_, members) = winner.body else return :overridden
-    return find(members, path[1..], added)
+    return versions.any(
+      version => version.body is :section(_, members) and hides_later(members, path[1..], added)
+    )
   }
 
-  if winner.dates != added { return :overridden }
-  others = found.versions.filter(version => version.dates != added)
-  replaced = others[try tree.in_force(others, at)]
-  if has_later_amendment(replaced, added) { :hides_later } else { none }
+  own = versions.find_where(version => version.dates == added) else return false
+  added.representative_days(versions.map(version => version.dates)).any(day => {
+    at = AsOf { day, known: dates.last_day }
+    tree.in_force(versions, at) == own
+      and tree.in_force_among(versions, at, when => when != added) is some(replaced)
+      and has_later_amendment(versions[replaced], added)
+  })
 }
 
 fn has_later_amendment(replaced: Version, added: Dates) -> Bool {

@@ -1,35 +1,52 @@
 import random { Rng }
 import ./amend { Amendment, Refusal }
-import ./helpers { as_of, draw_dates, january, permanent, values_in }
+import ./helpers { as_of, draw_dates, january, permanent, temporary, values_in }
 import ./syntax
 
 const added = "from 2021-01-01 enacted 2020-12-01"
 
-fn warning(source: Str, path: Str) -> Warning? {
+fn warnings_for(source: Str, path: Str) -> List<Warning> {
   find(syntax.parse(source), syntax.split_path(path), permanent("2021-01-01", "2020-12-01"))
 }
 
 test "an amendment that doesn't show on its first day gets a warning" {
   cover = "from 2020-06-01 through 2021-01-01 enacted 2020-01-01"
-  expect warning("s \{ a = 1; a = 2 {added} }", "s.a") is none
-  expect warning("s \{ a = 1 {cover}; a = 2 {added} }", "s.a") == :overridden
-  expect warning("s \{ a = 2 {added} } s {cover} = {each(`{ a = 1 }`, `{}`, "repealed")}", "s.a")
-    == :overridden
+  expect warnings_for("s \{ a = 1; a = 2 {added} }", "s.a") == []
+  expect warnings_for("s \{ a = 1 {cover}; a = 2 {added} }", "s.a") == [:overridden]
+  expect warnings_for(
+    "s \{ a = 2 {added} } s {cover} = {each(`{ a = 1 }`, `{}`, "repealed")}",
+    "s.a",
+  ) == [:overridden]
 }
 
 test "replacing a section that holds a later amendment gets a warning" {
   later = each("from 2022-01-01 enacted 2020-01-01", "from 2020-01-01 enacted 2022-01-01")
-  expect warning("s \{ a = 1 {later} } s {added} \{ a = 2 }", "s") == :hides_later
-  expect warning("s \{ a = 1 from 2020-01-01 enacted 2020-01-01 } s {added} \{ a = 2 }", "s")
-    is none
+  expect warnings_for("s \{ a = 1 {later} } s {added} \{ a = 2 }", "s") == [:hides_later]
+  expect warnings_for("s \{ a = 1 from 2020-01-01 enacted 2020-01-01 } s {added} \{ a = 2 }", "s")
+    == []
 }
 
 test "that goes for a section that's only replaced after the first day" {
   later = "from 2021-08-01 enacted 2021-07-01"
-  year = helpers.temporary("2021-01-01", "2021-12-31", "2020-12-01")
+  year = temporary("2021-01-01", "2021-12-31", "2020-12-01")
   source = "s \{ a = 1 } s from 2021-06-01 enacted 2020-01-01 \{ a = 2; a = 3 {later} }"
     + " s {added} through 2021-12-31 \{ a = 9 }"
-  expect find(syntax.parse(source), ["s"], year) == :hides_later
+  expect find(syntax.parse(source), ["s"], year) == [:hides_later]
+}
+
+test "one warning doesn't keep back the other" {
+  cover = `s from 2021-01-01 through 2021-01-31 enacted 2020-01-01 { a = 5 }`
+  source = `s { a = 1 from 2022-01-01 enacted 2020-01-01 } ` + "{cover} s {added} \{ a = 2 }"
+  expect warnings_for(source, "s") == [:overridden, :hides_later]
+}
+
+test "there's no warning about a version that the amendment doesn't replace" {
+  holder = `{ a = 1 from 2022-01-01 enacted 2021-06-01 }`
+  others = each(
+    "s {holder} s from 2020-01-01 enacted 2020-01-01 \{ a = 5 }",
+    "s \{ a = 5 } s from 2021-06-01 enacted 2020-01-01 {holder}",
+  )
+  expect warnings_for("{others} s {added} \{ a = 2 }", "s") == []
 }
 
 test "no later amendment is hidden on any day without a warning" (seed: u64) {
@@ -51,7 +68,7 @@ test "no later amendment is hidden on any day without a warning" (seed: u64) {
     (before, after) = (syntax.parse(source), syntax.parse(amended))
     later =
       given.filter((_, other) => other.effective > when.effective or other.enacted > when.enacted)
-    is_warned = find(after, amendment.path, when) == :hides_later
+    is_warned = find(after, amendment.path, when).has(:hides_later)
     if path == "s.t.a" {
       expect not is_warned
       given[value] = when
