@@ -51,3 +51,12 @@ awk 'BEGIN {
 }' > replaced.tax
 
 timeout 30 "$PROGRAM" check replaced.tax
+
+# A PATH about as long as an argument can be.
+path=$(awk 'BEGIN { for (name = 0; name < 60000; name++) printf "a."; print "a" }')
+: > empty.tax
+code=0
+timeout 10 "$PROGRAM" amend empty.tax "$path" 1 --new --from 2020-01-01 --enacted 2020-01-01 \
+  2> err || code=$?
+[ "$code" -eq 1 ]
+grep -qF 'sections are nested too deeply' err
