@@ -99,6 +99,9 @@ fn plan(source: Str, parameters: [Parameter], amendment: Amendment) -> List<Inse
 // The text to insert, with a section around it for each name of the path from `depth` on. These
 // have no dates, so that later amendments can add to them for any day.
 fn Amendment.entry(self, depth: Size) -> Text {
+  // Each section indents all that's inside it, so a longer path would cost a lot to refuse later.
+  proved require @path.size <= syntax.depth_limit
+
   var lines = @version_text()
   for name in reverse @path[depth..@path.size - 1] {
     lines = "{name} \{\n{lines}".replace("\n", "\n  ") + "\n}"
@@ -139,6 +142,8 @@ data Placement { section: Span?, spot: Spot, entry: Text }
 
 // Follows the path through the sections that the lawmakers knew of.
 fn Amendment.place(self, section: Section, day: Day) -> Placement {
+  proved require @path.size <= syntax.depth_limit
+
   depth = section.scopes.size
   reached = @path[..depth + 1].join(".")
   found = section.members.first_where(member => member.name == @path[depth]) else {

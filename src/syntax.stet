@@ -13,7 +13,10 @@ const name_bytes = ascii_set_where(c => c is 'a'..='z' | 'A'..='Z' | '0'..='9' |
 // A bare value or a date runs on through these, so that 12,500 is refused as a whole.
 const word_bytes = ascii_set_where(c => name_bytes.has(c) or c is '.' | '%' | ',' | '+' | '/')
 
-const too_deep = "sections are nested too deeply"
+// The most names that a path in a file can have.
+pub const depth_limit = 1000
+
+pub const too_deep = "sections are nested too deeply"
 
 data Clauses {
   effective: Day? = none,
@@ -86,7 +89,7 @@ pub fn is_name(word: Str) -> Bool {
 
 // Reads to the closing bracket of the enclosing section, or else to the end of the file.
 fn parse_parameters(edit input: Scanner, enclosing: Kind?) -> List<Parameter> {
-  max_depth 1000
+  max_depth depth_limit
 
   var parameters = List<Parameter>(), names = Set<Text>()
   loop {
