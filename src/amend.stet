@@ -82,6 +82,7 @@ fn read_back(written: Str) -> List<Parameter> {
 
 // An amendment is written once in each version of its section that it has to take effect in.
 fn plan(source: Str, parameters: [Parameter], amendment: Amendment) -> List<Insertion> {
+  if amendment.path.size > syntax.depth_limit { fail Refusal { reason: syntax.too_deep } }
   if amendment.path.first_where(name => not syntax.is_name(name)) is some(name) {
     fail Refusal { reason: "{values.quoted(name)} can't be a name" }
   }

@@ -60,3 +60,7 @@ timeout 10 "$PROGRAM" amend empty.tax "$path" 1 --new --from 2020-01-01 --enacte
   2> err || code=$?
 [ "$code" -eq 1 ]
 grep -qF 'sections are nested too deeply' err
+
+# The deepest one that fits has 1,000 names.
+path=$(echo "$path" | cut -d . -f 1-1000)
+"$PROGRAM" amend empty.tax "$path" 1 --new --from 2020-01-01 --enacted 2020-01-01 > out
