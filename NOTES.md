@@ -9,9 +9,16 @@ SPEC.md is silent on these. Each has the answer that the program gives today.
 - **Does a new permanent version cancel one that's already scheduled for a later day?** No. To
   cancel that one, enact another for the same day.
 - **Does a version of a section keep what it doesn't mention?** No. It replaces the whole section,
-  with any amendments that are written inside the version that it replaces.
+  with any amendments that are written inside the version that it replaces. So it ends a temporary
+  value that's running in there, with no warning.
 - **May an amendment be recorded late,** with an enactment date before others in the file? Yes, so
-  that old law can be entered in any order. It changes views from its enactment date on.
+  that old law can be entered afterward. It changes views from its enactment date on.
+- **Should a section that's recorded late take over the amendments that were enacted after it?** It
+  doesn't, so the order of recording matters. They stay in the version that it replaces, amend warns,
+  and they have to be entered again. The other choices are to copy them in, or to refuse the section.
+- **Are thresholds checked outside a table?** No, only between `[` and `]`. A new name that's written
+  with braces, or that `--new` adds on the way to a PATH, is a plain section. The other choice is to
+  refuse a plain section whose members have thresholds.
 - **Is a PATH that wasn't yet enacted on the day of knowledge an error?** Yes, like a mistyped one,
   since rule 1 doesn't let the two be told apart. The other choice is an empty view for both.
 
@@ -48,7 +55,7 @@ Views and changes
 - `show` prints a repeal in place of what it repealed, and leaves out a section with nothing in force.
 - A value has changed if it's written differently, so 0.5 to 0.50 is listed. A new citation alone isn't.
 - A change cites its new version, or else the version of the section that brought the value in or
-  dropped it. A PATH makes no difference to that.
+  dropped it. A version with its own dates doesn't borrow a citation. A PATH makes no difference.
 
 Amendments
 - A permanent amendment goes in the permanent version of its section for its first day, as known at
@@ -58,6 +65,9 @@ Amendments
 - A file whose bands are already out of order can't be amended. It has to be mended by hand.
 - Each amendment has to leave the bands in order. To move thresholds past each other's old values,
   move the leading one first, or replace the table.
-- A new band goes in the order of thresholds, and any other new name goes last in its section.
+- A new band goes where its threshold is in order on every date, and is refused if there's no such
+  place. Any other new name goes last in its section.
+- A band keeps its place in its table, even after it expires. To go elsewhere, it needs a new name.
 - An amendment is saved with a warning if another version overrides it on its first day, and with
   another if, on any of its days, it replaces a section that holds a later amendment.
+- If amend exits with 3, the amendment has been saved, unless it was a dry run.

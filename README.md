@@ -79,8 +79,9 @@ The proofs start from the tree that has been read from a file, and cover the cal
 - The version that's chosen was enacted in time, has begun, hasn't expired, and isn't overridden
   under the rules above. One is chosen whenever there is one.
 - After a temporary version expires, its parameter looks as if that version had never been written.
-- A PATH gives just that part of the whole view. It's refused just when no value or repeal at or
-  below it had been enacted, with the sections around it, by the day of knowledge.
+- A PATH gives just that part of the whole view, and no value from outside it. It's refused just when
+  no value or repeal at or below it had been enacted, with the sections around it, by the day of
+  knowledge.
 - If a tree passes the check, as it has to before and after an amendment, its thresholds strictly
   increase on every day, as known on every day. That's by their exact amounts, with any sign,
   fraction or `%`. That a good file passes is only tested, and so is which words count as numbers.
@@ -93,17 +94,22 @@ fails, the command panics and saves nothing. It's proved that if the checks pass
 - `show`, `changes` and `revisions` give the same text as before for any day of knowledge before the
   enactment, with any PATH, and refuse the same paths. Turning a refusal into a message and an exit
   code is only tested.
-- No view changes for a day before the amendment starts or after it expires, and no path outside the
+- No view changes for a day before the amendment starts or after it expires, and no path beside the
   amended one changes in any view.
 - In every view that its dates cover, the amendment is in force with the value, dates and citation
   that were given, unless a version of the same name overrides it, or a version of a section around
   it hides it. Only a section that was enacted later can hide a temporary amendment. One that's
-  temporary or starts later can also hide a permanent one.
+  temporary or starts later can also hide a permanent one. That's of the file as it's saved: a section
+  that's recorded afterward can replace the amendment's, even if it was enacted earlier.
 
 **Only tested**
 - Reading and printing, with decimals as written, and the command line.
+- That `show`, `changes`, `revisions` and `check` refuse a file that fails the check of its bands,
+  and that a table can't come back as a plain section, which isn't checked.
 - All that `show`, `changes` and `revisions` print, and the verdict on the bands, against slow models.
   Their generated files have dates, repeals and citations at every depth, and decimals in every form.
 - That a valid amendment is accepted and passes the checks above, where its text goes, and its warnings.
 - That a refused amendment leaves the file alone, and that saving survives a crash, a power cut and
   a second run at the same time.
+- That each command takes seconds at most with 100,000 versions in all, or 2,000 of one table or
+  section. A table with thousands of backdated changes inside it is slower to check.
