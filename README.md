@@ -111,5 +111,5 @@ fails, the command panics and saves nothing. It's proved that if the checks pass
 - That a valid amendment is accepted and passes the checks above, where its text goes, and its warnings.
 - That a refused amendment leaves the file alone, and that saving survives a crash, a power cut and
   a second run at the same time.
-- That each command takes seconds at most with 100,000 versions in all, or 2,000 of one table or
-  section. A table with thousands of backdated changes inside it is slower to check.
+- Files with 100,000 versions in all, or 2,000 of one table or section. Time grows faster than the
+  number of versions of or in one table, so with thousands, a command can take many seconds.
