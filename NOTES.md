@@ -1,26 +1,7 @@
 # Notes
 
 ## Open questions
-SPEC.md is silent on these. Each has the answer that the program gives today.
-
-- **Does a permanent version end a temporary one that's still running?** No. It changes the
-  underlying value, which shows when the temporary one expires. To cut a temporary value short,
-  cover its remaining days with another.
-- **Does a new permanent version cancel one that's already scheduled for a later day?** No. To
-  cancel that one, enact another for the same day.
-- **Does a version of a section keep what it doesn't mention?** No. It replaces the whole section,
-  with any amendments that are written inside the version that it replaces. So it ends a temporary
-  value that's running in there, with no warning.
-- **May an amendment be recorded late,** with an enactment date before others in the file? Yes, so
-  that old law can be entered afterward. It changes views from its enactment date on.
-- **Should a section that's recorded late take over the amendments that were enacted after it?** It
-  doesn't, so the order of recording matters. They stay in the version that it replaces, amend warns,
-  and they have to be entered again. The other choices are to copy them in, or to refuse the section.
-- **Are thresholds checked outside a table?** No, only between `[` and `]`. A new name that's written
-  with braces, or that `--new` adds on the way to a PATH, is a plain section. The other choice is to
-  refuse a plain section whose members have thresholds.
-- **Is a PATH that wasn't yet enacted on the day of knowledge an error?** Yes, like a mistyped one,
-  since rule 1 doesn't let the two be told apart. The other choice is an empty view for both.
+None.
 
 ## Rules that must always hold
 1. An amendment never changes what I see for a day of knowledge before its enactment: not the
@@ -50,14 +31,21 @@ Files
 
 Views and changes
 - Today is the local date.
+- A permanent version doesn't end a temporary one that's still running. It changes the underlying
+  value. To cut a temporary value short, cover its remaining days with another.
+- A permanent version doesn't cancel one that's scheduled for a later day. To cancel that one, enact
+  another for the same day.
 - A PATH is refused unless a value or a repeal at or below it was enacted by the day of knowledge,
-  which for `revisions` is `--to`. So an empty section is refused too.
+  which for `revisions` is `--to`. So one that wasn't yet enacted is an error, like a mistyped one,
+  and so is an empty section.
 - `show` prints a repeal in place of what it repealed, and leaves out a section with nothing in force.
 - A value has changed if it's written differently, so 0.5 to 0.50 is listed. A new citation alone isn't.
 - A change cites its new version, or else the version of the section that brought the value in or
   dropped it. A version with its own dates doesn't borrow a citation. A PATH makes no difference.
 
 Amendments
+- An amendment may be recorded late, with an enactment date before others in the file. It changes
+  views from its enactment date on.
 - A permanent amendment goes in the permanent version of its section for its first day, as known at
   its enactment. It's refused if there's none.
 - A temporary amendment goes in each version of its section that's in force during its period, as
