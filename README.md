@@ -94,8 +94,9 @@ fails, the command panics and saves nothing. It's proved that if the checks pass
 - `show`, `changes` and `revisions` give the same text as before for any day of knowledge before the
   enactment, with any PATH, and refuse the same paths. Turning a refusal into a message and an exit
   code is only tested.
-- No view changes for a day before the amendment starts or after it expires, and no path beside the
-  amended one changes in any view.
+- No view changes for a day before the amendment starts or after it expires. No path beside the
+  amended one changes in any view, and nor does a value above it, such as `s.a` in one version of `s`
+  when `s.a.b` is amended in another.
 - In every view that its dates cover, the amendment is in force with the value, dates and citation
   that were given, unless a version of the same name overrides it, or a version of a section around
   it hides it. Only a section that was enacted later can hide a temporary amendment. One that's

@@ -1,6 +1,6 @@
 // Checks that an amendment left all the rest of the tree as it was.
 import ./dates { AsOf, Dates, Day }
-import ./paths { is_known, is_known_inside, part_at, part_inside }
+import ./paths { is_known, is_known_inside, part_at, part_inside, value_at, value_inside }
 import ./tree { Body, Parameter, Version, is_candidate, winner }
 import ./view { seen, seen_parameter }
 
@@ -9,6 +9,12 @@ part proofs/history
 // Whether neither path leads to or through the other.
 pub spec fn are_apart(a: [Text], b: [Text]) -> Bool {
   a.size > 0 and b.size > 0 and (a[0] != b[0] or are_apart(a[1..], b[1..]))
+}
+
+// Whether `inner` goes through `outer`, and further.
+pub spec fn is_above(outer: [Text], inner: [Text]) -> Bool {
+  inner.size > 0
+    and (outer.size == 0 or (outer[0] == inner[0] and is_above(outer[1..], inner[1..])))
 }
 
 // What an amendment at `path`, with the dates `added`, mustn't change.
@@ -30,6 +36,15 @@ pub spec fn keeps_the_rest(
     }
   }
 
+  // A name on the way to `path` may be a value in another version of the section around it.
+  values_above = every at: AsOf {
+    every other: List<Text> {
+      if is_above(other, path) {
+        value_at(seen(after, at), other) == value_at(seen(before, at), other)
+      }
+    }
+  }
+
   earlier_names = every known: Day {
     every other: List<Text> {
       if known < added.enacted {
@@ -38,7 +53,7 @@ pub spec fn keeps_the_rest(
     }
   }
 
-  other_views and other_paths and earlier_names
+  other_views and other_paths and values_above and earlier_names
 }
 
 // Whether the trees only differ in the versions at `path` that have the dates `added`.

@@ -33,3 +33,11 @@ test "any other change is noticed" {
     "s.a",
   )
 }
+
+test "a change to a value above the amended path is noticed" {
+  other = "s from 2018-01-01 enacted 2018-01-01"
+  before = "s \{ a = 1 } {other} \{ a \{ b = 2 } }"
+  after = before.replace("b = 2", "b = 2; b = 3 {added}")
+  expect only_amends(before, after, "s.a.b")
+  expect not only_amends(before, after.replace("a = 1", "a = 9"), "s.a.b")
+}

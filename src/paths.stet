@@ -30,6 +30,22 @@ pub spec fn part_inside(node: Node, path: [Text]) -> Node? {
   Node { ..node, content }
 }
 
+// The value that a view has at just that path, with its dates and citation.
+pub spec fn value_at(nodes: [Node], path: [Text]) -> Node? {
+  if path.size == 0 { return none }
+  last = try nodes.last()
+  if last.name == path[0] and value_inside(last, path[1..]) is some(found) { return found }
+  value_at(nodes[..nodes.size - 1], path)
+}
+
+pub spec fn value_inside(node: Node, path: [Text]) -> Node? {
+  match node.content {
+    :section(_, members) => value_at(members, path)
+    :value(_) if path.size == 0 => node
+    else => none
+  }
+}
+
 // Whether every value in a view is at or below `path`.
 spec fn stays_within(nodes: [Node], path: [Text]) -> Bool {
   path.size == 0 or every node in nodes {

@@ -61,6 +61,16 @@ proof fn undoing_keeps_the_rest(parameters: [Parameter], path: [Text], added: Da
     keeps_part(parameters, path, added, at, other)
   }
 
+  prove every at: AsOf {
+    every other: List<Text> {
+      if is_above(other, path) {
+        value_at(seen(rest, at), other) == value_at(seen(parameters, at), other)
+      }
+    }
+  } by {
+    keeps_value(parameters, path, added, at, other)
+  }
+
   prove every known: Day {
     every other: List<Text> {
       if known < added.enacted {
@@ -159,6 +169,54 @@ proof fn keeps_part_inside(
   if winner(parameter.versions, at) is some(index)
       and parameter.versions[index].body is :section(_, members) {
     keeps_part(members, path[1..], added, at, inner)
+  }
+}
+
+spec fn seen_value(parameter: Parameter, at: AsOf, inner: [Text]) -> view.Node? {
+  value_inside(try seen_parameter(parameter, at), inner)
+}
+
+proof fn value_of_one_more(earlier: [Parameter], last: Parameter, at: AsOf, path: [Text]) {
+  require path.size > 0
+  claim value_at(seen(earlier + [last], at), path)
+    == if last.name == path[0] and seen_value(last, at, path[1..]) is not none {
+      seen_value(last, at, path[1..])
+    } else {
+      value_at(seen(earlier, at), path)
+    }
+}
+
+proof fn keeps_value(parameters: [Parameter], path: [Text], added: Dates, at: AsOf, other: [Text]) {
+  require is_above(other, path)
+  claim value_at(seen(undone(parameters, path, added), at), other)
+    == value_at(seen(parameters, at), other)
+
+  if other.size == 0 { return }
+  last = parameters.last() else return
+  earlier = parameters[..parameters.size - 1]
+  kept = undone_parameter(last, path_for(last, path), added)
+  keeps_value(earlier, path, added, at, other)
+  unseen_without_content(kept, at)
+  value_of_one_more(earlier, last, at, other)
+  value_of_one_more(undone(earlier, path, added), kept, at, other)
+  if last.name == other[0] { keeps_value_inside(last, path, added, at, other[1..]) }
+}
+
+proof fn keeps_value_inside(
+  parameter: Parameter,
+  path: [Text],
+  added: Dates,
+  at: AsOf,
+  inner: [Text],
+) {
+  require path.size > 1, is_above(inner, path[1..])
+  claim seen_value(undone_parameter(parameter, path, added), at, inner)
+    == seen_value(parameter, at, inner)
+
+  keeps_winner(parameter.versions, path, added, at)
+  if winner(parameter.versions, at) is some(index)
+      and parameter.versions[index].body is :section(_, members) {
+    keeps_value(members, path[1..], added, at, inner)
   }
 }
 
