@@ -198,6 +198,37 @@ test "an amendment beneath a temporary value is saved with a warning" with scena
   })
 }
 
+fn unchecked(path: Str) -> Text {
+  "taxparams: warning: {path} isn't a band table, so its thresholds aren't checked\n"
+}
+
+test "thresholds in a plain section get a warning from check, and once from amend" with scenarios {
+  with_tool(() => {
+    when = "--new --from 2022-01-01 --enacted 2021-11-01"
+    expect run_command("amend r.tax stamp.bands.a '\{ threshold = 5 }' {when}").stderr == ""
+
+    second = "amend r.tax stamp.bands.b '\{ threshold = 1; rate = 2% }' {when}"
+    expect run_command("{second} --dry-run").stderr == unchecked("stamp.bands")
+    expect run_command(second) == CommandResult {
+      stdout: "amended stamp.bands.b from 2022-01-01 enacted 2021-11-01\n",
+      stderr: unchecked("stamp.bands"),
+    }
+
+    expect run_command("check r.tax")
+      == CommandResult { stdout: "ok\n", stderr: unchecked("stamp.bands") }
+
+    quiet = run_command(
+      each(
+        "amend r.tax stamp.bands.c.threshold 0 {when}",
+        "show r.tax",
+        "changes r.tax --from 2020-01-01 --to 2030-01-01",
+        "revisions r.tax --on 2024-01-01 --from 2020-01-01 --to 2030-01-01",
+      )
+    )
+    expect quiet.exit_code == 0 and quiet.stderr == ""
+  })
+}
+
 table Concurrent | arguments: Str {
   allowance      | uprating
   rival          | "amend r.tax income_tax.allowance 1 --from 2023-01-01 --enacted 2022-11-01"
