@@ -229,6 +229,41 @@ test "thresholds in a plain section get a warning from check, and once from amen
   })
 }
 
+// Thresholds to write in s, and the plain section, if any, with how many members they count for.
+table Holder    | source: Str                                     | section: Str                    | members: Int {
+  top           | "threshold = 1"                                 | ""                              | 0
+  member        | `a { threshold = 1 }`                           | "s"                             | 1
+  expired       | `b { threshold = 2 from 2000-01-01 through 2000-01-01 enacted 2000-01-01 }` | "s" | 1
+  later_version | `c {} c from 2030-01-01 enacted 2030-01-01 { threshold = 3 }` | "s"               | 1
+  deeper        | `d { x { threshold = 4 } }`                     | "s.d"                           | 1
+  deeper_pair   | `e { x { threshold = 5 } y { threshold = 6 } }` | "s.e"                           | 2
+  in_table      | `f [ x { threshold = 7 } y { threshold = 8 } ]` | ""                              | 0
+  in_band       | `g [ x { threshold = 9; p { threshold = 1 } q { threshold = 0 } } ]` | "s.g.x"    | 2
+}
+
+test "check warns once of each path at which one version has two members with thresholds" (
+  versions: [Set<Holder>; 3],
+) with scenarios {
+  var source: Text = `other { threshold = 0 }`, expected = Set<Text>()
+  for index, holders in versions {
+    source += " s from 202{index}-01-01 enacted 2020-01-01 \{ "
+      + holders.map(holder => holder.source).join("; ")
+      + " }"
+    for section, found in holders.keys().group_by(holder => Text(holder.section)) {
+      if section != "" and found.sum(holder => holder.members) >= 2 {
+        expected.add(unchecked(section).trim())
+      }
+    }
+  }
+
+  with_tool(() => {
+    write_file("s.tax", source)
+    checked = run_command("check s.tax")
+    expect checked.exit_code == 0 and checked.stdout == "ok\n"
+    expect checked.stderr.lines().sorted().join("\n") == expected.keys().sorted().join("\n")
+  })
+}
+
 table Concurrent | arguments: Str {
   allowance      | uprating
   rival          | "amend r.tax income_tax.allowance 1 --from 2023-01-01 --enacted 2022-11-01"
