@@ -72,6 +72,11 @@ Of the versions that were enacted by the day of knowledge and cover the day in f
 A version of a section replaces all of that section. Each band in force needs a `threshold`, above
 that of the band before it. NOTES.md has the smaller rules.
 
+Thresholds are only checked in a table, between `[` and `]`. A name that's written with braces, or that
+`--new` adds on the way to a PATH, is a plain section. If two or more members of one version of a plain
+section have a `threshold` directly inside them, on any dates, `check` warns of it, and so does the
+amendment that brings that about. The file is still accepted, and its top level gets no warning.
+
 ## What's proved, and what isn't
 The proofs start from the tree that has been read from a file, and cover the calls that don't panic.
 

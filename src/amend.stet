@@ -23,14 +23,17 @@ pub data Amendment {
 
 pub data Refusal { reason: Text }
 
-// Returns the amended source. It's read back and checked, so no amendment can spoil a file.
-pub fn amend(source: Str, amendment: Amendment) -> Text {
-  claim if succeeds { splice.only_adds(source, result) }
+// The amended source, with the trees that were read from the old one and from it.
+pub data Amended { text: Text, before: List<Parameter>, after: List<Parameter> }
+
+// The amended source is read back and checked, so no amendment can spoil a file.
+pub fn amend(source: Str, amendment: Amendment) -> Amended {
+  claim if succeeds { splice.only_adds(source, result.text) }
 
   // Whoever asks what was known before the enactment gets the same tree from either text.
   claim if succeeds {
     syntax.parse(source) returns original
-      and syntax.parse(result) returns updated
+      and syntax.parse(result.text) returns updated
       and every at: AsOf {
         if at.known < amendment.dates.enacted { view.seen(updated, at) == view.seen(original, at) }
       }
@@ -39,21 +42,23 @@ pub fn amend(source: Str, amendment: Amendment) -> Text {
   // Nor does it change a view before it starts or after it expires, or any other path in any view.
   claim if succeeds {
     syntax.parse(source) returns original
-      and syntax.parse(result) returns updated
+      and syntax.parse(result.text) returns updated
       and history.keeps_the_rest(original, updated, amendment.path, amendment.dates)
   }
 
   // It shows as it was given, in every view that its dates cover, unless something may hide it.
   claim if succeeds {
-    syntax.parse(result) returns updated and amendment.version() returns added and every at: AsOf {
-      if tree.is_candidate(amendment.dates, at) {
-        effect.takes_effect(updated, amendment.path, added, at)
+    syntax.parse(result.text) returns updated
+      and amendment.version() returns added
+      and every at: AsOf {
+        if tree.is_candidate(amendment.dates, at) {
+          effect.takes_effect(updated, amendment.path, added, at)
+        }
       }
-    }
   }
 
   claim if succeeds {
-    syntax.parse(result) returns updated
+    syntax.parse(result.text) returns updated
       and every at: AsOf { bands.all_tables_rise(view.seen(updated, at)) }
   }
 
@@ -73,7 +78,7 @@ pub fn amend(source: Str, amendment: Amendment) -> Text {
   }
 
   bands.check(after) catch e { fail Refusal { reason: "{e}" } }
-  amended
+  Amended { text: amended, before, after }
 }
 
 fn read_back(written: Str) -> List<Parameter> {

@@ -12,6 +12,8 @@ fn passing(path: Str, value: Str) -> Amendment {
   Amendment { ..lasting(path, value), dates: temporary("2021-01-01", "2021-12-31", "2020-12-01") }
 }
 
+fn text_after(source: Str, amendment: Amendment) -> Text { amend(source, amendment).text }
+
 fn refusal(source: Str, amendment: Amendment) -> Text {
   _ = amend(source, amendment) catch Refusal(e) { return e.reason }
   ""
@@ -20,24 +22,25 @@ fn refusal(source: Str, amendment: Amendment) -> Text {
 test "an amendment goes in date order" {
   later = "a = 3 from 2022-01-01 enacted 2019-01-01\n"
   earlier = each("", "a = 1\n")
-  expect amend(earlier + later, lasting("a", "2.50")) == "{earlier}a = 2.50 {in_2021}\n{later}"
+  expect text_after(earlier + later, lasting("a", "2.50")) == "{earlier}a = 2.50 {in_2021}\n{later}"
 }
 
 test "a whole section is inserted as it was typed" {
-  expect amend("s \{ a = 1 }\n", lasting("s", " \{\n  a = 2 # Why.\n} # Dropped."))
+  expect text_after("s \{ a = 1 }\n", lasting("s", " \{\n  a = 2 # Why.\n} # Dropped."))
     == "s \{ a = 1 }\ns {in_2021} \{\n  a = 2 # Why.\n}\n"
 }
 
 test "a permanent amendment goes beneath a temporary section" {
   cover = " s {for_2021} \{ a = 5 }"
-  expect amend(`s { a = 1 }` + cover, lasting("s.a", "2")) == "s \{ a = 1; a = 2 {in_2021} }{cover}"
+  expect text_after(`s { a = 1 }` + cover, lasting("s.a", "2"))
+    == "s \{ a = 1; a = 2 {in_2021} }{cover}"
   expect refusal(cover, lasting("s.a", "2"))
     == "s isn't a permanent section on 2021-01-01, as known on 2020-12-01"
 }
 
 test "a temporary amendment goes in each version of its section that its period meets" {
   midyear = "from 2021-07-01 enacted 2020-01-01"
-  expect amend("s \{ a = 1 } s {midyear} \{ a = 5 }", passing("s.a", "2"))
+  expect text_after("s \{ a = 1 } s {midyear} \{ a = 5 }", passing("s.a", "2"))
     == "s \{ a = 1; a = 2 {for_2021} } s {midyear} \{ a = 5; a = 2 {for_2021} }"
   expect refusal("s \{ a = 1 } s = repealed {midyear}", passing("s.a", "2"))
     == "s isn't a section on 2021-07-01, as known on 2020-12-01"
@@ -45,13 +48,14 @@ test "a temporary amendment goes in each version of its section that its period 
 
 test "an amendment that's recorded late goes in the section that was known at its enactment" {
   later = ` s from 2020-01-01 enacted 2022-01-01 { a = 5 }`
-  expect amend(`s { a = 1 }` + later, lasting("s.a", "2")) == "s \{ a = 1; a = 2 {in_2021} }{later}"
+  expect text_after(`s { a = 1 }` + later, lasting("s.a", "2"))
+    == "s \{ a = 1; a = 2 {in_2021} }{later}"
 }
 
 test "a value or a citation can't smuggle in another version" {
   expect refusal("a = 1", lasting("a", "2 from 2000-01-01 enacted 2000-01-01; a = 3"))
     .starts_with("in the value, ")
-  expect amend("a = 1", Amendment { ..lasting("a", "2"), citation: `A" b = "\` })
+  expect text_after("a = 1", Amendment { ..lasting("a", "2"), citation: `A" b = "\` })
     == "a = 1\na = 2 {in_2021} cite " + `"A\" b = \"\\"`
   expect refusal("a = 1", Amendment { ..lasting("a", "2"), citation: "A\nb = 1" })
     == "in the citation, the text has no closing quote on its line"
@@ -70,9 +74,9 @@ fn adding(path: Str, value: Str) -> Amendment {
 }
 
 test "a new name goes last in its section, inside any sections that it needs" {
-  expect amend("s \{\n  a = 1\n}\n", adding("s.t.u.b", "2"))
+  expect text_after("s \{\n  a = 1\n}\n", adding("s.t.u.b", "2"))
     == "s \{\n  a = 1\n  t \{\n    u \{\n      b = 2 {in_2021}\n    }\n  }\n}\n"
-  expect amend("", adding("a", "1")) == "a = 1 {in_2021}\n"
+  expect text_after("", adding("a", "1")) == "a = 1 {in_2021}\n"
   expect refusal("", adding(each("", "a.", "cite", "a = 1 b"), "1")).ends_with("can't be a name")
 }
 
@@ -91,9 +95,9 @@ test "a new band goes in the order of thresholds, even beside one that isn't in 
   low = `low { threshold = 0 }`
   high = `high { threshold = 100 }` + each("", " from 2030-01-01 enacted 2029-01-01")
   source = "t [ {low}; {high} ]"
-  expect amend(source, adding("t.new", `{ threshold = 50 }`))
+  expect text_after(source, adding("t.new", `{ threshold = 50 }`))
     == "t [ {low}; new {in_2021} \{ threshold = 50 }; {high} ]"
-  expect amend(source, adding("t.new", `{ threshold = 500 }`))
+  expect text_after(source, adding("t.new", `{ threshold = 500 }`))
     == "t [ {low}; {high}; new {in_2021} \{ threshold = 500 } ]"
 }
 
@@ -101,14 +105,14 @@ test "a new band isn't put out of order by one that it's never in force with" {
   later = "from 2030-01-01 enacted 2020-01-01"
   rows = "a {later} \{ threshold = 100 } b \{ threshold = 10; threshold = 200 {later} }"
   band = Amendment { ..passing("t.new", `{ threshold = 50 }`), may_add_names: true }
-  expect amend("t [ {rows} ]", band) == "t [ {rows}; new {for_2021} \{ threshold = 50 } ]"
+  expect text_after("t [ {rows} ]", band) == "t [ {rows}; new {for_2021} \{ threshold = 50 } ]"
 }
 
 test "a new temporary band is written once, though its neighbor changes during its period" {
   midyear = "from 2021-07-01 enacted 2020-01-01"
   band = Amendment { ..passing("t.new", `{ threshold = 1 }`), may_add_names: true }
   high = "high \{ threshold = 12 } high = repealed {midyear}"
-  expect amend("t [ {high} ]", band) == "t [ new {for_2021} \{ threshold = 1 }; {high} ]"
+  expect text_after("t [ {high} ]", band) == "t [ new {for_2021} \{ threshold = 1 }; {high} ]"
   expect refusal("t [ high \{ threshold = 12; threshold = 1 {midyear} } ]", band)
     .ends_with("the threshold of high (1) isn't above that of new (1)")
 }
@@ -186,7 +190,7 @@ test "an amendment gives the same tree however the file is laid out" (gaps: [Gap
   at = AsOf { day: helpers.day("2021-01-01"), known: dates.last_day }
   for path in ["s", "s.a", "s.b", "s.e", "s.e.new", "s.new", "c", "d", "t.new", "new.new"] {
     amendment = adding(path, "repealed")
-    expect view.resolve(syntax.parse(amend(source, amendment)), at)
-      == view.resolve(syntax.parse(amend(pieces.join("\n"), amendment)), at)
+    expect view.resolve(syntax.parse(text_after(source, amendment)), at)
+      == view.resolve(syntax.parse(text_after(pieces.join("\n"), amendment)), at)
   }
 }

@@ -5,14 +5,14 @@ import scan
 import system
 import time
 import zone
-import ./amend { Amendment }
+import ./amend { Amended, Amendment }
 import ./bands
 import ./dates { AsOf, Dates, Day, day_text }
 import ./query { Query }
 import ./render
 import ./syntax
 import ./tree { Parameter }
-import ./warnings
+import ./warnings { Warning }
 
 // Reads and amends files of dated tax parameters. A DATE is YYYY-MM-DD, and a PATH is names with
 // dots between them, such as income_tax.allowance.
@@ -118,16 +118,22 @@ fn Amend.amendment(self, path: Str, value: Str) -> Amendment {
 }
 
 // Returns what it saved.
-fn save_amendment(file: Path, amendment: Amendment) -> Text {
-  var amended = ""
+fn save_amendment(file: Path, amendment: Amendment) -> Amended {
+  var saved: Amended? = none
   io.update(file, found => {
     contents = found else fail io.error(file, :missing)
     source = contents.utf8() else fail io.error(file, :not_utf8)
     amended = amend.amend(source, amendment)
-    copy amended.bytes
+    updated = copy amended.text.bytes
+    saved = amended
+    updated
   })
 
-  amended
+  saved else panic("a file that was updated has been amended")
+}
+
+fn warn(found: [Warning]) {
+  for warning in found { io.print_error("taxparams: warning: {warning}") }
 }
 
 fn amend_file(file: Path, amendment: Amendment, is_dry_run: Bool) -> Text {
@@ -139,11 +145,9 @@ fn amend_file(file: Path, amendment: Amendment, is_dry_run: Bool) -> Text {
     save_amendment(file, amendment)
   }
 
-  for warning in warnings.find(syntax.parse(amended), amendment.path, amendment.dates) {
-    io.print_error("taxparams: warning: {warning.message}")
-  }
-
-  if is_dry_run { return amended }
+  warn(warnings.find(amended.after, amendment.path, amendment.dates))
+  warn(warnings.unchecked_thresholds(amended.after, earlier: amended.before))
+  if is_dry_run { return amended.text }
   "amended {amendment.path.join(".")}{render.clauses(amendment.dates, none)}\n"
 }
 
@@ -156,7 +160,7 @@ fn Command.run(self) -> Text {
     :amend(file, path, value, options) =>
       amend_file(file.path(), options.amendment(path, value), options.dry_run)
     :check(file) => {
-      _ = load(file)
+      warn(warnings.unchecked_thresholds(load(file)))
       "ok\n"
     }
   }

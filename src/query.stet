@@ -66,7 +66,7 @@ pub proof fn earlier_answers_stay(
   require query.known() < amendment.dates.enacted
   claim if amend.amend(source, amendment) returns amended {
     syntax.parse(source) returns before
-      and syntax.parse(amended) returns after
+      and syntax.parse(amended.text) returns after
       and bands.check(before) returns _
       and bands.check(after) returns _
       and if query.answer(before, path) returns first and query.answer(after, path) returns second {
@@ -76,7 +76,7 @@ pub proof fn earlier_answers_stay(
 
   if amend.amend(source, amendment) returns amended
       and syntax.parse(source) returns before
-      and syntax.parse(amended) returns after {
+      and syntax.parse(amended.text) returns after {
     same_answer(before, after, query, path)
   }
 }

@@ -124,7 +124,7 @@ fn for_each_accepted<E>(steps: [Step], check: fn(Step, Str, Str, [Step]) fails E
   ]
 
   for step in steps {
-    amended = amend.amend(source, step.amendment()) catch Refusal(e) {
+    amended = (amend.amend(source, step.amendment()).text) catch Refusal(e) {
       expect step.may_be_refused(e.reason, earlier)
       continue
     }

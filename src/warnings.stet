@@ -1,10 +1,46 @@
-// Points out where a valid amendment may not do what its author expects.
+// Points out where a valid file or amendment may not do what its author expects.
 import ./dates { AsOf, Dates }
 import ./tree { Parameter, Version }
 
-pub table Warning | message: Str {
-  overridden      | "another version overrides this one on its first day"
-  hides_later     | "this replaces the whole section, with amendments in it that start or were enacted later"
+pub type Warning = overridden | hides_later | unchecked_thresholds(path: Text)
+
+pub Warning is Shown {
+  fn text(self) -> Text {
+    match self {
+      :overridden => "another version overrides this one on its first day"
+      :hides_later =>
+        "this replaces the whole section, with amendments in it that start or were enacted later"
+      :unchecked_thresholds(path) => "{path} isn't a band table, so its thresholds aren't checked"
+    }
+  }
+}
+
+// Warns of each plain section that looks like a band table, unless it already did in `earlier`.
+pub fn unchecked_thresholds(parameters: [Parameter], earlier: [Parameter] = []) -> List<Warning> {
+  likely_tables(parameters)
+    .difference(likely_tables(earlier))
+    .map(path => Warning.unchecked_thresholds(path))
+}
+
+fn likely_tables(parameters: [Parameter], prefix: Str = "") -> Set<Text> {
+  var found = Set<Text>()
+  for parameter in parameters {
+    for version in parameter.versions {
+      :section(kind, members) = version.body else continue
+      path = prefix + parameter.name
+      if kind is :plain and members.count(member => has_threshold(member)) >= 2 { found.add(path) }
+      found.add_all(likely_tables(members, path + "."))
+    }
+  }
+
+  found
+}
+
+fn has_threshold(parameter: Parameter) -> Bool {
+  parameter.versions.any(
+    version => version.body is :section(_, members)
+      and members.any(member => member.name == "threshold")
+  )
 }
 
 // `parameters` already has the amendment, which is at `path` and has the dates `added`.

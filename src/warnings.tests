@@ -64,7 +64,7 @@ test "no later amendment is hidden on any day without a warning" (seed: u64) {
 
     when = draw_dates(edit rng)
     amendment = Amendment { path: syntax.split_path(path), value, dates: when }
-    amended = amend.amend(source, amendment) catch Refusal(_) { continue }
+    amended = (amend.amend(source, amendment).text) catch Refusal(_) { continue }
     (before, after) = (syntax.parse(source), syntax.parse(amended))
     later =
       given.filter((_, other) => other.effective > when.effective or other.enacted > when.enacted)
