@@ -6,7 +6,7 @@ import ./history
 import ./render
 import ./splice { Insertion, Spot }
 import ./syntax
-import ./tree { Kind, Parameter, Span, Version }
+import ./tree { Address, Kind, Parameter, Span, Version }
 import ./values
 import ./view
 
@@ -20,6 +20,8 @@ pub data Amendment {
   citation: Text? = none,
   may_add_names: Bool = false,  // Without this, a mistyped path would quietly amend nothing.
 }
+
+pub fn Amendment.address(self) -> Address { Address { path: @path, dates: @dates } }
 
 pub data Refusal { reason: Text }
 
@@ -43,7 +45,7 @@ pub fn amend(source: Str, amendment: Amendment) -> Amended {
   claim if succeeds {
     syntax.parse(source) returns original
       and syntax.parse(result.text) returns updated
-      and history.keeps_the_rest(original, updated, amendment.path, amendment.dates)
+      and history.keeps_the_rest(original, updated, Set.of([amendment.address()]))
   }
 
   // It shows as it was given, in every view that its dates cover, unless something may hide it.
@@ -69,7 +71,7 @@ pub fn amend(source: Str, amendment: Amendment) -> Amended {
 
   amended = splice.apply(source, plan(source, before, amendment))
   after = read_back(amended)
-  if not history.only_differ_at(before, after, amendment.path, amendment.dates) {
+  if not history.only_differ_at(before, after, Set.of([amendment.address()])) {
     panic("an amendment only adds versions that have its path and its dates")
   }
 

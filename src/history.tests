@@ -4,12 +4,8 @@ import ./syntax
 const added = "from 2019-01-01 enacted 2020-06-01"
 
 fn only_amends(a: Str, b: Str, path: Str) -> Bool {
-  only_differ_at(
-    syntax.parse(a),
-    syntax.parse(b),
-    syntax.split_path(path),
-    permanent("2019-01-01", "2020-06-01"),
-  )
+  address = Address { path: syntax.split_path(path), dates: permanent("2019-01-01", "2020-06-01") }
+  only_differ_at(syntax.parse(a), syntax.parse(b), Set.of([address]))
 }
 
 test "the amendment, its new sections and the layout make no difference" {
@@ -40,4 +36,15 @@ test "a change to a value above the amended path is noticed" {
   after = before.replace("b = 2", "b = 2; b = 3 {added}")
   expect only_amends(before, after, "s.a.b")
   expect not only_amends(before, after.replace("a = 1", "a = 9"), "s.a.b")
+}
+
+test "each of several amendments is only allowed at its own path, with its own dates" {
+  other = "from 2021-01-01 enacted 2021-01-01"
+  both = Set.of([
+    Address { path: ["s", "a"], dates: permanent("2019-01-01", "2020-06-01") },
+    Address { path: ["s", "b"], dates: permanent("2021-01-01", "2021-01-01") },
+  ])
+  before = syntax.parse(`s { a = 1 }`)
+  expect only_differ_at(before, syntax.parse("s \{ a = 1; a = 2 {added}; b = 3 {other} }"), both)
+  expect not only_differ_at(before, syntax.parse("s \{ a = 1; a = 2 {other} }"), both)
 }

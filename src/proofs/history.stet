@@ -1,13 +1,13 @@
-// Why undoing an amendment changes nothing outside its dates and its path.
+// Why undoing amendments changes nothing outside their dates and their paths.
 part of history
 
 // What `undo` returns.
-spec fn undone(parameters: [Parameter], path: [Text], added: Dates) -> [Parameter] {
+spec fn undone(parameters: [Parameter], path: [Text], added: Set<Address>) -> [Parameter] {
   claim result.size <= parameters.size
 
   last = parameters.last() else return []
   earlier = undone(parameters[..parameters.size - 1], path, added)
-  versions = undone_versions(last.versions, path_for(last, path), added)
+  versions = undone_versions(last.versions, path + [last.name], added)
   if versions.any(version => has_content(version)) {
     earlier + [Parameter { name: last.name, versions }]
   } else {
@@ -15,103 +15,125 @@ spec fn undone(parameters: [Parameter], path: [Text], added: Dates) -> [Paramete
   }
 }
 
-spec fn path_for(parameter: Parameter, path: [Text]) -> [Text] {
-  if path.size > 0 and parameter.name == path[0] { path } else { [] }
-}
-
-spec fn undone_versions(versions: [Version], path: [Text], added: Dates) -> [Version] {
+spec fn undone_versions(versions: [Version], path: [Text], added: Set<Address>) -> [Version] {
   claim result.size <= versions.size
 
   last = versions.last() else return []
   earlier = undone_versions(versions[..versions.size - 1], path, added)
-  if path.size == 1 and last.dates == added { return earlier }
-  earlier + [undone_version(last, path[min(1, path.size)..], added)]
+  if any address in added { address.path == path and address.dates == last.dates } {
+    return earlier
+  }
+
+  earlier + [undone_version(last, path, added)]
 }
 
-spec fn undone_version(version: Version, inner: [Text], added: Dates) -> Version {
+spec fn undone_version(version: Version, path: [Text], added: Set<Address>) -> Version {
   body: Body = match version.body {
-    :section(kind, members) => :section(kind, undone(members, inner, added))
+    :section(kind, members) => :section(kind, undone(members, path, added))
     else => version.body
   }
 
   Version { dates: version.dates, citation: version.citation, body }
 }
 
-spec fn undone_parameter(parameter: Parameter, path: [Text], added: Dates) -> Parameter {
+spec fn undone_parameter(parameter: Parameter, path: [Text], added: Set<Address>) -> Parameter {
   Parameter { name: parameter.name, versions: undone_versions(parameter.versions, path, added) }
 }
 
-proof fn undoing_keeps_the_rest(parameters: [Parameter], path: [Text], added: Dates) {
-  claim keeps_the_rest(parameters, undone(parameters, path, added), path, added)
+// Whether none of `added` that's at or below `path` applies.
+spec fn is_idle(added: Set<Address>, path: [Text], at: AsOf) -> Bool {
+  every address in added {
+    not (is_candidate(address.dates, at) and leads_to(path, address.path))
+  }
+}
 
-  rest = undone(parameters, path, added)
+// Whether each of them that does is apart from `other`, which starts at `path`.
+spec fn avoids(added: Set<Address>, path: [Text], at: AsOf, other: [Text]) -> Bool {
+  every address in added {
+    if is_candidate(address.dates, at) and leads_to(path, address.path) {
+      are_apart(address.path[path.size..], other)
+    }
+  }
+}
+
+// Whether none of `added` that's at or above `path` applies.
+spec fn spares(added: Set<Address>, path: [Text], at: AsOf) -> Bool {
+  every address in added {
+    not (is_candidate(address.dates, at) and leads_to(address.path, path))
+  }
+}
+
+proof fn undoing_keeps_the_rest(parameters: [Parameter], added: Set<Address>) {
+  claim keeps_the_rest(parameters, undone(parameters, [], added), added)
+
+  rest = undone(parameters, [], added)
   prove every at: AsOf {
-    if not is_candidate(added, at) { seen(rest, at) == seen(parameters, at) }
+    if is_idle(added, [], at) { seen(rest, at) == seen(parameters, at) }
   } by {
-    keeps_view(parameters, path, added, at)
+    keeps_view(parameters, [], added, at)
   }
 
   prove every at: AsOf {
     every other: List<Text> {
-      if are_apart(path, other) {
+      if avoids(added, [], at, other) {
         part_at(seen(rest, at), other) == part_at(seen(parameters, at), other)
       }
     }
   } by {
-    keeps_part(parameters, path, added, at, other)
+    keeps_part(parameters, [], added, at, other)
   }
 
   prove every at: AsOf {
     every other: List<Text> {
-      if is_above(other, path) {
+      if spares(added, other, at) {
         value_at(seen(rest, at), other) == value_at(seen(parameters, at), other)
       }
     }
   } by {
-    keeps_value(parameters, path, added, at, other)
+    keeps_value(parameters, [], added, at, other)
   }
 
   prove every known: Day {
     every other: List<Text> {
-      if known < added.enacted {
+      if every address in added { known < address.dates.enacted } {
         is_known(rest, other, known) == is_known(parameters, other, known)
       }
     }
   } by {
-    keeps_names(parameters, path, added, other, known)
+    keeps_names(parameters, [], added, other, known)
   }
 }
 
-proof fn keeps_winner(versions: [Version], path: [Text], added: Dates, at: AsOf) {
-  require path.size != 1 or not is_candidate(added, at)
+proof fn keeps_winner(versions: [Version], path: [Text], added: Set<Address>, at: AsOf) {
+  require every address in added { address.path != path or not is_candidate(address.dates, at) }
   claim match winner(versions, at) {
     none => winner(undone_versions(versions, path, added), at) is none
     some(index) => winner(undone_versions(versions, path, added), at) is some(kept)
       and undone_versions(versions, path, added)[kept]
-        == undone_version(versions[index], path[min(1, path.size)..], added)
+        == undone_version(versions[index], path, added)
   }
 
   if versions.size > 0 { keeps_winner(versions[..versions.size - 1], path, added, at) }
 }
 
-proof fn keeps_view(parameters: [Parameter], path: [Text], added: Dates, at: AsOf) {
-  require path.size == 0 or not is_candidate(added, at)
+proof fn keeps_view(parameters: [Parameter], path: [Text], added: Set<Address>, at: AsOf) {
+  require is_idle(added, path, at)
   claim seen(undone(parameters, path, added), at) == seen(parameters, at)
 
   last = parameters.last() else return
   keeps_view(parameters[..parameters.size - 1], path, added, at)
-  keeps_node(last, path_for(last, path), added, at)
+  keeps_node(last, path + [last.name], added, at)
 }
 
-proof fn keeps_node(parameter: Parameter, path: [Text], added: Dates, at: AsOf) {
-  require path.size == 0 or not is_candidate(added, at)
+proof fn keeps_node(parameter: Parameter, path: [Text], added: Set<Address>, at: AsOf) {
+  require is_idle(added, path, at)
   claim seen_parameter(undone_parameter(parameter, path, added), at)
     == seen_parameter(parameter, at)
 
   keeps_winner(parameter.versions, path, added, at)
   if winner(parameter.versions, at) is some(index)
       and parameter.versions[index].body is :section(_, members) {
-    keeps_view(members, path[min(1, path.size)..], added, at)
+    keeps_view(members, path, added, at)
   }
 }
 
@@ -134,41 +156,49 @@ proof fn part_of_one_more(earlier: [Parameter], last: Parameter, at: AsOf, path:
     }
 }
 
-proof fn keeps_part(parameters: [Parameter], path: [Text], added: Dates, at: AsOf, other: [Text]) {
-  require are_apart(path, other)
+proof fn keeps_part(
+  parameters: [Parameter],
+  path: [Text],
+  added: Set<Address>,
+  at: AsOf,
+  other: [Text],
+) {
+  require avoids(added, path, at, other)
   claim part_at(seen(undone(parameters, path, added), at), other)
     == part_at(seen(parameters, at), other)
 
+  if other.size == 0 {
+    keeps_view(parameters, path, added, at)
+    return
+  }
+
   last = parameters.last() else return
   earlier = parameters[..parameters.size - 1]
-  kept = undone_parameter(last, path_for(last, path), added)
+  kept = undone_parameter(last, path + [last.name], added)
   keeps_part(earlier, path, added, at, other)
   unseen_without_content(kept, at)
   part_of_one_more(earlier, last, at, other)
   part_of_one_more(undone(earlier, path, added), kept, at, other)
-  if last.name != other[0] { return }
-  if last.name == path[0] {
-    keeps_part_inside(last, path, added, at, other[1..])
-  } else {
-    keeps_node(last, [], added, at)
+  if last.name == other[0] {
+    keeps_part_inside(last, path + [last.name], added, at, other[1..])
   }
 }
 
 proof fn keeps_part_inside(
   parameter: Parameter,
   path: [Text],
-  added: Dates,
+  added: Set<Address>,
   at: AsOf,
   inner: [Text],
 ) {
-  require path.size > 1, are_apart(path[1..], inner)
+  require avoids(added, path, at, inner)
   claim seen_inside(undone_parameter(parameter, path, added), at, inner)
     == seen_inside(parameter, at, inner)
 
   keeps_winner(parameter.versions, path, added, at)
   if winner(parameter.versions, at) is some(index)
       and parameter.versions[index].body is :section(_, members) {
-    keeps_part(members, path[1..], added, at, inner)
+    keeps_part(members, path, added, at, inner)
   }
 }
 
@@ -186,37 +216,45 @@ proof fn value_of_one_more(earlier: [Parameter], last: Parameter, at: AsOf, path
     }
 }
 
-proof fn keeps_value(parameters: [Parameter], path: [Text], added: Dates, at: AsOf, other: [Text]) {
-  require is_above(other, path)
+proof fn keeps_value(
+  parameters: [Parameter],
+  path: [Text],
+  added: Set<Address>,
+  at: AsOf,
+  other: [Text],
+) {
+  require spares(added, path + other, at)
   claim value_at(seen(undone(parameters, path, added), at), other)
     == value_at(seen(parameters, at), other)
 
   if other.size == 0 { return }
   last = parameters.last() else return
   earlier = parameters[..parameters.size - 1]
-  kept = undone_parameter(last, path_for(last, path), added)
+  kept = undone_parameter(last, path + [last.name], added)
   keeps_value(earlier, path, added, at, other)
   unseen_without_content(kept, at)
   value_of_one_more(earlier, last, at, other)
   value_of_one_more(undone(earlier, path, added), kept, at, other)
-  if last.name == other[0] { keeps_value_inside(last, path, added, at, other[1..]) }
+  if last.name == other[0] {
+    keeps_value_inside(last, path + [last.name], added, at, other[1..])
+  }
 }
 
 proof fn keeps_value_inside(
   parameter: Parameter,
   path: [Text],
-  added: Dates,
+  added: Set<Address>,
   at: AsOf,
   inner: [Text],
 ) {
-  require path.size > 1, is_above(inner, path[1..])
+  require spares(added, path + inner, at)
   claim seen_value(undone_parameter(parameter, path, added), at, inner)
     == seen_value(parameter, at, inner)
 
   keeps_winner(parameter.versions, path, added, at)
   if winner(parameter.versions, at) is some(index)
       and parameter.versions[index].body is :section(_, members) {
-    keeps_value(members, path[1..], added, at, inner)
+    keeps_value(members, path, added, at, inner)
   }
 }
 
@@ -227,33 +265,31 @@ spec fn any_known(versions: [Version], inner: [Text], known: Day) -> Bool {
 proof fn keeps_names(
   parameters: [Parameter],
   path: [Text],
-  added: Dates,
+  added: Set<Address>,
   other: [Text],
   known: Day,
 ) {
-  require known < added.enacted
+  require every address in added { known < address.dates.enacted }
   claim is_known(undone(parameters, path, added), other, known)
     == is_known(parameters, other, known)
 
   last = parameters.last() else return
   keeps_names(parameters[..parameters.size - 1], path, added, other, known)
-  keeps_names_inside(last.versions, path_for(last, path), added, other[min(1, other.size)..], known)
+  keeps_names_inside(last.versions, path + [last.name], added, other[min(1, other.size)..], known)
 }
 
 proof fn keeps_names_inside(
   versions: [Version],
   path: [Text],
-  added: Dates,
+  added: Set<Address>,
   inner: [Text],
   known: Day,
 ) {
-  require known < added.enacted
+  require every address in added { known < address.dates.enacted }
   claim any_known(undone_versions(versions, path, added), inner, known)
     == any_known(versions, inner, known)
 
   last = versions.last() else return
   keeps_names_inside(versions[..versions.size - 1], path, added, inner, known)
-  if last.body is :section(_, members) {
-    keeps_names(members, path[min(1, path.size)..], added, inner, known)
-  }
+  if last.body is :section(_, members) { keeps_names(members, path, added, inner, known) }
 }
