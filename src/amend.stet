@@ -3,10 +3,11 @@ import ./bands { Scope }
 import ./dates { AsOf, Dates, Day, day_text }
 import ./effect
 import ./history
+import ./placement { Section }
 import ./render
 import ./splice { Insertion, Spot }
 import ./syntax
-import ./tree { Address, Kind, Parameter, Span, Version }
+import ./tree { Address, Parameter, Span, Version }
 import ./values
 import ./view
 
@@ -96,12 +97,12 @@ fn plan(source: Str, parameters: [Parameter], amendment: Amendment) -> List<Inse
 
   root = Section { kind: :plain, members: parameters, span: none, scopes: [] }
   var placements = List<Placement>()
-  for day in amendment.days_to_place(parameters) {
-    placement = amendment.place(root, day)
-    if placements.all(other => other.section != placement.section) { placements.push(placement) }
+  for day in placement.days_to_place(parameters, amendment.address()) {
+    placed = amendment.place(root, day)
+    if placements.all(other => other.section != placed.section) { placements.push(placed) }
   }
 
-  placements.map(placement => splice.lay_out(source, placement.spot, placement.entry))
+  placements.map(placed => splice.lay_out(source, placed.spot, placed.entry))
 }
 
 // The text to insert, with a section around it for each name of the path from `depth` on. These
@@ -136,16 +137,6 @@ fn checked_value(role: Str, text: Str) -> syntax.Value {
   syntax.one_value(text) catch e { fail Refusal { reason: "in {role}, {e.message}" } }
 }
 
-// A permanent amendment belongs to the section in force on its first day. A temporary one has to
-// last for its whole period, during which the section may be replaced.
-fn Amendment.days_to_place(self, parameters: [Parameter]) -> List<Day> {
-  if not @dates.is_temporary() { return [@dates.effective] }
-  @dates.representative_days(effect.section_dates(parameters, @path))
-}
-
-// One version of a section, with the versions that lead to it. The file itself has no span.
-type Section { kind: Kind, members: [Parameter], span: Span?, scopes: List<Scope> }
-
 data Placement { section: Span?, spot: Spot, entry: Text }
 
 // Follows the path through the sections that the lawmakers knew of.
@@ -160,72 +151,20 @@ fn Amendment.place(self, section: Section, day: Day) -> Placement {
     }
 
     entry = @entry(depth)
-    spot = section.spot_for_new(entry, AsOf { day, known: @dates.enacted })
+    spot = section.spot_for_new(read_back(entry), AsOf { day, known: @dates.enacted })
     return Placement { section: section.span, spot, entry }
   }
 
   if depth + 1 == @path.size {
-    spot = spot_by_date(found.versions, @dates)
+    spot = placement.spot_by_date(found.versions, @dates)
     return Placement { section: section.span, spot, entry: @entry(depth) }
   }
 
-  if @amended_version(found.versions, day) is some(index)
+  if placement.amended_version(found.versions, @dates, day) is some(index)
       and found.versions[index].body is :section(kind, members) {
     scopes = section.scopes + [Scope { section: found, version: index }]
     return @place(Section { kind, members, span: found.versions[index].span, scopes }, day)
   }
 
-  wanted = if @dates.is_temporary() { "section" } else { "permanent section" }
-  fail Refusal {
-    reason: "{reached} isn't a {wanted} on {day_text(day)}, as known on {day_text(@dates.enacted)}",
-  }
-}
-
-// A permanent amendment goes beneath any temporary version, so that it doesn't expire with it.
-fn Amendment.amended_version(self, versions: [Version], day: Day) -> Size? {
-  at = AsOf { day, known: @dates.enacted }
-  tree.in_force_among(versions, at, when => @dates.is_temporary() or not when.is_temporary())
-}
-
-// Versions are kept in order of their first days, and then of their enactment.
-fn spot_by_date(versions: [Version], added: Dates) -> Spot {
-  earlier = versions.last_where(
-    version => (version.dates.effective, version.dates.enacted) <= (added.effective, added.enacted)
-  )
-  if earlier is some(version) { :after(version.span) } else { :before(versions[0].span) }
-}
-
-// A new band goes in the order of thresholds, and anything else goes last.
-fn Section.spot_for_new(self, entry: Str, at: AsOf) -> Spot {
-  if @kind is :bands and @members.get(@place_for_band(read_back(entry), at)) is some(next) {
-    return :before(next.versions[0].span)
-  }
-
-  last = @members.last()
-    else return if @span is some(span) { :empty_section(span) } else { :empty_file }
-  :after(last.versions[last.versions.size - 1].span)
-}
-
-// Where it has the choice, a new band goes before the first that has or will have a higher
-// threshold.
-fn Section.place_for_band(self, band: [Parameter], at: AsOf) -> Size {
-  added = next_threshold(band, at) else return @members.size
-  for index in 0..@members.size {
-    if next_threshold(@members[index..index + 1], at) is some(other)
-        and values.compare(added, other) == -1 {
-      return bands.nearest_fit(band, index, @members, @scopes)
-    }
-  }
-
-  bands.nearest_fit(band, @members.size, @members, @scopes)
-}
-
-// One band's threshold in this view, or else the next that it will have.
-fn next_threshold(band: [Parameter], at: AsOf) -> Text? {
-  for other in dates.representative_views(tree.all_dates(band)) {
-    later = AsOf { day: max(at.day, other.day), known: max(at.known, other.known) }
-    if bands.threshold_at(band, later) is some(found) { return found }
-  }
-
-  none
+  fail Refusal { reason: placement.no_section(@path[..depth + 1], @dates, day) }
 }

@@ -1,0 +1,73 @@
+// The rules for which version of a section an amendment goes in, and where.
+import ./bands { Scope }
+import ./dates { AsOf, Dates, Day, day_text }
+import ./effect
+import ./splice { Spot }
+import ./tree { Address, Kind, Parameter, Span, Version }
+import ./values
+
+// One version of a section, with the versions that lead to it. The file itself has no span.
+pub data Section { kind: Kind, members: [Parameter], span: Span?, scopes: List<Scope> }
+
+// A permanent amendment belongs to the section in force on its first day. A temporary one has to
+// last for its whole period, during which the section may be replaced.
+pub fn days_to_place(parameters: [Parameter], added: Address) -> List<Day> {
+  if not added.dates.is_temporary() { return [added.dates.effective] }
+  added.dates.representative_days(effect.section_dates(parameters, added.path))
+}
+
+// The version of a section that the lawmakers knew of for `day`. A permanent amendment goes beneath
+// any temporary version, so that it doesn't expire with it.
+pub fn amended_version(versions: [Version], added: Dates, day: Day) -> Size? {
+  at = AsOf { day, known: added.enacted }
+  tree.in_force_among(versions, at, when => added.is_temporary() or not when.is_temporary())
+}
+
+// Why an amendment is refused, if it has no version of the section at `path` to go in.
+pub fn no_section(path: [Text], added: Dates, day: Day) -> Text {
+  wanted = if added.is_temporary() { "section" } else { "permanent section" }
+  "{path.join(".")} isn't a {wanted} on {day_text(day)}, as known on {day_text(added.enacted)}"
+}
+
+// Versions are kept in order of their first days, and then of their enactment.
+pub fn spot_by_date(versions: [Version], added: Dates) -> Spot {
+  earlier = versions.last_where(
+    version => (version.dates.effective, version.dates.enacted) <= (added.effective, added.enacted)
+  )
+  if earlier is some(version) { :after(version.span) } else { :before(versions[0].span) }
+}
+
+// A new band goes in the order of thresholds, and anything else goes last.
+pub fn Section.spot_for_new(self, entry: [Parameter], at: AsOf) -> Spot {
+  if @kind is :bands and @members.get(@place_for_band(entry, at)) is some(next) {
+    return :before(next.versions[0].span)
+  }
+
+  last = @members.last()
+    else return if @span is some(span) { :empty_section(span) } else { :empty_file }
+  :after(last.versions[last.versions.size - 1].span)
+}
+
+// Where it has the choice, a new band goes before the first that has or will have a higher
+// threshold.
+fn Section.place_for_band(self, band: [Parameter], at: AsOf) -> Size {
+  added = next_threshold(band, at) else return @members.size
+  for index in 0..@members.size {
+    if next_threshold(@members[index..index + 1], at) is some(other)
+        and values.compare(added, other) == -1 {
+      return bands.nearest_fit(band, index, @members, @scopes)
+    }
+  }
+
+  bands.nearest_fit(band, @members.size, @members, @scopes)
+}
+
+// One band's threshold in this view, or else the next that it will have.
+fn next_threshold(band: [Parameter], at: AsOf) -> Text? {
+  for other in dates.representative_views(tree.all_dates(band)) {
+    later = AsOf { day: max(at.day, other.day), known: max(at.known, other.known) }
+    if bands.threshold_at(band, later) is some(found) { return found }
+  }
+
+  none
+}
