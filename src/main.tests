@@ -198,6 +198,79 @@ test "an amendment beneath a temporary value is saved with a warning" with scena
   })
 }
 
+const late_act = "--from 2022-01-01 --enacted 2021-11-01"
+const both_rates = `'{ standard = 0.20; reduced = 0.08 }'`
+
+const amended_rates = """
+  sales_tax from 2020-01-01 enacted 2019-11-05 \{
+    standard = 0.190
+    standard = 0.210 from 2024-01-01 enacted 2023-11-01 cite "Act 2023"
+    reduced = 0.070
+    reduced = 0.075 from 2021-06-01 enacted 2022-03-01
+  }
+  """
+
+test "a section that's recorded late keeps a rate that was enacted after it" with scenarios {
+  with_tool(() => {
+    write_file("r.tax", amended_rates)
+    recorded = run_command("amend r.tax sales_tax {both_rates} {late_act} --cite 'Act 2021'")
+    expect run_command("show r.tax --on 2024-06-01 --known 2024-06-01") == printed("""
+      # In force on 2024-06-01, as known on 2024-06-01
+      sales_tax from 2022-01-01 enacted 2021-11-01 cite "Act 2021" \{
+        standard = 0.210 from 2024-01-01 enacted 2023-11-01 cite "Act 2023"
+        reduced = 0.08
+      }
+      """)
+
+    command = "revisions r.tax sales_tax.standard --on 2024-06-01 --from 2021-01-01 --to 2024-06-01"
+    expect run_command(command) == printed("""
+      2021-11-01 sales_tax.standard: 0.190 -> 0.20 cite "Act 2021"
+      2023-11-01 sales_tax.standard: 0.20 -> 0.210 cite "Act 2023"
+      """)
+
+    expect recorded.exit_code == 0
+    expect recorded.stdout == "amended sales_tax from 2022-01-01 enacted 2021-11-01\n"
+    expect recorded.stderr.starts_with(
+      "taxparams: took over sales_tax.standard from 2024-01-01 enacted 2023-11-01\n"
+    )
+  })
+}
+
+test "a repeal that's recorded late is refused if later law needs the section" with scenarios {
+  with_tool(() => {
+    write_file("r.tax", amended_rates)
+    expect run_command("amend r.tax sales_tax repealed {late_act}") == refused(
+      "r.tax wasn't amended: sales_tax.standard from 2024-01-01 enacted 2023-11-01 can't be taken "
+        + "over: sales_tax isn't a permanent section on 2024-01-01, as known on 2023-11-01"
+    )
+    expect read_file("r.tax") == amended_rates
+  })
+}
+
+test "a table that's recorded late is refused if a later threshold doesn't fit" with scenarios {
+  with_tool(() => {
+    source = """
+      bands from 2020-01-01 enacted 2019-11-05 [
+        basic \{ threshold = 0; rate = 20% }
+        higher \{
+          threshold = 37500
+          threshold = 60000 from 2024-01-01 enacted 2023-11-01
+          rate = 40%
+        }
+      ]
+      """
+    rows = `basic { threshold = 0; rate = 20% } higher { threshold = 40000; rate = 40% } `
+      + `top { threshold = 50000; rate = 45% }`
+    write_file("b.tax", source)
+    expect run_command("amend b.tax bands '[ {rows} ]' {late_act}") == refused(
+      "b.tax wasn't amended: in bands on 2024-01-01, as known on 2023-11-01, "
+        + "the threshold of top (50000) isn't above that of higher (60000)\n"
+        + "the table takes over bands.higher.threshold from 2024-01-01 enacted 2023-11-01"
+    )
+    expect read_file("b.tax") == source
+  })
+}
+
 fn unchecked(path: Str) -> Text {
   "taxparams: warning: {path} isn't a band table, so its thresholds aren't checked\n"
 }
