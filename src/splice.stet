@@ -32,6 +32,20 @@ pub fn lay_out(source: Str, spot: Spot, entry: Str) -> Insertion {
   Insertion { offset, text: if has_crlf { text.replace("\n", "\r\n") } else { text } }
 }
 
+// Lays out several entries in one spot, each on its own line if a single one would be.
+pub fn lay_out_all(source: Str, spot: Spot, entries: [Text]) -> Insertion {
+  separator = if lay_out(source, spot, "").text.has('\n') { "\n" } else { "; " }
+  lay_out(source, spot, entries.join(separator))
+}
+
+// A copy of one version's text, as an entry. The insertions have to be inside `span`.
+pub fn excerpt(source: Str, span: Span, insertions: [Insertion]) -> Text {
+  shifted = insertions.map(each => Insertion { ..each, offset: each.offset - span.start })
+  apply(source[span.start..span.end], shifted)
+    .replace("\r\n", "\n")
+    .replace("\n" + indent_at(source, span.start), "\n")
+}
+
 // Whether `longer` has every byte of `source`, in order.
 pub spec fn only_adds(source: [u8], longer: [u8]) -> Bool {
   wanted = source.last() else return true

@@ -52,3 +52,20 @@ test "several insertions may come in any order" {
   expect apply("ac", [Insertion { offset: 2, text: "d" }, Insertion { offset: 1, text: "b" }])
     == "abcd"
 }
+
+test "several entries in one spot are laid out like their neighbor" {
+  for (source, expected) in [
+    ("  a = 1\n", "  a = 1\n  x = 8\n  y = 9\n"),
+    (`a="x"b=2`, `a="x"; x = 8; y = 9; b=2`),
+  ] {
+    insertion = lay_out_all(source, :after(first_span(source)), ["x = 8", "y = 9"])
+    expect apply(source, [insertion]) == expected
+  }
+}
+
+test "an excerpt keeps the comments inside it, and loses its indentation and its CRs" {
+  source = "# Title.\r\n\ts \{ # Why.\r\n\t} # After.\r\n"
+  span = first_span(source)
+  expect excerpt(source, span, [lay_out(source, :empty_section(span), "a = 1")])
+    == "s \{ # Why.\n  a = 1\n}"
+}
