@@ -1,7 +1,12 @@
 # Notes
 
 ## Open questions
-None.
+Each has the answer that the program gives today.
+
+- **Is a permanent dated version inside a temporary section an amendment to take over?** No, it stays
+  with that section, since a copy outside it would outlast it and break rule 3.
+- **Is one that starts or was enacted before the section around it?** Yes, unless that section is taken
+  over too. Then it only goes along inside it.
 
 ## Rules that must always hold
 1. An amendment never changes what I see for a day of knowledge before its enactment: not the
@@ -14,8 +19,10 @@ None.
 6. Amending only adds to my file. Every comment and old version stays, and an amendment that's
    refused or interrupted leaves the file as it was.
 7. The list of changes misses nothing, even a value that came and went between my two dates.
-8. An amendment that's accepted is in force for its dates, unless another version overrides it or
-   replaces its section. It changes nothing outside its path.
+8. An amendment that's accepted is in force for its dates, unless another version overrides it,
+   replaces its section or amends it from inside. It changes nothing outside its path.
+9. A section that's recorded late gives the same values, on every day as known on every day, as if
+   it had been recorded before the amendments enacted after it.
 
 ## Other rules
 Files
@@ -50,7 +57,13 @@ Amendments
   its enactment. It's refused if there's none.
 - A temporary amendment goes in each version of its section that's in force during its period, as
   known at its enactment. It's refused if the section is out of force on any of those days.
-- A file whose bands are already out of order can't be amended. It has to be mended by hand.
+- Two versions with the same path and dates are one amendment if they have the same citation and the
+  same value as written, apart from amendments made inside them. If they differ, and would both be
+  in a new version of their section, that version is refused.
+- An amendment that the given value already holds is still listed as taken over.
+- A new version that lacks a table is refused if it would take over an amendment inside that table,
+  since `--new` would add a plain section. A refusal names every amendment that has no place.
+ out of order can't be amended. It has to be mended by hand.
 - Each amendment has to leave the bands in order. To move thresholds past each other's old values,
   move the leading one first, or replace the table.
 - A new band goes where its threshold is in order on every date, and is refused if there's no such

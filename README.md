@@ -39,6 +39,17 @@ The value is written as in the file, so it may be a whole section, a table or `r
 makes it temporary, `--new` allows a name that isn't there yet, and `--dry-run` prints the amended
 file without saving it.
 
+Old law can be recorded late. A new version of a section or a table takes over each amendment, at any
+depth, that was enacted on or after its own enactment and would have gone into it had it been recorded
+first. Each is copied as it's written, and named on standard error. If one can't go in, as when the new
+version is a repeal, or if bands would be out of order, the new version is refused.
+
+    $ ./taxparams amend r.tax sales_tax.standard 0.21 --from 2024-01-01 --enacted 2023-11-01
+    amended sales_tax.standard from 2024-01-01 enacted 2023-11-01
+    $ ./taxparams amend r.tax sales_tax '{ standard = 0.20; reduced = 0.08 }' --from 2022-01-01 --enacted 2021-11-01
+    taxparams: took over sales_tax.standard from 2024-01-01 enacted 2023-11-01
+    amended sales_tax from 2022-01-01 enacted 2021-11-01
+
 **check** checks the syntax, and the band thresholds on every date. So do the other commands.
 
     $ ./taxparams check r.tax
@@ -69,8 +80,8 @@ Of the versions that were enacted by the day of knowledge and cover the day in f
 2. Of two permanent versions, the later to start wins, and then the later to be enacted.
 3. Of two temporary versions, the later to be enacted wins, and then the later to start.
 
-A version of a section replaces all of that section. Each band in force needs a `threshold`, above
-that of the band before it. NOTES.md has the smaller rules.
+A version of a section replaces all of that section, apart from the amendments that it takes over. Each
+band in force needs a `threshold`, above that of the band before it. NOTES.md has the smaller rules.
 
 Thresholds are only checked in a table, between `[` and `]`. A name that's written with braces, or that
 `--new` adds on the way to a PATH, is a plain section. If two or more members of one version of a plain
@@ -106,7 +117,9 @@ fails, the command panics and saves nothing. It's proved that if the checks pass
   that were given, unless a version of the same name overrides it, or a version of a section around
   it hides it. Only a section that was enacted later can hide a temporary amendment. One that's
   temporary or starts later can also hide a permanent one. That's of the file as it's saved: a section
-  that's recorded afterward can replace the amendment's, even if it was enacted earlier.
+  that's recorded afterward can replace the amendment's.
+- A section differs from the value that was given only at the paths of the amendments that it takes
+  over, in the views that they cover. They're all inside it, and none was enacted before it.
 
 **Only tested**
 - Reading and printing, with decimals as written, and the command line.
@@ -115,6 +128,8 @@ fails, the command panics and saves nothing. It's proved that if the checks pass
 - All that `show`, `changes` and `revisions` print, and the verdict on the bands, against slow models.
   Their generated files have dates, repeals and citations at every depth, and decimals in every form.
 - That a valid amendment is accepted and passes the checks above, where its text goes, and its warnings.
+- Which amendments a late section takes over, that they're copied as written, and that every view then
+  has the values that recording it in its turn would have given.
 - That a refused amendment leaves the file alone, and that saving survives a crash, a power cut and
   a second run at the same time.
 - Files with 100,000 versions in all, or 2,000 of one table or section. Time grows faster than the

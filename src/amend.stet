@@ -7,6 +7,7 @@ import ./placement { Section }
 import ./render
 import ./splice { Insertion, Spot }
 import ./syntax
+import ./takeover
 import ./tree { Address, Parameter, Span, Version }
 import ./values
 import ./view
@@ -26,8 +27,14 @@ pub fn Amendment.address(self) -> Address { Address { path: @path, dates: @dates
 
 pub data Refusal { reason: Text }
 
-// The amended source, with the trees that were read from the old one and from it.
-pub data Amended { text: Text, before: List<Parameter>, after: List<Parameter> }
+// The amended source, with the trees that were read from the old one and from it, and the later
+// amendments that the new version has taken over.
+pub data Amended {
+  text: Text,
+  before: List<Parameter>,
+  after: List<Parameter>,
+  taken_over: Set<Address> = Set(),
+}
 
 // The amended source is read back and checked, so no amendment can spoil a file.
 pub fn amend(source: Str, amendment: Amendment) -> Amended {
@@ -49,15 +56,28 @@ pub fn amend(source: Str, amendment: Amendment) -> Amended {
       and history.keeps_the_rest(original, updated, Set.of([amendment.address()]))
   }
 
-  // It shows as it was given, in every view that its dates cover, unless something may hide it.
+  // It shows as it was given, in every view that its dates cover, unless something may hide it. The
+  // amendments that it takes over only change that at their own paths, and where they apply.
   claim if succeeds {
-    syntax.parse(result.text) returns updated
+    insert(source, amendment) returns inserted
       and amendment.version() returns added
+      and syntax.parse(result.text) returns updated
+      and history.keeps_the_rest(inserted.after, updated, result.taken_over)
+      and (if result.taken_over.size == 0 { updated == inserted.after })
       and every at: AsOf {
         if tree.is_candidate(amendment.dates, at) {
-          effect.takes_effect(updated, amendment.path, added, at)
+          effect.takes_effect(inserted.after, amendment.path, added, at)
         }
       }
+  }
+
+  // Those are all inside it, and none was enacted before it.
+  claim if succeeds {
+    every taken in result.taken_over {
+      taken.path.size > amendment.path.size
+        and history.leads_to(amendment.path, taken.path)
+        and taken.dates.enacted >= amendment.dates.enacted
+    }
   }
 
   claim if succeeds {
@@ -65,23 +85,66 @@ pub fn amend(source: Str, amendment: Amendment) -> Amended {
       and every at: AsOf { bands.all_tables_rise(view.seen(updated, at)) }
   }
 
+  as_given = insert(source, amendment)
+  spec given_text = as_given.text
+  amended = take_over(as_given, amendment.address())
+  proof splice.adding_twice(source, given_text, amended.text)
+  if not history.only_differ_at(amended.before, amended.after, Set.of([amendment.address()])) {
+    panic("an amendment only adds versions that have its path and its dates")
+  }
+
+  bands.check(amended.after) catch e { fail amended.refusal_for(e) }
+  amended
+}
+
+// Writes the amendment just as it was given.
+fn insert(source: Str, amendment: Amendment) -> Amended {
   before = syntax.parse(source)
 
   // Mending a refused file would turn its refusals into answers, for earlier days of knowledge too.
   bands.check(before)
 
-  amended = splice.apply(source, plan(source, before, amendment))
-  after = read_back(amended)
-  if not history.only_differ_at(before, after, Set.of([amendment.address()])) {
-    panic("an amendment only adds versions that have its path and its dates")
-  }
-
+  text = splice.apply(source, plan(source, before, amendment))
+  after = read_back(text)
   if not effect.is_placed(after, amendment.path, amendment.version()) {
     panic("an amendment is written where it takes effect")
   }
 
-  bands.check(after) catch e { fail Refusal { reason: "{e}" } }
-  Amended { text: amended, before, after }
+  Amended { text, before, after }
+}
+
+// Copies into the version that was inserted the amendments that were enacted after it.
+fn take_over(take inserted: Amended, added: Address) -> Amended {
+  copies = takeover.plan(inserted.text, inserted.after, added)
+  if not copies.obstacles.is_empty() {
+    lines =
+      copies.obstacles.map((address, why) => "{render.address(address)} can't be taken over: {why}")
+    fail Refusal { reason: lines.join("\n") }
+  }
+
+  if copies.taken.is_empty() { return inserted }
+  text = splice.apply(inserted.text, copies.insertions)
+  after = read_back(text)
+  are_later = copies.taken.all(
+    taken => taken.is_inside(added.path) and taken.dates.enacted >= added.dates.enacted
+  )
+  if not are_later or not history.only_differ_at(inserted.after, after, copies.taken) {
+    panic("a section only gains the later amendments that it takes over")
+  }
+
+  Amended { text, before: take inserted.before, after, taken_over: copies.taken }
+}
+
+// Names the amendments that were taken over and may have put the table out of order.
+fn Amended.refusal_for(self, fault: bands.BadTable) -> Refusal {
+  table = syntax.split_path(fault.path)
+  suspects = @taken_over.keys().filter(
+    taken => taken.is_inside(table)
+      and taken.dates.applies(fault.at)
+      and taken.dates.enacted == fault.at.known
+  )
+  lines = suspects.map(taken => "\nthe table takes over {render.address(taken)}")
+  Refusal { reason: "{fault}{lines.join("")}" }
 }
 
 fn read_back(written: Str) -> List<Parameter> {
@@ -112,9 +175,7 @@ fn Amendment.entry(self, depth: Size) -> Text {
   proved require @path.size <= syntax.depth_limit
 
   var lines = @version_text()
-  for name in reverse @path[depth..@path.size - 1] {
-    lines = "{name} \{\n{lines}".replace("\n", "\n  ") + "\n}"
-  }
+  for name in reverse @path[depth..@path.size - 1] { lines = render.bare_section(name, lines) }
 
   lines
 }

@@ -54,7 +54,7 @@ pub fn is_placed(parameters: [Parameter], path: [Text], added: Version) -> Bool 
   true
 }
 
-fn can_host(section: Dates, added: Dates) -> Bool {
+pub fn can_host(section: Dates, added: Dates) -> Bool {
   claim result == not may_hide(section, added)
 
   section.enacted <= added.enacted

@@ -145,10 +145,14 @@ fn amend_file(file: Path, amendment: Amendment, is_dry_run: Bool) -> Text {
     save_amendment(file, amendment)
   }
 
+  for taken in amended.taken_over {
+    io.print_error("taxparams: took over {render.address(taken)}")
+  }
+
   warn(warnings.find(amended.after, amendment.path, amendment.dates))
   warn(warnings.unchecked_thresholds(amended.after, earlier: amended.before))
   if is_dry_run { return amended.text }
-  "amended {amendment.path.join(".")}{render.clauses(amendment.dates, none)}\n"
+  "amended {render.address(amendment.address())}\n"
 }
 
 // Returns what to print.

@@ -39,10 +39,12 @@ pub fn spot_by_date(versions: [Version], added: Dates) -> Spot {
 
 // A new band goes in the order of thresholds, and anything else goes last.
 pub fn Section.spot_for_new(self, entry: [Parameter], at: AsOf) -> Spot {
-  if @kind is :bands and @members.get(@place_for_band(entry, at)) is some(next) {
-    return :before(next.versions[0].span)
-  }
+  @spot_before(if @kind is :bands { @place_for_band(entry, at) } else { @members.size })
+}
 
+// The spot before the member at `index`, or else after them all.
+pub fn Section.spot_before(self, index: Size) -> Spot {
+  if @members.get(index) is some(next) { return :before(next.versions[0].span) }
   last = @members.last()
     else return if @span is some(span) { :empty_section(span) } else { :empty_file }
   :after(last.versions[last.versions.size - 1].span)
@@ -50,7 +52,7 @@ pub fn Section.spot_for_new(self, entry: [Parameter], at: AsOf) -> Spot {
 
 // Where it has the choice, a new band goes before the first that has or will have a higher
 // threshold.
-fn Section.place_for_band(self, band: [Parameter], at: AsOf) -> Size {
+pub fn Section.place_for_band(self, band: [Parameter], at: AsOf) -> Size {
   added = next_threshold(band, at) else return @members.size
   for index in 0..@members.size {
     if next_threshold(@members[index..index + 1], at) is some(other)

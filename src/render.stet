@@ -1,5 +1,6 @@
 // Writes a view in the syntax of a parameter file.
 import ./dates { Dates, day_text }
+import ./tree { Address }
 import ./view { Node }
 
 pub fn nodes(shown: [Node], indent: Str = "") -> Text {
@@ -31,4 +32,11 @@ pub fn clauses(when: Dates, citation: Text?) -> Text {
 
   if citation is some(quoted) { output.add(" cite {quoted}") }
   output
+}
+
+pub fn address(named: Address) -> Text { named.path.join(".") + clauses(named.dates, none) }
+
+// A section with no dates, around `lines`.
+pub fn bare_section(name: Str, lines: Str) -> Text {
+  "{name} \{\n{lines}".replace("\n", "\n  ") + "\n}"
 }

@@ -91,9 +91,24 @@ fn Step.check_views(self, source: Str, amended: Str, is_alone_that_day: Bool) {
   }
 }
 
+// Whether `other` could have gone into this step's section, had this one been recorded first.
+fn Step.may_take_over(self, other: Step) -> Bool {
+  other.target.path.starts_with("{@target.path}.")
+    and other.enacted >= @enacted
+    and if other.extra_days is none {
+      @extra_days is none and other.start >= @start
+    } else {
+      @applies(other.start, other.enacted) or other.applies(@start, other.enacted)
+    }
+}
+
 // Whether the steps before this one could be the cause of such a refusal.
 fn Step.may_be_refused(self, reason: Str, earlier: [Step]) -> Bool {
   if reason.contains("isn't above") { return is_within(@target.path, "t") }
+  if reason.contains("can't be taken over") {
+    return @target.value == "repealed" and earlier.any(other => @may_take_over(other))
+  }
+
   earlier.any(other => if other.target.path == @target.path {
     reason.contains("same start and enactment")
       and (other.start, other.enacted, other.extra_days is none)
@@ -172,6 +187,15 @@ fn Step.values(self) -> List<(Text, Text)> {
   }
 }
 
+// Whether an amendment that this step takes over decides the value at `path`.
+fn Step.yields_at(self, path: Str, earlier: [Step], on: Int, known: Int) -> Bool {
+  earlier.any(
+    other => @may_take_over(other)
+      and other.applies(on, known)
+      and is_within(path, other.target.path)
+  )
+}
+
 test "an amendment shows as written unless it's overridden, and leaves all else alone" (
   steps: List<Step>,
 ) {
@@ -185,19 +209,24 @@ test "an amendment shows as written unless it's overridden, and leaves all else 
         expect shown.filter((path, _) => not is_within(path, step.target.path))
           == values_in(before, at).filter((path, _) => not is_within(path, step.target.path))
         if earlier.any(other => other.applies(on, known) and other.may_hide(step)) { continue }
-        expect shown.filter((path, _) => is_within(path, step.target.path))
+        expect shown.filter(
+          (path, _) => is_within(path, step.target.path)
+            and not step.yields_at(path, earlier, on, known)
+        )
           == Map.of_pairs(step.values())
+            .filter((path, _) => not step.yields_at(path, earlier, on, known))
       }
     }
   })
 }
 
 test "a value that doesn't show on its first day gets a warning" (steps: List<Step>) {
-  for_each_accepted(steps, (step, _, amended, _) => {
+  for_each_accepted(steps, (step, _, amended, earlier) => {
     (after, amendment) = (syntax.parse(amended), step.amendment())
     shown = values_in(after, as_of(january(step.start)))
-    expect step.values().all(((path, value)) => shown.get(path) == value)
-      or warnings.find(after, amendment.path, amendment.dates).has(:overridden)
+    expect step.values().all(
+      ((path, value)) => shown.get(path) == value or step.yields_at(path, earlier, step.start, 6)
+    ) or warnings.find(after, amendment.path, amendment.dates).has(:overridden)
   })
 }
 

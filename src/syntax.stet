@@ -142,7 +142,7 @@ fn parse_parameter(edit input: Scanner, name: Str) -> Parameter {
   Parameter { name, versions }
 }
 
-fn shape_of(body: Body) -> Text? {
+pub fn shape_of(body: Body) -> Text? {
   match body {
     :value(_) => "a value"
     :section(:plain, _) => "a section"

@@ -8,6 +8,10 @@ pub data Version { dates: Dates, citation: Text?, body: Body, span: Span = Span 
 // Names an amendment, which may be written in several versions of its section.
 pub data Address { path: List<Text>, dates: Dates }
 
+pub fn Address.is_inside(self, section: [Text]) -> Bool {
+  @path.size > section.size and @path[..section.size] == section
+}
+
 // Where a version is in its source, in bytes: its name, its value or opening bracket, and its end.
 pub data Span { start: Size = 0, body: Size = 0, end: Size = 0 }
 

@@ -14,3 +14,14 @@ proof fn one_more_piece(source: [u8], start: Size, end: Size, output: [u8], text
     one_more_piece(source, start, end - 1, output, text)
   }
 }
+
+// Nor does a second round of insertions.
+pub proof fn adding_twice(first: [u8], second: [u8], third: [u8]) {
+  claim if only_adds(first, second) and only_adds(second, third) { only_adds(first, third) }
+
+  if first.size == 0 or second.size == 0 or third.size == 0 { return }
+  rest = third[..third.size - 1]
+  adding_twice(first, second, rest)
+  adding_twice(first, second[..second.size - 1], rest)
+  adding_twice(first[..first.size - 1], second[..second.size - 1], rest)
+}

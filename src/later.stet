@@ -1,0 +1,134 @@
+// Finds the amendments that would have gone into a new version of a section, had it been recorded
+// before them.
+import ./bands { Scope }
+import ./dates { Dates, Day }
+import ./effect
+import ./history
+import ./placement
+import ./tree { Address, Parameter, Span, Version }
+
+pub data Later {
+  origin: [Scope],  // The versions that lead to it where it's written, and then itself.
+  days: List<Day>,  // Those of its days to place that lead to the section at hand.
+  is_given: Bool,   // It's part of the new version's own value.
+}
+
+pub fn Later.version(self) -> read Version { version_of(@origin[@origin.size - 1]) }
+
+pub fn Later.address(self) -> Address { address_of(@origin) }
+
+pub fn version_of(scope: Scope) -> read Version { scope.section.versions[scope.version] }
+
+fn address_of(origin: [Scope]) -> Address {
+  Address {
+    path: origin.map(scope => scope.section.name),
+    dates: version_of(origin[origin.size - 1]).dates,
+  }
+}
+
+// The origin of each dated version below the path of `added` that wasn't enacted before it.
+pub fn origins(
+  parameters: [Parameter],
+  added: Address,
+  take scopes: List<Scope> = [],
+) -> List<List<Scope>> {
+  var found = List<List<Scope>>()
+  for parameter in parameters {
+    is_below = scopes.size >= added.path.size
+    if not is_below and parameter.name != added.path[scopes.size] { continue }
+    for index, version in parameter.versions {
+      origin = scopes + [Scope { section: parameter, version: index }]
+      if is_below
+          and version.dates != dates.undated
+          and version.dates.enacted >= added.dates.enacted {
+        found.push(origin)
+      }
+
+      if version.body is :section(_, members) { found.append(origins(members, added, origin)) }
+    }
+  }
+
+  found
+}
+
+// Those of `candidates` that go into `added`, which is already in the tree, in order of enactment.
+// One that's written in several versions of its section is listed once.
+pub fn find(parameters: [Parameter], added: Address, candidates: [List<Scope>]) -> List<Later> {
+  homes = homes_of(parameters, added)
+  var found = List<Later>(), days_of = Map<Address, List<Day>>()
+  var firsts = Map<(Address, Bool), Size>()
+  for origin in candidates {
+    address = address_of(origin)
+    days =
+      days_of.get_or_insert_by(address, () => days_into(homes, parameters, added.path, address))
+    is_given = homes.has(version_of(origin[added.path.size - 1]).span)
+    later = Later { origin, days, is_given }
+    if later.days.is_empty() or is_part_of_its_section(origin, days_of) { continue }
+
+    first = firsts.get_or_insert((address, is_given), found.size)
+    if first == found.size or not is_same_amendment(found[first].version(), later.version()) {
+      found.push(later)
+    }
+  }
+
+  found.sorted_by(later => later.version().dates.enacted)
+}
+
+// The versions at `path` that an amendment with these dates has to choose from for `day`.
+fn versions_met(parameters: [Parameter], path: [Text], when: Dates, day: Day) -> [Version] {
+  found = parameters.first_where(parameter => parameter.name == path[0]) else return []
+  if path.size == 1 { return found.versions }
+  index = placement.amended_version(found.versions, when, day) else return []
+  :section(_, members) = found.versions[index].body else return []
+  versions_met(members, path[1..], when, day)
+}
+
+// Where `added` has been written, as a version of a section.
+fn homes_of(parameters: [Parameter], added: Address) -> Set<Span> {
+  Set.of(placement.days_to_place(parameters, added).filter_map(day => {
+    versions = versions_met(parameters, added.path, added.dates, day)
+    if versions.any(version => version.body is :value(_)) { return none }
+    versions.first_where(version => version.dates == added.dates)?.span
+  }))
+}
+
+// The days for which an amendment is placed in one of `homes`, which are at `path`.
+fn days_into(homes: Set<Span>, parameters: [Parameter], path: [Text], later: Address) -> List<Day> {
+  placement.days_to_place(parameters, later).filter(day => {
+    versions = versions_met(parameters, path, later.dates, day)
+    placement.amended_version(versions, later.dates, day) is some(index)
+      and homes.has(versions[index].span)
+  })
+}
+
+// Whether a dated version has to stay with a section that it can't have been placed in. Otherwise
+// it would outlast a temporary section, or get ahead of one that's taken over.
+fn is_part_of_its_section(origin: [Scope], days_of: Map<Address, List<Day>>) -> Bool {
+  inner = version_of(origin[origin.size - 1]).dates
+  any size in 1..origin.size {
+    outer = version_of(origin[size - 1]).dates
+    (outer.is_temporary() and not inner.is_temporary())
+      or (not effect.can_host(outer, inner)
+        and days_of.get(address_of(origin[..size])) is some(days)
+        and not days.is_empty())
+  }
+}
+
+// Whether two versions are the same, apart from their layout and the amendments made inside them.
+pub fn is_same_amendment(a: Version, b: Version) -> Bool {
+  history.is_same_version(as_enacted(a, a.dates), as_enacted(b, b.dates))
+}
+
+fn as_enacted(version: Version, outer: Dates) -> Version {
+  :section(kind, members) = version.body else return version
+  kept = members.map(member => Parameter {
+    name: member.name,
+    versions: member.versions.filter_map(inner => if effect.can_host(outer, inner.dates) {
+      none
+    } else {
+      as_enacted(inner, outer)
+    }),
+  })
+
+  Version { dates: version.dates, citation: version.citation, body: :section(kind, kept) }
+}
