@@ -230,9 +230,10 @@ test "a section that's recorded late keeps a rate that was enacted after it" wit
 
     expect recorded.exit_code == 0
     expect recorded.stdout == "amended sales_tax from 2022-01-01 enacted 2021-11-01\n"
-    expect recorded.stderr.starts_with(
-      "taxparams: took over sales_tax.standard from 2024-01-01 enacted 2023-11-01\n"
-    )
+    expect recorded.stderr
+      == "taxparams: took over sales_tax.standard from 2024-01-01 enacted 2023-11-01\n"
+        + "taxparams: warning: this replaces the whole section, with an amendment in it that starts "
+        + "or was enacted later: sales_tax.reduced from 2021-06-01 enacted 2022-03-01\n"
   })
 }
 
@@ -268,6 +269,24 @@ test "a table that's recorded late is refused if a later threshold doesn't fit" 
         + "the table takes over bands.higher.threshold from 2024-01-01 enacted 2023-11-01"
     )
     expect read_file("b.tax") == source
+  })
+}
+
+test "a section that ends a temporary value early is saved with a warning" with scenarios {
+  with_tool(() => {
+    relief = "0.00 --from 2022-01-01 --through 2022-12-31 --enacted 2021-12-01"
+    expect run_command("amend r.tax sales_tax.reduced {relief}").exit_code == 0
+
+    value = each(both_rates, "repealed")
+    expect run_command("amend r.tax sales_tax {value} --from 2022-07-01 --enacted 2022-05-01")
+      == CommandResult {
+        stdout: "amended sales_tax from 2022-07-01 enacted 2022-05-01\n",
+        stderr: "taxparams: warning: this cuts short a temporary version: "
+          + "sales_tax.reduced from 2022-01-01 through 2022-12-31 enacted 2021-12-01\n",
+      }
+
+    expect not run_command("show r.tax sales_tax --on 2022-07-01 --known 2022-07-01").stdout
+      .contains("0.00")
   })
 }
 
