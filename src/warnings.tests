@@ -1,7 +1,9 @@
 import random { Rng }
 import ./amend { Amendment, Refusal }
 import ./helpers { as_of, draw_dates, january, permanent, temporary, values_in }
+import ./render
 import ./syntax
+import ./view { Node }
 
 const added = "from 2021-01-01 enacted 2020-12-01"
 
@@ -82,5 +84,63 @@ test "no later amendment is hidden on any day without a warning" (seed: u64) {
     }
 
     source = amended
+  }
+}
+
+// The dated versions in a view, by the words that name them.
+fn dated_in(nodes: [Node], prefix: Str = "") -> Map<Text, Dates> {
+  var found = Map<Text, Dates>()
+  for node in nodes {
+    path = prefix + node.name
+    if node.dates != dates.undated { found[path + render.clauses(node.dates, none)] = node.dates }
+    :section(_, members) = node.content else continue
+    for name, when in dated_in(members, path + ".") { found[name] = when }
+  }
+
+  found
+}
+
+// The dated versions inside the section at `path` that some view has lost.
+fn lost_inside(path: Str, amended: amend.Amended) -> Map<Text, Dates> {
+  var lost = Map<Text, Dates>()
+  for on in 1..=8 {
+    for known in 1..=3 {
+      at = as_of(january(on), january(known))
+      kept = dated_in(view.resolve(amended.after, at))
+      for name, when in dated_in(view.resolve(amended.before, at)) {
+        if name.starts_with("{path}.") and not kept.has(name) { lost[name] = when }
+      }
+    }
+  }
+
+  lost
+}
+
+test "each temporary version that loses a day is named, and no other is called cut short" (
+  seed: u64,
+) {
+  var rng = random.new(seed)
+  var source: Text = `s { t { a = -1 } }`
+  for step in 0..12 {
+    (path, value) = match rng.below(4) {
+      0 => ("s", if rng.below(4) == 0 { "repealed" } else { "\{ t \{ a = -1 } }" })
+      1 => ("s.t", if rng.below(4) == 0 { "repealed" } else { "\{ a = -1 }" })
+      else => ("s.t.a", "{step}")
+    }
+
+    amendment = Amendment { path: syntax.split_path(path), value, dates: draw_dates(edit rng) }
+    amended = amend.amend(source, amendment) catch Refusal(_) { continue }
+    messages = find(amended.after, amendment.path, amendment.dates).map(warning => "{warning}")
+    lost = lost_inside(path, amended).filter((_, when) => when.is_temporary()).keys()
+    for name in lost {
+      expect messages.any(message => message.ends_with(": {name}"))
+    }
+
+    for message in messages {
+      expect not message.contains("cuts short") or lost.any(name => message.ends_with(": {name}"))
+      expect not amended.taken_over.any(taken => message.ends_with(": {render.address(taken)}"))
+    }
+
+    source = amended.text
   }
 }
