@@ -69,6 +69,9 @@ Amendments
 - A new band goes where its threshold is in order on every date, and is refused if there's no such
   place. Any other new name goes last in its section.
 - A band keeps its place in its table, even after it expires. To go elsewhere, it needs a new name.
-- An amendment is saved with a warning if another version overrides it on its first day, and with
-  another if, on any of its days, it replaces a section that holds a later amendment.
+- An amendment is saved with a warning if another version overrides it on its first day.
+- Replacing or repealing a section gets a warning for each amendment inside it that starts or was
+  enacted later, and for each other temporary version that it takes a day from. Each has the full
+  path and the dates. Only the days on which the new version replaces the old one count, as known at
+  its enactment or with all that's in the file. One that's taken over gets no warning.
 - If amend exits with 3, the amendment has been saved, unless it was a dry run.

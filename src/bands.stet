@@ -66,7 +66,7 @@ pub fn check(parameters: [Parameter]) {
 // One version of a section. What's inside it only counts while it's the one in force.
 pub data Scope { section: read Parameter, version: Size }
 
-fn are_in_force(scopes: [Scope], at: AsOf) -> Bool {
+pub fn are_in_force(scopes: [Scope], at: AsOf) -> Bool {
   scopes.all(scope => tree.in_force(scope.section.versions, at) == scope.version)
 }
 

@@ -19,32 +19,32 @@ pub fn Later.address(self) -> Address { address_of(@origin) }
 
 pub fn version_of(scope: Scope) -> read Version { scope.section.versions[scope.version] }
 
-fn address_of(origin: [Scope]) -> Address {
+pub fn address_of(origin: [Scope]) -> Address {
   Address {
     path: origin.map(scope => scope.section.name),
     dates: version_of(origin[origin.size - 1]).dates,
   }
 }
 
-// The origin of each dated version below the path of `added` that wasn't enacted before it.
+// The origin of each dated version below `path` that wasn't enacted before `since`.
 pub fn origins(
   parameters: [Parameter],
-  added: Address,
+  path: [Text],
+  since: Day,
   take scopes: List<Scope> = [],
 ) -> List<List<Scope>> {
   var found = List<List<Scope>>()
+  is_below = scopes.size >= path.size
   for parameter in parameters {
-    is_below = scopes.size >= added.path.size
-    if not is_below and parameter.name != added.path[scopes.size] { continue }
+    if not is_below and parameter.name != path[scopes.size] { continue }
     for index, version in parameter.versions {
       origin = scopes + [Scope { section: parameter, version: index }]
-      if is_below
-          and version.dates != dates.undated
-          and version.dates.enacted >= added.dates.enacted {
+      if is_below and version.dates != dates.undated and version.dates.enacted >= since {
         found.push(origin)
       }
 
-      if version.body is :section(_, members) { found.append(origins(members, added, origin)) }
+      :section(_, members) = version.body else continue
+      found.append(origins(members, path, since, origin))
     }
   }
 

@@ -149,7 +149,7 @@ fn amend_file(file: Path, amendment: Amendment, is_dry_run: Bool) -> Text {
     io.print_error("taxparams: took over {render.address(taken)}")
   }
 
-  warn(warnings.find(amended.after, amendment.path, amendment.dates))
+  warn(warnings.find(amended.after, amendment.address(), amended.taken_over))
   warn(warnings.unchecked_thresholds(amended.after, earlier: amended.before))
   if is_dry_run { return amended.text }
   "amended {render.address(amendment.address())}\n"

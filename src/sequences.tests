@@ -226,7 +226,7 @@ test "a value that doesn't show on its first day gets a warning" (steps: List<St
     shown = values_in(after, as_of(january(step.start)))
     expect step.values().all(
       ((path, value)) => shown.get(path) == value or step.yields_at(path, earlier, step.start, 6)
-    ) or warnings.find(after, amendment.path, amendment.dates).has(:overridden)
+    ) or warnings.find(after, amendment.address(), Set()).has(:overridden)
   })
 }
 

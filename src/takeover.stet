@@ -18,7 +18,7 @@ pub data Takeover {
 
 // `parameters` is read from `source`, which already has the new version `added`.
 pub fn plan(source: Str, parameters: [Parameter], added: Address) -> Takeover {
-  candidates = later.origins(parameters, added)
+  candidates = later.origins(parameters, added.path, added.dates.enacted)
   if candidates.is_empty() { return Takeover {} }
 
   root = Section { kind: :plain, members: parameters, span: none, scopes: [] }

@@ -1,14 +1,22 @@
 import random { Rng }
 import ./amend { Amendment, Refusal }
 import ./helpers { as_of, draw_dates, january, permanent, temporary, values_in }
-import ./render
 import ./syntax
 import ./view { Node }
 
 const added = "from 2021-01-01 enacted 2020-12-01"
 
 fn warnings_for(source: Str, path: Str) -> List<Warning> {
-  find(syntax.parse(source), syntax.split_path(path), permanent("2021-01-01", "2020-12-01"))
+  address = Address { path: syntax.split_path(path), dates: permanent("2021-01-01", "2020-12-01") }
+  find(syntax.parse(source), address, Set())
+}
+
+// The warning for the version of s.a that has these clauses.
+fn hides(clauses: Str) -> Warning {
+  :hides_later(Address {
+    path: ["s", "a"],
+    dates: syntax.parse("a = 1 {clauses}")[0].versions[0].dates,
+  })
 }
 
 test "an amendment that doesn't show on its first day gets a warning" {
@@ -23,7 +31,7 @@ test "an amendment that doesn't show on its first day gets a warning" {
 
 test "replacing a section that holds a later amendment gets a warning" {
   later = each("from 2022-01-01 enacted 2020-01-01", "from 2020-01-01 enacted 2022-01-01")
-  expect warnings_for("s \{ a = 1 {later} } s {added} \{ a = 2 }", "s") == [:hides_later]
+  expect warnings_for("s \{ a = 1 {later} } s {added} \{ a = 2 }", "s") == [hides(later)]
   expect warnings_for("s \{ a = 1 from 2020-01-01 enacted 2020-01-01 } s {added} \{ a = 2 }", "s")
     == []
 }
@@ -33,13 +41,13 @@ test "that goes for a section that's only replaced after the first day" {
   year = temporary("2021-01-01", "2021-12-31", "2020-12-01")
   source = "s \{ a = 1 } s from 2021-06-01 enacted 2020-01-01 \{ a = 2; a = 3 {later} }"
     + " s {added} through 2021-12-31 \{ a = 9 }"
-  expect find(syntax.parse(source), ["s"], year) == [:hides_later]
+  expect find(syntax.parse(source), Address { path: ["s"], dates: year }, Set()) == [hides(later)]
 }
 
 test "one warning doesn't keep back the other" {
   cover = `s from 2021-01-01 through 2021-01-31 enacted 2020-01-01 { a = 5 }`
   source = `s { a = 1 from 2022-01-01 enacted 2020-01-01 } ` + "{cover} s {added} \{ a = 2 }"
-  expect warnings_for(source, "s") == [:overridden, :hides_later]
+  expect warnings_for(source, "s") == [:overridden, hides("from 2022-01-01 enacted 2020-01-01")]
 }
 
 test "there's no warning about a version that the amendment doesn't replace" {
@@ -49,6 +57,19 @@ test "there's no warning about a version that the amendment doesn't replace" {
     "s \{ a = 5 } s from 2021-06-01 enacted 2020-01-01 {holder}",
   )
   expect warnings_for("{others} s {added} \{ a = 2 }", "s") == []
+}
+
+test "there's no warning about the original of an amendment that another version took over" {
+  holder = `{ a = 1; a = 3 from 2024-01-01 enacted 2023-11-01 }`
+  source = "s {holder} s {added} \{ a = 2 } s from 2022-01-01 enacted 2021-11-01 {holder}"
+  expect warnings_for(source, "s") == []
+}
+
+test "a temporary value isn't cut short if the new version repeats it" {
+  relief = "a = 0 from 2020-07-01 through 2021-01-01 enacted 2020-06-01"
+  address = Address { path: ["s", "a"], dates: temporary("2020-07-01", "2021-01-01", "2020-06-01") }
+  expect warnings_for("s \{ {relief} } s {added} \{ a = 2 }", "s") == [:cuts_short(address)]
+  expect warnings_for("s \{ {relief} } s {added} \{ a = 2; {relief} }", "s") == []
 }
 
 test "no later amendment is hidden on any day without a warning" (seed: u64) {
@@ -66,24 +87,26 @@ test "no later amendment is hidden on any day without a warning" (seed: u64) {
 
     when = draw_dates(edit rng)
     amendment = Amendment { path: syntax.split_path(path), value, dates: when }
-    amended = (amend.amend(source, amendment).text) catch Refusal(_) { continue }
-    (before, after) = (syntax.parse(source), syntax.parse(amended))
+    amended = amend.amend(source, amendment) catch Refusal(_) { continue }
+    (before, after) = (amended.before, amended.after)
     later =
       given.filter((_, other) => other.effective > when.effective or other.enacted > when.enacted)
-    is_warned = find(after, amendment.path, when).has(:hides_later)
+    found = find(after, amendment.address(), amended.taken_over)
     if path == "s.t.a" {
-      expect not is_warned
+      expect not found.any(warning => warning is :hides_later(_))
       given[value] = when
     } else {
       for on in 1..=8 {
         at = as_of(january(on))
         if values_in(before, at).get("s.t.a") is some(shown) and later.has(shown) {
-          expect is_warned or values_in(after, at).get("s.t.a") == shown
+          hidden = Address { path: ["s", "t", "a"], dates: later[shown] }
+          is_named = found.has(:hides_later(hidden)) or amended.taken_over.has(hidden)
+          expect is_named or values_in(after, at).get("s.t.a") == shown
         }
       }
     }
 
-    source = amended
+    source = amended.text
   }
 }
 
@@ -130,7 +153,8 @@ test "each temporary version that loses a day is named, and no other is called c
 
     amendment = Amendment { path: syntax.split_path(path), value, dates: draw_dates(edit rng) }
     amended = amend.amend(source, amendment) catch Refusal(_) { continue }
-    messages = find(amended.after, amendment.path, amendment.dates).map(warning => "{warning}")
+    messages =
+      find(amended.after, amendment.address(), amended.taken_over).map(warning => "{warning}")
     lost = lost_inside(path, amended).filter((_, when) => when.is_temporary()).keys()
     for name in lost {
       expect messages.any(message => message.ends_with(": {name}"))
