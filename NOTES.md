@@ -7,6 +7,11 @@ Each has the answer that the program gives today.
   with that section, since a copy outside it would outlast it and break rule 3.
 - **Is one that starts or was enacted before the section around it?** Yes, unless that section is taken
   over too. Then it only goes along inside it.
+- **Is a late section refused if the later amendments only fit in some order other than that of their
+  enactment?** No. They're taken over together, and only the result has to be sound.
+- **Should `--new` add a section on the way to a PATH, if that name has only versions with other dates?**
+  It doesn't. So an old Act can be refused, though `--new` would have accepted it before those versions
+  were recorded.
 
 ## Rules that must always hold
 1. An amendment never changes what I see for a day of knowledge before its enactment: not the

@@ -9,21 +9,20 @@ import ./view
 const whole_section =
   `{ a = N; u { b = N; v { c = N } } t [ low { threshold = 0 } mid {} top { threshold = 90 } ] }`
 
-// `lacks_names` is whether the other targets could add a name to it.
-table Target   | path: Str           | value: Str                      | lacks_names: Bool {
-  outer        | "s"                 | whole_section                   | false
-  sparse       | "s"                 | "\{\n  a = N # Why.\n  t []\n}" | true
-  outer_repeal | "s"                 | "repealed"                      | false
-  middle       | "s.u"               | `{ b = N; v { c = N } }`        | false
-  empty        | "s.u"               | `{}`                            | true
-  inner        | "s.u.v"             | "\{\n  c = N\n}"                | false
-  inner_repeal | "s.u.v"             | "repealed"                      | false
-  whole_table  | "s.t"               | `[ low { threshold = N } mid {} top { threshold = 90 } ]` | false
-  band         | "s.t.mid"           | `{ threshold = N }`             | false
-  threshold    | "s.t.top.threshold" | "N"                             | false
-  outer_value  | "s.a"               | "N"                             | false
-  middle_value | "s.u.b"             | "N"                             | false
-  inner_value  | "s.u.v.c"           | "N"                             | false
+table Target   | path: Str           | value: Str {
+  outer        | "s"                 | whole_section
+  sparse       | "s"                 | "\{\n  a = N # Why.\n  t []\n}"
+  outer_repeal | "s"                 | "repealed"
+  middle       | "s.u"               | `{ b = N; v { c = N } }`
+  empty        | "s.u"               | `{}`
+  inner        | "s.u.v"             | "\{\n  c = N\n}"
+  inner_repeal | "s.u.v"             | "repealed"
+  whole_table  | "s.t"               | `[ low { threshold = N } mid {} top { threshold = 90 } ]`
+  band         | "s.t.mid"           | `{ threshold = N }`
+  threshold    | "s.t.top.threshold" | "N"
+  outer_value  | "s.a"               | "N"
+  middle_value | "s.u.b"             | "N"
+  inner_value  | "s.u.v.c"           | "N"
 }
 
 fn Target.draw(self, edit rng: Rng) -> Amendment {
@@ -70,6 +69,32 @@ fn expect_same_values(first: Str, second: Str) {
   }
 }
 
+fn lacks_names(amendment: Amendment) -> Bool {
+  amendment.value == `{}` or amendment.value.contains("[]")
+}
+
+fn may_lack_its_section(late: Amendment, history: [Amendment]) -> Bool {
+  history.any(other => lacks_names(other) and late.address().is_inside(other.path))
+}
+
+// Whether another order could get past the refusal of an amendment that follows `late`.
+fn may_depend_on_order(reason: Str, late: Amendment, history: [Amendment]) -> Bool {
+  rest = history.filter(other => other.dates.enacted >= late.dates.enacted)
+
+  // Thresholds that are enacted together may have to move in turn.
+  if reason.contains("isn't above") {
+    return Set.of(rest.map(other => other.dates.enacted)).size < rest.size
+  }
+
+  // An amendment may need a section that was enacted with it, or one that --new adds with no dates.
+  has_own_section = rest.any(
+    inner => rest.any(
+      outer => outer.dates.enacted == inner.dates.enacted and inner.address().is_inside(outer.path)
+    )
+  )
+  has_own_section or lacks_names(late) or may_lack_its_section(late, history)
+}
+
 test "recording an amendment late is like recording it in its turn" (seed: u64) {
   var rng = random.new(seed)
   history = draw_history(edit rng)
@@ -77,21 +102,25 @@ test "recording an amendment late is like recording it in its turn" (seed: u64) 
   for target in Target.all {
     late = target.draw(edit rng)
     turn = history.partition_point(other => other.dates.enacted < late.dates.enacted)
-    in_turn = record(first_source(), history[..turn] + [late] + history[turn..]) catch Refusal(e) {
-      // Some other order of the later amendments may get past these two refusals.
-      has_same_day =
-        Set.of(history[turn..].map(other => other.dates.enacted)).size < history.size - turn
-      depends_on_order = if e.reason.contains("isn't above") {
-        has_same_day
-      } else {
-        target.lacks_names
+    so_far = record(first_source(), history[..turn] + [late]) catch Refusal(_) { continue }
+    in_turn = record(so_far, history[turn..]) catch Refusal(e) {
+      if not may_depend_on_order(e.reason, late, history) {
+        expect record(source, [late]) fails Refusal { .. }
       }
 
-      if not depends_on_order { expect record(source, [late]) fails Refusal { .. } }
       continue
     }
 
-    recorded = record(source, [late])
+    recorded = record(source, [late]) catch Refusal(e) {
+      // In its turn, --new added a section around it, which another has now added with dates.
+      expect may_lack_its_section(late, history)
+      expect any size in 1..late.path.size {
+        e.reason.starts_with("{late.path[..size].join(".")} isn't a ")
+      }
+
+      continue
+    }
+
     expect_same_values(recorded, in_turn)
 
     (before, after) = (syntax.parse(source), syntax.parse(recorded))

@@ -106,7 +106,12 @@ fn Step.may_take_over(self, other: Step) -> Bool {
 fn Step.may_be_refused(self, reason: Str, earlier: [Step]) -> Bool {
   if reason.contains("isn't above") { return is_within(@target.path, "t") }
   if reason.contains("can't be taken over") {
-    return @target.value == "repealed" and earlier.any(other => @may_take_over(other))
+    // The obstacle is this repeal, or one that's taken over too.
+    inherited = earlier.filter(other => @may_take_over(other))
+    return (inherited + [self]).any(
+      repeal => repeal.target.value == "repealed"
+        and inherited.any(other => repeal.may_take_over(other))
+    )
   }
 
   earlier.any(other => if other.target.path == @target.path {

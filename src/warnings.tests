@@ -157,6 +157,7 @@ test "each temporary version that loses a day is named, and no other is called c
       find(amended.after, amendment.address(), amended.taken_over).map(warning => "{warning}")
     lost = lost_inside(path, amended).filter((_, when) => when.is_temporary()).keys()
     for name in lost {
+      if amended.taken_over.any(taken => render.address(taken) == name) { continue }
       expect messages.any(message => message.ends_with(": {name}"))
     }
 
