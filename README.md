@@ -127,10 +127,12 @@ fails, the command panics and saves nothing. It's proved that if the checks pass
   and that a table can't come back as a plain section, which isn't checked.
 - All that `show`, `changes` and `revisions` print, and the verdict on the bands, against slow models.
   Their generated files have dates, repeals and citations at every depth, and decimals in every form.
-- That a valid amendment is accepted and passes the checks above, where its text goes, and its warnings.
+- That a valid amendment is accepted and passes the checks above, and where its text goes.
+- Every warning: of an amendment that's overridden, hidden or cut short, and of unchecked thresholds.
 - Which amendments a late section takes over, that they're copied as written, and that every view then
   has the values that recording it in its turn would have given.
 - That a refused amendment leaves the file alone, and that saving survives a crash, a power cut and
   a second run at the same time.
-- Files with 100,000 versions in all, or 2,000 of one table or section. Time grows faster than the
-  number of versions of or in one table, so with thousands, a command can take many seconds.
+- Files with 100,000 versions in all, or 2,000 of one table or section, and a section that takes them
+  all over. Time grows faster than the number of versions of or in one table, so with thousands, a
+  command can take many seconds.

@@ -39,6 +39,15 @@ cmp before after
 "$PROGRAM" show large.tax --on 2000-12-31 --known 2025-06-01 > after
 grep -qF 'value7 = 0.10 from 2000-12-15' after
 
+# The whole code as one section, whose first version is recorded last and takes over all the rest.
+{ echo 'code {'; cat large.tax; echo '}'; } > late.tax
+"$PROGRAM" changes late.tax --from 1900-01-01 --to 2100-01-01 --known 2100-01-01 | sort > before
+timeout 30 "$PROGRAM" amend late.tax code '{ bands [] }' --from 1970-01-01 --enacted 1970-01-01 2> err
+[ "$(grep -c '^taxparams: took over code\.' err)" -eq $((2000 * 50 + 10 * 600 + 1)) ]
+"$PROGRAM" changes late.tax --from 1900-01-01 --to 2100-01-01 --known 2100-01-01 | sort > after
+[ -s after ]
+cmp before after
+
 # A section with 20 tables, which is replaced as a whole every month.
 awk 'BEGIN {
   for (month = 0; month < 1000; month++) {

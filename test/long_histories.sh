@@ -36,5 +36,9 @@ for level in s t band threshold; do
     run amend in.tax s.t.band.threshold 0.5 --from 1800-01-01 --through 2100-01-01 --enacted 2100-01-01
     run show in.tax --on 1900-01-01 --known 2100-01-01
     grep -qF 'threshold = 0.5 ' out
+
+    # A section that's recorded late takes over that amendment, and any history inside it.
+    run amend in.tax s '{ t [] }' --from 1800-01-01 --enacted 1700-01-01 2> err
+    grep -qF 'took over s.t.band.threshold from 1800-01-01 through 2100-01-01' err
   done
 done
