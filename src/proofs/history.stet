@@ -67,11 +67,6 @@ proof fn undoing_keeps_the_rest(parameters: [Parameter], added: Set<Address>) {
   claim keeps_the_rest(parameters, undone(parameters, [], added), added)
 
   rest = undone(parameters, [], added)
-  prove every at: AsOf {
-    if is_idle(added, [], at) { seen(rest, at) == seen(parameters, at) }
-  } by {
-    keeps_view(parameters, [], added, at)
-  }
 
   prove every at: AsOf {
     every other: List<Text> {
@@ -176,7 +171,6 @@ proof fn keeps_part(
   earlier = parameters[..parameters.size - 1]
   kept = undone_parameter(last, path + [last.name], added)
   keeps_part(earlier, path, added, at, other)
-  unseen_without_content(kept, at)
   part_of_one_more(earlier, last, at, other)
   part_of_one_more(undone(earlier, path, added), kept, at, other)
   if last.name == other[0] {
@@ -206,16 +200,6 @@ spec fn seen_value(parameter: Parameter, at: AsOf, inner: [Text]) -> view.Node? 
   value_inside(try seen_parameter(parameter, at), inner)
 }
 
-proof fn value_of_one_more(earlier: [Parameter], last: Parameter, at: AsOf, path: [Text]) {
-  require path.size > 0
-  claim value_at(seen(earlier + [last], at), path)
-    == if last.name == path[0] and seen_value(last, at, path[1..]) is not none {
-      seen_value(last, at, path[1..])
-    } else {
-      value_at(seen(earlier, at), path)
-    }
-}
-
 proof fn keeps_value(
   parameters: [Parameter],
   path: [Text],
@@ -233,8 +217,6 @@ proof fn keeps_value(
   kept = undone_parameter(last, path + [last.name], added)
   keeps_value(earlier, path, added, at, other)
   unseen_without_content(kept, at)
-  value_of_one_more(earlier, last, at, other)
-  value_of_one_more(undone(earlier, path, added), kept, at, other)
   if last.name == other[0] {
     keeps_value_inside(last, path + [last.name], added, at, other[1..])
   }
