@@ -68,7 +68,7 @@ Amendments
 - An amendment that the given value already holds is still listed as taken over.
 - A new version that lacks a table is refused if it would take over an amendment inside that table,
   since `--new` would add a plain section. A refusal names every amendment that has no place.
- out of order can't be amended. It has to be mended by hand.
+- A file whose bands are already out of order can't be amended. It has to be mended by hand.
 - Each amendment has to leave the bands in order. To move thresholds past each other's old values,
   move the leading one first, or replace the table.
 - A new band goes where its threshold is in order on every date, and is refused if there's no such
