@@ -3,15 +3,13 @@
 ## Open questions
 Each has the answer that the program gives today.
 
-- **Is a permanent dated version inside a temporary section an amendment to take over?** No, it stays
-  with that section, since a copy outside it would outlast it and break rule 3.
-- **Is one that starts or was enacted before the section around it?** Yes, unless that section is taken
-  over too. Then it only goes along inside it.
-- **Is a late section refused if the later amendments only fit in some order other than that of their
-  enactment?** No. They're taken over together, and only the result has to be sound.
-- **Should `--new` add a section on the way to a PATH, if that name has only versions with other dates?**
-  It doesn't. So an old Act can be refused, though `--new` would have accepted it before those versions
-  were recorded.
+- **Is a section already recorded, if the Act writes a dated version inside it that the file lacks?**
+  No, it's refused as a clash. The two are otherwise one amendment, but to skip it would lose that
+  version and break rule 8.
+- **Does a provision need `new` for a name that the Act's section lacks, but takes over from later
+  law?** No, since the name would be there if the section had been recorded first.
+- **Does a section that's already recorded take over later law?** No, since a second run could then
+  break rule 12. Whatever it hides gets a warning.
 
 ## Rules that must always hold
 1. An amendment never changes what I see for a day of knowledge before its enactment: not the
@@ -28,6 +26,10 @@ Each has the answer that the program gives today.
    replaces its section or amends it from inside. It changes nothing outside its path.
 9. A section that's recorded late gives the same values, on every day as known on every day, as if
    it had been recorded before the amendments enacted after it.
+10. An Act is recorded whole or not at all, even if interrupted. It only adds to my file, and changes
+    nothing known before its enactment.
+11. The order of an Act's provisions changes no value, nor whether it's accepted.
+12. Recording an Act again changes no byte of my file.
 
 ## Other rules
 Files
@@ -62,6 +64,13 @@ Amendments
   its enactment. It's refused if there's none.
 - A temporary amendment goes in each version of its section that's in force during its period, as
   known at its enactment. It's refused if the section is out of force on any of those days.
+- `--new` adds no section on the way to a PATH if that name has only versions with other dates. So an
+  old Act can be refused, though `--new` would have accepted it before those versions were recorded.
+- A permanent dated version inside a temporary section stays with that section, and isn't taken over.
+- A version that starts or was enacted before the section around it is taken over, unless that section
+  is too. Then it only goes along inside it.
+- Later amendments are taken over together, and only the result has to be sound, even if they wouldn't
+  fit in the order of their enactment.
 - Two versions with the same path and dates are one amendment if they have the same citation and the
   same value as written, apart from amendments made inside them. If they differ, and would both be
   in a new version of their section, that version is refused.
@@ -70,7 +79,7 @@ Amendments
   since `--new` would add a plain section. A refusal names every amendment that has no place.
 - A file whose bands are already out of order can't be amended. It has to be mended by hand.
 - Each amendment has to leave the bands in order. To move thresholds past each other's old values,
-  move the leading one first, or replace the table.
+  move the leading one first, replace the table, or record them in one Act.
 - A new band goes where its threshold is in order on every date, and is refused if there's no such
   place. Any other new name goes last in its section.
 - A band keeps its place in its table, even after it expires. To go elsewhere, it needs a new name.
@@ -79,4 +88,20 @@ Amendments
   enacted later, and for each other temporary version that it takes a day from. Each has the full
   path and the dates. Only the days on which the new version replaces the old one count, as known at
   its enactment or with all that's in the file. One that's taken over gets no warning.
-- If amend exits with 3, the amendment has been saved, unless it was a dry run.
+- If amend or enact exits with 3, the file has been saved, unless it was a dry run.
+
+Acts
+- An Act is written with the same words, comments and line ends as a file. A provision with no `from`,
+  or with `through` before it, is bad syntax.
+- Two provisions with the same path and first day are refused even if they're the same, unless just
+  one is temporary. Where provisions clash with each other, each is named.
+- A section that the Act adds counts as recorded first, so a provision inside it that starts earlier
+  is refused, even with `new`. A section that `new` only adds on the way to a path doesn't count as
+  there for a provision with that section's own path.
+- A new name takes its turn from the first provision that adds it. Those from later law come after.
+- New bands are refused only if no order fits them all.
+- A temporary provision that only some versions of its section have is written in the rest, and is
+  listed as `amended`.
+- Later law that can't be taken over is named with the provision that's in its way.
+- A provision that's already recorded still gets its warnings. An amendment that starts under the
+  second of two versions that an Act gives a section gets its warning from that one.
