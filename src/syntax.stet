@@ -8,7 +8,7 @@ import ./dates { Dates, Day }
 import ./tree { Body, Kind, Parameter, Span, Version }
 import ./values
 
-const name_bytes = ascii_set_where(c => c is 'a'..='z' | 'A'..='Z' | '0'..='9' | '_' | '-')
+pub const name_bytes = ascii_set_where(c => c is 'a'..='z' | 'A'..='Z' | '0'..='9' | '_' | '-')
 
 // A bare value or a date runs on through these, so that 12,500 is refused as a whole.
 const word_bytes = ascii_set_where(c => name_bytes.has(c) or c is '.' | '%' | ',' | '+' | '/')
@@ -18,11 +18,12 @@ pub const depth_limit = 1000
 
 pub const too_deep = "sections are nested too deeply"
 
-data Clauses {
+pub data Clauses {
   effective: Day? = none,
   through: Day? = none,
   enacted: Day? = none,
   citation: Text? = none,
+  barred: Text? = none,  // A keyword that can't be among them.
 }
 
 pub fn parse(source: Str) -> List<Parameter> {
@@ -56,16 +57,20 @@ pub data Value { written: Text, body: Body }
 // Reads the one value or section in `text`.
 pub fn one_value(text: Str) -> Value {
   var input = scanner(text)
+  value = parse_value(edit input)
+  input.expect_end()
+  value
+}
+
+pub fn parse_value(edit input: Scanner) -> Value {
   _ = input.skip_to_token()
   start = input.offset()
   body = parse_body(edit input) catch TooDeep(_) { fail input.error(too_deep) }
-  written = input.text_since(start)
-  input.expect_end()
-  Value { written, body }
+  Value { written: input.text_since(start), body }
 }
 
 // A comment runs to the next LF, so it would hide a line that an editor shows after another break.
-fn scanner(text: Str) -> Scanner {
+pub fn scanner(text: Str) -> Scanner {
   var lines = scan.new(text)
   while lines.skip_to_token() is not none {
     _ = lines.eat_chars_while(c => c is not '\n'..='\r' | '\u{85}' | '\u{2028}' | '\u{2029}')
@@ -154,17 +159,20 @@ pub fn shape_of(body: Body) -> Text? {
 // Reads what follows the name, which began at `start`.
 fn parse_version(edit input: Scanner, start: Size) -> Version {
   var clauses = Clauses {}
-  parse_clauses(edit input, edit clauses)
-  has_equals = input.eat_token("=")
-  opens_section = input.skip_to_token() is some('{' | '[')
-  if not has_equals and not opens_section { fail input.error("expected =, \{ or [") }
-
+  parse_up_to_value(edit input, edit clauses)
   body_start = input.offset()
   body = parse_body(edit input)
   parse_clauses(edit input, edit clauses)
   span = Span { start, body: body_start, end: input.offset() }
   _ = input.eat_token(";")
   Version { dates: clauses.dates(input, start), citation: clauses.citation, body, span }
+}
+
+pub fn parse_up_to_value(edit input: Scanner, edit clauses: Clauses) {
+  parse_clauses(edit input, edit clauses)
+  has_equals = input.eat_token("=")
+  opens_section = input.skip_to_token() is some('{' | '[')
+  if not has_equals and not opens_section { fail input.error("expected =, \{ or [") }
 }
 
 fn parse_body(edit input: Scanner) -> Body {
@@ -181,11 +189,14 @@ fn parse_body(edit input: Scanner) -> Body {
 }
 
 // Stops straight after the last clause, so that a version's span takes in no later comment.
-fn parse_clauses(edit input: Scanner, edit clauses: Clauses) {
+pub fn parse_clauses(edit input: Scanner, edit clauses: Clauses) {
   loop {
     var ahead = copy input
     keyword = ahead.eat_word(name_bytes)
     match keyword {
+      _ if clauses.barred == keyword => {
+        fail ahead.error_at(ahead.offset() - keyword.size, "`{keyword}` can't be given here")
+      }
       "from" if clauses.effective is none => clauses.effective = parse_day(edit ahead)
       "through" if clauses.through is none => clauses.through = parse_day(edit ahead)
       "enacted" if clauses.enacted is none => clauses.enacted = parse_day(edit ahead)

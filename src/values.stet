@@ -91,3 +91,8 @@ fn digit_at(digits: [u8], place: Size) -> Int {
 }
 
 pub fn quoted(text: Str) -> Text { `"` + text.replace(`\`, `\\`).replace(`"`, `\"`) + `"` }
+
+// `written` is a text that has been read, so its only escapes are those that `quoted` makes.
+pub fn unquoted(written: Str) -> Text {
+  written[1..written.size - 1].split_text(`\\`).map(piece => piece.replace(`\"`, `"`)).join(`\`)
+}

@@ -24,3 +24,8 @@ test "how a number is written makes no difference to its order" (a: Number, b: N
 }
 
 expect quoted(`the "A\B" Act`) == `"the \"A\\B\" Act"`
+
+test "unquoting undoes quoting" (text: Text) {
+  given = each(text, `\\"\"\`)
+  expect unquoted(quoted(given)) == given
+}
