@@ -7,15 +7,23 @@ import ./history
 import ./placement
 import ./tree { Address, Parameter, Span, Version }
 
-pub data Later {
+// An amendment on its way down the tree, to the versions of its section that it goes in.
+pub data Pending {
+  source: Str,      // The text that it's written in.
   origin: [Scope],  // The versions that lead to it where it's written, and then itself.
   days: List<Day>,  // Those of its days to place that lead to the section at hand.
-  is_given: Bool,   // It's part of the new version's own value.
+  role: Role,
 }
 
-pub fn Later.version(self) -> read Version { version_of(@origin[@origin.size - 1]) }
+pub type Role =
+  | taken     // It's been taken over, and has to be written.
+  | in_place  // It stays where it's written, unless it reaches a version that's being added.
 
-pub fn Later.address(self) -> Address { address_of(@origin) }
+pub fn Pending.is_due(self) -> Bool { @role is :taken }
+
+pub fn Pending.version(self) -> read Version { version_of(@origin[@origin.size - 1]) }
+
+pub fn Pending.address(self) -> Address { address_of(@origin) }
 
 pub fn version_of(scope: Scope) -> read Version { scope.section.versions[scope.version] }
 
@@ -53,16 +61,21 @@ pub fn origins(
 
 // Those of `candidates` that go into `added`, which is already in the tree, in order of enactment.
 // One that's written in several versions of its section is listed once.
-pub fn find(parameters: [Parameter], added: Address, candidates: [List<Scope>]) -> List<Later> {
+pub fn find(
+  source: Str,
+  parameters: [Parameter],
+  added: Address,
+  candidates: [List<Scope>],
+) -> List<Pending> {
   homes = homes_of(parameters, added)
-  var found = List<Later>(), days_of = Map<Address, List<Day>>()
+  var found = List<Pending>(), days_of = Map<Address, List<Day>>()
   var firsts = Map<(Address, Bool), Size>()
   for origin in candidates {
     address = address_of(origin)
     days =
       days_of.get_or_insert_by(address, () => days_into(homes, parameters, added.path, address))
     is_given = homes.has(version_of(origin[added.path.size - 1]).span)
-    later = Later { origin, days, is_given }
+    later = Pending { source, origin, days, role: if is_given { :in_place } else { :taken } }
     if later.days.is_empty() or is_part_of_its_section(origin, days_of) { continue }
 
     first = firsts.get_or_insert((address, is_given), found.size)

@@ -2,7 +2,7 @@
 // one pass, since recording each in turn would read the whole file again every time.
 import ./bands { Scope }
 import ./dates { AsOf, Dates, Day }
-import ./later { Later }
+import ./later { Pending }
 import ./placement { Section }
 import ./render
 import ./splice { Insertion, Spot }
@@ -22,12 +22,12 @@ pub fn plan(source: Str, parameters: [Parameter], added: Address) -> Takeover {
   if candidates.is_empty() { return Takeover {} }
 
   root = Section { kind: :plain, members: parameters, span: none, scopes: [] }
-  var copier = Copier { source }
-  insertions = copier.fill(root, later.find(parameters, added, candidates))
+  var copier = Copier {}
+  insertions = copier.fill(source, root, later.find(source, parameters, added, candidates))
   Takeover { insertions, taken: copier.taken, obstacles: copier.obstacles }
 }
 
-type Copier { source: Str, taken: Set<Address> = Set(), obstacles: Map<Address, Text> = Map() }
+type Copier { taken: Set<Address> = Set(), obstacles: Map<Address, Text> = Map() }
 
 // What one name gains: new versions, in date order, and insertions into those that it has. `since`
 // is the first day and the enactment of the first of its amendments.
@@ -35,18 +35,18 @@ type Gain { entries: List<(Dates, Text)>, insertions: List<Insertion>, since: As
 
 fn Gain.texts(self) -> List<Text> { @entries.map(((_, text)) => text) }
 
-// The insertions that put `amendments` in one version of a section.
-fn Copier.fill(edit self, section: Section, amendments: [Later]) -> List<Insertion> {
-  gains = @gains(section, amendments)
+// The insertions that put `amendments` in one version of a section, which is written in `source`.
+fn Copier.fill(edit self, source: Str, section: Section, amendments: [Pending]) -> List<Insertion> {
+  gains = @gains(source, section, amendments)
   old_names = section.members.map(member => member.name)
   new_names = Set.of(gains.keys()).difference(Set.of(old_names)).keys()
   if section.kind is :plain or new_names.is_empty() {
-    return @lay_out(section, old_names + new_names, gains)
+    return lay_out(source, section, old_names + new_names, gains)
   }
 
   // A new band has to fit among the others as they are with all of their amendments.
   span = section.span else panic("the file itself isn't a table")
-  amended = read_copy(splice.excerpt(@source, span, @lay_out(section, old_names, gains)))
+  amended = read_copy(splice.excerpt(source, span, lay_out(source, section, old_names, gains)))
   :section(_, members) = amended.versions[0].body else panic("a table stays a table")
   var rows = copy members
   for name in new_names {
@@ -56,7 +56,7 @@ fn Copier.fill(edit self, section: Section, amendments: [Later]) -> List<Inserti
     rows.insert(index, band)
   }
 
-  @lay_out(section, rows.map(row => row.name), gains)
+  lay_out(source, section, rows.map(row => row.name), gains)
 }
 
 fn read_copy(entry: Str) -> Parameter {
@@ -64,8 +64,8 @@ fn read_copy(entry: Str) -> Parameter {
 }
 
 // `names` has the section's members, with any new ones where they're to go.
-fn Copier.lay_out(
-  self,
+fn lay_out(
+  source: Str,
   section: Section,
   names: [Text],
   gains: Map<Text, Gain>,
@@ -89,55 +89,74 @@ fn Copier.lay_out(
     if is_old { next += 1 }
   }
 
-  insertions + spots.map((spot, entries) => splice.lay_out_all(@source, spot, entries))
+  insertions + spots.map((spot, entries) => splice.lay_out_all(source, spot, entries))
 }
 
-fn Copier.gains(edit self, section: Section, amendments: [Later]) -> Map<Text, Gain> {
+fn Copier.gains(
+  edit self,
+  source: Str,
+  section: Section,
+  amendments: [Pending],
+) -> Map<Text, Gain> {
   var gains = Map<Text, Gain>()
   for name, group in amendments.group_by(each => each.origin[section.scopes.size].section.name) {
-    if group.all(each => each.is_given) { continue }
-    gain = @gain(section, name, group)
+    if not group.any(each => each.is_due()) { continue }
+    gain = @gain(source, section, name, group)
     if gain.entries.size + gain.insertions.size > 0 { gains[name] = gain }
   }
 
   gains
 }
 
+// One name in a section, with the versions that it had and then those that are being added. Each of
+// those has a cause, which is the amendment itself, or else one that needs a bare section.
+type Member { parameter: Parameter, depth: Size, old_count: Size, causes: List<Pending> = [] }
+
+fn Member.cause_of(self, index: Size) -> read Pending? { @causes.get(index - @old_count) }
+
+fn Member.encloses(self, amendment: Pending) -> Bool { amendment.origin.size > @depth + 1 }
+
 // Each of `amendments` is to the section's member `name`, or to something inside it.
-fn Copier.gain(edit self, section: Section, name: Str, amendments: [Later]) -> Gain {
-  depth = section.scopes.size
-  var member = section.members.first_where(each => each.name == name)
+fn Copier.gain(edit self, source: Str, section: Section, name: Str, amendments: [Pending]) -> Gain {
+  found = section.members.first_where(each => each.name == name)
     else Parameter { name, versions: [] }
-  old_count = member.versions.size
+  var member = Member {
+    parameter: found,
+    depth: section.scopes.size,
+    old_count: found.versions.size,
+  }
+
   for amendment in amendments {
-    if amendment.origin.size > depth + 1 or amendment.is_given { continue }
+    if member.encloses(amendment) or not amendment.is_due() { continue }
     @taken.add(amendment.address())
     @add_version(edit member, amendment.version(), amendment)
   }
 
-  deeper = amendments.filter(each => each.origin.size > depth + 1)
-  if old_count == 0 { @add_bare_section(edit member, depth, deeper) }
-  shares = @share_out(member, old_count, depth, deeper)
+  deeper = amendments.filter(each => member.encloses(each))
+  if member.old_count == 0 { @add_bare_section(edit member, deeper) }
+  shares = @share_out(member, deeper)
 
   var entries = List<(Dates, Text)>(), insertions = List<Insertion>()
-  for index, version in member.versions {
+  for index, version in member.parameter.versions {
+    cause = member.cause_of(index)
+    written_in = cause?.source else source
     var inside = List<Insertion>()
     if version.body is :section(kind, members) and shares.get(index) is some(share) {
-      scopes = section.scopes + [Scope { section: member, version: index }]
+      scopes = section.scopes + [Scope { section: member.parameter, version: index }]
       inner = Section { kind, members, span: version.span, scopes }
-      if index >= old_count and version.dates == dates.undated {
-        lines = @gains(inner, share).values().flat_map(gain => gain.texts()).join("\n")
+      if cause is some(amendment) and member.encloses(amendment) {
+        lines = @gains(written_in, inner, share).values().flat_map(gain => gain.texts()).join("\n")
         entries.push((version.dates, render.bare_section(name, lines)))
         continue
       }
 
-      inside = @fill(inner, share)
+      inside = @fill(written_in, inner, share)
     }
 
-    if index < old_count {
+    if cause is none {
       insertions.append(inside)
     } else {
-      entries.push((version.dates, splice.excerpt(@source, version.span, inside)))
+      entries.push((version.dates, splice.excerpt(written_in, version.span, inside)))
     }
   }
 
@@ -147,61 +166,59 @@ fn Copier.gain(edit self, section: Section, name: Str, amendments: [Later]) -> G
 }
 
 // Adds a version for the sake of `cause`, unless it's there already or would clash with another.
-fn Copier.add_version(edit self, edit member: Parameter, version: Version, cause: Later) {
-  if member.versions.first_where(other => other.dates.rank() == version.dates.rank())
-      is some(tied) {
+fn Copier.add_version(edit self, edit member: Member, version: Version, cause: Pending) {
+  from cause
+
+  (name, versions) = (member.parameter.name, member.parameter.versions[..])
+  if versions.first_where(other => other.dates.rank() == version.dates.rank()) is some(tied) {
     if not later.is_same_amendment(tied, version) {
-      @block(cause, "{member.name} has two versions with the same start and enactment")
+      @block(cause, "{name} has two versions with the same start and enactment")
     }
   } else if syntax.shape_of(version.body) is some(shape)
-      and member.versions.first_where(other => other.body is not :repealed) is some(other)
+      and versions.first_where(other => other.body is not :repealed) is some(other)
       and syntax.shape_of(other.body) is some(other_shape)
       and other_shape != shape {
-    @block(cause, "{member.name} can't be both {other_shape} and {shape}")
+    @block(cause, "{name} can't be both {other_shape} and {shape}")
   } else {
-    member.versions.push(version)
+    member.parameter.versions.push(version)
+    member.causes.push(copy cause)
   }
 }
 
 // Adds a name that the section lacks as --new would, if one of `deeper` has nowhere else to go.
-fn Copier.add_bare_section(edit self, edit member: Parameter, depth: Size, deeper: [Later]) {
+fn Copier.add_bare_section(edit self, edit member: Member, deeper: [Pending]) {
+  from deeper
+
   cause = deeper.first_where(
-    each => not each.is_given
+    each => each.is_due()
       and each.days.any(
-        day => placement.amended_version(member.versions, each.version().dates, day) is none
+        day => placement.amended_version(member.parameter.versions, each.version().dates, day)
+          is none
       )
   ) else return
-  if later.version_of(cause.origin[depth]).body is :section(:bands, _) {
-    @block(cause, "{member.name} can't be both a band table and a section")
+  if later.version_of(cause.origin[member.depth]).body is :section(:bands, _) {
+    @block(cause, "{member.parameter.name} can't be both a band table and a section")
   } else {
     bare = Version { dates: dates.undated, citation: none, body: :section(:plain, []) }
     @add_version(edit member, bare, cause)
   }
 }
 
-// The amendments that go in each version of `member`, by its position. One that was given with the
-// new version is already in place, so it only goes in those from `old_count` on, which are copies.
-fn Copier.share_out(
-  edit self,
-  member: Parameter,
-  old_count: Size,
-  depth: Size,
-  deeper: [Later],
-) -> Map<Size, List<Later>> {
-  var shares = Map<Size, List<Later>>()
+// The amendments that go in each version of `member`, by its position.
+fn Copier.share_out(edit self, member: Member, deeper: [Pending]) -> Map<Size, List<Pending>> {
+  var shares = Map<Size, List<Pending>>()
+  versions = member.parameter.versions[..]
   for amendment in deeper {
     when = amendment.version().dates
     for host, days in amendment.days.group_by(
-      day => placement.amended_version(member.versions, when, day)
+      day => placement.amended_version(versions, when, day)
     ) {
-      is_given = amendment.is_given and not (host is some(index) and index >= old_count)
-      if host is some(index) and member.versions[index].body is :section(_, _) {
-        shares.get_or_insert(index, []).push(Later { origin: amendment.origin, days, is_given })
-      } else if not is_given {
-        @block(
-          amendment,
-          placement.no_section(amendment.address().path[..depth + 1], when, days[0]),
-        )
+      var share = Pending { ..amendment, days }
+      if host is some(index) and member.cause_of(index) is not none { share.role = :taken }
+      if host is some(index) and versions[index].body is :section(_, _) {
+        shares.get_or_insert(index, []).push(share)
+      } else if share.is_due() {
+        @block(share, placement.no_section(share.address().path[..member.depth + 1], when, days[0]))
       }
     }
   }
@@ -209,6 +226,6 @@ fn Copier.share_out(
   shares
 }
 
-fn Copier.block(edit self, amendment: Later, reason: Str) {
+fn Copier.block(edit self, amendment: Pending, reason: Str) {
   _ = @obstacles.get_or_insert(amendment.address(), reason)
 }
