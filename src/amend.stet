@@ -117,9 +117,7 @@ fn insert(source: Str, amendment: Amendment) -> Amended {
 fn take_over(take inserted: Amended, added: Address) -> Amended {
   copies = takeover.plan(inserted.text, inserted.after, added)
   if not copies.obstacles.is_empty() {
-    lines =
-      copies.obstacles.map((address, why) => "{render.address(address)} can't be taken over: {why}")
-    fail Refusal { reason: lines.join("\n") }
+    fail Refusal { reason: copies.obstacles.values().join("\n") }
   }
 
   if copies.taken.is_empty() { return inserted }
@@ -136,7 +134,7 @@ fn take_over(take inserted: Amended, added: Address) -> Amended {
 }
 
 // Names the amendments that were taken over and may have put the table out of order.
-fn Amended.refusal_for(self, fault: bands.BadTable) -> Refusal {
+pub fn Amended.refusal_for(self, fault: bands.BadTable) -> Refusal {
   table = syntax.split_path(fault.path)
   suspects = @taken_over.keys().filter(
     taken => taken.is_inside(table)
@@ -147,7 +145,7 @@ fn Amended.refusal_for(self, fault: bands.BadTable) -> Refusal {
   Refusal { reason: "{fault}{lines.join("")}" }
 }
 
-fn read_back(written: Str) -> List<Parameter> {
+pub fn read_back(written: Str) -> List<Parameter> {
   syntax.parse(written) catch e { fail Refusal { reason: e.message } }
 }
 
@@ -180,7 +178,7 @@ fn Amendment.entry(self, depth: Size) -> Text {
   lines
 }
 
-fn Amendment.version_text(self) -> Text {
+pub fn Amendment.version_text(self) -> Text {
   name = @path[@path.size - 1]
   value = checked_value("the value", @value.replace("\r\n", "\n")).written
   citation = @citation.map(text => checked_value("the citation", values.quoted(text)).written)

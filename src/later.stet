@@ -13,13 +13,19 @@ pub data Pending {
   origin: [Scope],  // The versions that lead to it where it's written, and then itself.
   days: List<Day>,  // Those of its days to place that lead to the section at hand.
   role: Role,
+  provision: Size = 0,  // In an Act, the position of the provision that answers for it.
 }
 
 pub type Role =
-  | taken     // It's been taken over, and has to be written.
+  | provision(may_add_names: Bool)  // It's one of an Act's own, and has to be written.
+  | taken  // It's been taken over, and has to be written.
   | in_place  // It stays where it's written, unless it reaches a version that's being added.
 
-pub fn Pending.is_due(self) -> Bool { @role is :taken }
+pub fn Pending.is_due(self) -> Bool { @role is :provision(_) | :taken }
+
+pub fn Pending.is_provision(self) -> Bool { @role is :provision(_) }
+
+pub fn Pending.may_add_names(self) -> Bool { @role is :provision(true) | :taken }
 
 pub fn Pending.version(self) -> read Version { version_of(@origin[@origin.size - 1]) }
 

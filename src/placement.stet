@@ -10,10 +10,20 @@ import ./values
 pub data Section { kind: Kind, members: [Parameter], span: Span?, scopes: List<Scope> }
 
 // A permanent amendment belongs to the section in force on its first day. A temporary one has to
-// last for its whole period, during which the section may be replaced.
-pub fn days_to_place(parameters: [Parameter], added: Address) -> List<Day> {
+// last for its whole period, during which the section may be replaced. `coming` has the dates of
+// sections that aren't in the tree yet, by their paths.
+pub fn days_to_place(
+  parameters: [Parameter],
+  added: Address,
+  coming: Map<List<Text>, List<Dates>> = Map(),
+) -> List<Day> {
   if not added.dates.is_temporary() { return [added.dates.effective] }
-  added.dates.representative_days(effect.section_dates(parameters, added.path))
+  var history = effect.section_dates(parameters, added.path)
+  for size in 1..added.path.size {
+    if coming.get(added.path[..size]) is some(more) { history.extend(more) }
+  }
+
+  added.dates.representative_days(history)
 }
 
 // The version of a section that the lawmakers knew of for `day`. A permanent amendment goes beneath

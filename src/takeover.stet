@@ -1,5 +1,6 @@
-// Copies later amendments into a version of a section that's recorded late. It writes them all in
-// one pass, since recording each in turn would read the whole file again every time.
+// Writes an Act's provisions, and copies later amendments into a version of a section that's
+// recorded late. It writes them all in one pass, since recording each in turn would read the whole
+// file again every time.
 import ./bands { Scope }
 import ./dates { AsOf, Dates, Day }
 import ./later { Pending }
@@ -9,11 +10,14 @@ import ./splice { Insertion, Spot }
 import ./syntax
 import ./tree { Address, Parameter, Version }
 
-// `obstacles` says why each amendment that can't be taken over can't be.
+// An amendment that can't be written, with the provision that answers for it.
+pub data Obstacle { provision: Size, amendment: Address }
+
+// `obstacles` gives the reason for each.
 pub data Takeover {
   insertions: List<Insertion> = [],
   taken: Set<Address> = Set(),
-  obstacles: Map<Address, Text> = Map(),
+  obstacles: Map<Obstacle, Text> = Map(),
 }
 
 // `parameters` is read from `source`, which already has the new version `added`.
@@ -21,17 +25,23 @@ pub fn plan(source: Str, parameters: [Parameter], added: Address) -> Takeover {
   candidates = later.origins(parameters, added.path, added.dates.enacted)
   if candidates.is_empty() { return Takeover {} }
 
+  plan_all(source, parameters, later.find(source, parameters, added, candidates))
+}
+
+// Any provisions come first among `amendments`, in the Act's order.
+pub fn plan_all(source: Str, parameters: [Parameter], amendments: [Pending]) -> Takeover {
   root = Section { kind: :plain, members: parameters, span: none, scopes: [] }
   var copier = Copier {}
-  insertions = copier.fill(source, root, later.find(source, parameters, added, candidates))
+  insertions = copier.fill(source, root, amendments)
   Takeover { insertions, taken: copier.taken, obstacles: copier.obstacles }
 }
 
-type Copier { taken: Set<Address> = Set(), obstacles: Map<Address, Text> = Map() }
+type Copier { taken: Set<Address> = Set(), obstacles: Map<Obstacle, Text> = Map() }
 
 // What one name gains: new versions, in date order, and insertions into those that it has. `since`
-// is the first day and the enactment of the first of its amendments.
-type Gain { entries: List<(Dates, Text)>, insertions: List<Insertion>, since: AsOf }
+// is the first day and the enactment of the first of its amendments, and `turn` is the first
+// provision that gives it a version.
+type Gain { entries: List<(Dates, Text)>, insertions: List<Insertion>, since: AsOf, turn: Size? }
 
 fn Gain.texts(self) -> List<Text> { @entries.map(((_, text)) => text) }
 
@@ -98,14 +108,14 @@ fn Copier.gains(
   section: Section,
   amendments: [Pending],
 ) -> Map<Text, Gain> {
-  var gains = Map<Text, Gain>()
+  var gains = List<(Text, Gain)>()
   for name, group in amendments.group_by(each => each.origin[section.scopes.size].section.name) {
     if not group.any(each => each.is_due()) { continue }
     gain = @gain(source, section, name, group)
-    if gain.entries.size + gain.insertions.size > 0 { gains[name] = gain }
+    if gain.entries.size + gain.insertions.size > 0 { gains.push((name, gain)) }
   }
 
-  gains
+  Map.of_pairs(gains.sorted_by(((_, gain)) => (gain.turn is none, gain.turn else 0)))
 }
 
 // One name in a section, with the versions that it had and then those that are being added. Each of
@@ -113,6 +123,10 @@ fn Copier.gains(
 type Member { parameter: Parameter, depth: Size, old_count: Size, causes: List<Pending> = [] }
 
 fn Member.cause_of(self, index: Size) -> read Pending? { @causes.get(index - @old_count) }
+
+fn Member.first_provision(self) -> Size? {
+  @causes.first_where(cause => cause.is_provision())?.provision
+}
 
 fn Member.encloses(self, amendment: Pending) -> Bool { amendment.origin.size > @depth + 1 }
 
@@ -128,12 +142,19 @@ fn Copier.gain(edit self, source: Str, section: Section, name: Str, amendments: 
 
   for amendment in amendments {
     if member.encloses(amendment) or not amendment.is_due() { continue }
-    @taken.add(amendment.address())
-    @add_version(edit member, amendment.version(), amendment)
+    if amendment.role is :taken { @taken.add(amendment.address()) }
+    if member.old_count > 0 or amendment.may_add_names() {
+      @add_version(edit member, amendment.version(), amendment)
+    } else {
+      @block(amendment, no_name(amendment.address().path, amendment.days[0]))
+    }
   }
 
   deeper = amendments.filter(each => member.encloses(each))
-  if member.old_count == 0 { @add_bare_section(edit member, deeper) }
+  if member.old_count == 0 and member.first_provision() is none {
+    @add_bare_section(edit member, deeper)
+  }
+
   shares = @share_out(member, deeper)
 
   var entries = List<(Dates, Text)>(), insertions = List<Insertion>()
@@ -162,7 +183,12 @@ fn Copier.gain(edit self, source: Str, section: Section, name: Str, amendments: 
 
   entries.sort_by(((when, _)) => (when.effective, when.enacted))
   first = amendments[0].version().dates
-  Gain { entries, insertions, since: AsOf { day: first.effective, known: first.enacted } }
+  Gain {
+    entries,
+    insertions,
+    since: AsOf { day: first.effective, known: first.enacted },
+    turn: member.first_provision(),
+  }
 }
 
 // Adds a version for the sake of `cause`, unless it's there already or would clash with another.
@@ -190,7 +216,7 @@ fn Copier.add_bare_section(edit self, edit member: Member, deeper: [Pending]) {
   from deeper
 
   cause = deeper.first_where(
-    each => each.is_due()
+    each => each.may_add_names()
       and each.days.any(
         day => placement.amended_version(member.parameter.versions, each.version().dates, day)
           is none
@@ -214,11 +240,23 @@ fn Copier.share_out(edit self, member: Member, deeper: [Pending]) -> Map<Size, L
       day => placement.amended_version(versions, when, day)
     ) {
       var share = Pending { ..amendment, days }
-      if host is some(index) and member.cause_of(index) is not none { share.role = :taken }
+      if not share.is_due() and host is some(index) and member.cause_of(index) is not none {
+        share.role = :taken
+      }
+
       if host is some(index) and versions[index].body is :section(_, _) {
         shares.get_or_insert(index, []).push(share)
       } else if share.is_due() {
-        @block(share, placement.no_section(share.address().path[..member.depth + 1], when, days[0]))
+        path = share.address().path[..member.depth + 1]
+        is_unknown = versions.is_empty() and not share.may_add_names()
+        @block(
+          share,
+          if is_unknown {
+            no_name(path, days[0])
+          } else {
+            placement.no_section(path, when, days[0])
+          },
+        )
       }
     }
   }
@@ -226,6 +264,20 @@ fn Copier.share_out(edit self, member: Member, deeper: [Pending]) -> Map<Size, L
   shares
 }
 
+fn no_name(path: [Text], day: Day) -> Text {
+  "nothing is named {path.join(".")} on {dates.day_text(day)}; `new` would add it"
+}
+
 fn Copier.block(edit self, amendment: Pending, reason: Str) {
-  _ = @obstacles.get_or_insert(amendment.address(), reason)
+  address = amendment.address()
+  subject = if amendment.is_provision() {
+    ""
+  } else {
+    "{render.address(address)} can't be taken over: "
+  }
+
+  _ = @obstacles.get_or_insert(
+    Obstacle { provision: amendment.provision, amendment: address },
+    subject + reason,
+  )
 }
