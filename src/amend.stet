@@ -34,6 +34,7 @@ pub data Amended {
   before: List<Parameter>,
   after: List<Parameter>,
   taken_over: Set<Address> = Set(),
+  already_recorded: Set<Address> = Set(),  // An Act's provisions that didn't have to be written.
 }
 
 // The amended source is read back and checked, so no amendment can spoil a file.

@@ -8,7 +8,7 @@ import ./placement
 import ./splice
 import ./syntax
 import ./takeover { Takeover }
-import ./tree { Address, Parameter }
+import ./tree { Address, Kind, Parameter }
 
 // Each provision that has no place or clashes, in the Act's order.
 pub data Unplaced { faults: List<Fault> }
@@ -19,8 +19,16 @@ pub fn record(source: Str, given: Act) -> Amended {
   before = syntax.parse(source)
   bands.check(before)
 
-  text = splice.apply(source, plan(source, before, given).insertions)
-  amended = Amended { text, before, after: amend.read_back(text) }
+  planned = plan(source, before, given)
+  text = splice.apply(source, planned.insertions)
+  own = Set.of(given.provisions.map(provision => provision.amendment.address()))
+  amended = Amended {
+    text,
+    before,
+    after: amend.read_back(text),
+    already_recorded: own.difference(planned.written),
+  }
+
   bands.check(amended.after) catch e { fail amended.refusal_for(e) }
   amended
 }
@@ -47,6 +55,26 @@ fn first_versions(parameters: [Parameter], count: Size) -> List<Scope> {
   scopes
 }
 
+// The sections and tables that it writes, by their paths.
+fn Draft.kinds(self) -> Set<(Text, Kind)> {
+  origin = @origin()
+  outer = @amendment.path[..origin.size - 1].map(name => "{name}.").join("")
+  kinds_in([origin[origin.size - 1].section], outer)
+}
+
+fn kinds_in(parameters: [Parameter], prefix: Str = "") -> Set<(Text, Kind)> {
+  var found = Set<(Text, Kind)>()
+  for parameter in parameters {
+    for version in parameter.versions {
+      :section(kind, members) = version.body else continue
+      found.add((prefix + parameter.name, kind))
+      found.add_all(kinds_in(members, "{prefix}{parameter.name}."))
+    }
+  }
+
+  found
+}
+
 fn plan(source: Str, parameters: [Parameter], given: Act) -> Takeover {
   var reasons = List.filled(given.provisions.size, List<Text>()), drafts = List<Draft>()
   for index, provision in given.provisions {
@@ -56,7 +84,28 @@ fn plan(source: Str, parameters: [Parameter], given: Act) -> Takeover {
     })
   }
 
-  planned = place(source, parameters, drafts)
+  for _, rivals in drafts.group_by(draft => (draft.amendment.path, draft.amendment.dates.rank())) {
+    if rivals.size == 1 { continue }
+    for draft in rivals {
+      reasons[draft.provision].push(
+        takeover.tie(draft.amendment.path[draft.amendment.path.size - 1])
+      )
+    }
+  }
+
+  var kinds = kinds_in(parameters)
+  for draft in drafts { kinds.add_all(draft.kinds()) }
+  tables = Set.of(kinds.keys().filter(((_, kind)) => kind is :bands).map(((path, _)) => path))
+  drafts.retain(draft => {
+    (path, _) = draft.kinds()
+        .keys()
+        .first_where(((path, _)) => tables.has(path) and kinds.has((path, :plain)))
+      else return true
+    reasons[draft.provision].push("{path} can't be both a band table and a section")
+    false
+  })
+
+  planned = place(source, parameters, drafts, tables)
   for obstacle, reason in planned.obstacles { reasons[obstacle.provision].push_unique(reason) }
 
   var faults = List<Fault>()
@@ -70,7 +119,7 @@ fn plan(source: Str, parameters: [Parameter], given: Act) -> Takeover {
   planned
 }
 
-fn place(source: Str, parameters: [Parameter], drafts: [Draft]) -> Takeover {
+fn place(source: Str, parameters: [Parameter], drafts: [Draft], tables: Set<Text>) -> Takeover {
   var coming = Map<List<Text>, List<Dates>>()
   for origin in drafts.flat_map(draft => later.origins(draft.tree, [], dates.first_day)) {
     address = later.address_of(origin)
@@ -89,5 +138,5 @@ fn place(source: Str, parameters: [Parameter], drafts: [Draft]) -> Takeover {
     })
   }
 
-  takeover.plan_all(source, parameters, pending)
+  takeover.plan_all(source, parameters, pending, tables)
 }

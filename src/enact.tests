@@ -114,3 +114,54 @@ test "an Act can't mend a file whose bands are out of order" {
   table = "t {in_2023} [ a \{ threshold = 2 } b \{ threshold = 1 } ]"
   expect enact(table, ["t.b.threshold = 3"]) fails bands.BadTable { .. }
 }
+
+const tied = "has two versions with the same start and enactment"
+
+test "two provisions can't share a path and a first day, unless just one is temporary" {
+  (first, second) = each(
+    ("a = 2", "a = 2"),
+    ("a = 2", "a = 3"),
+    ("a = 2 through 2023-06-30", "a = 2 through 2023-12-31"),
+  )
+  expect faults("a = 1", [first, second]) == ["1 a: a {tied}", "2 a: a {tied}"]
+  expect faults("a = 1", either_way(["a = 2", "a = 3 through 2023-12-31"])) == []
+}
+
+test "a provision that the file already has isn't written again" {
+  source = "s {in_2023} \{ a = 1; a = 2 {in_2024}; b = 3 {in_2024} }"
+  again = enact(source, ["s \{\n  a = 1 # Why.\n}", "s.a = 2 from 2024-01-01"])
+  expect again.text == source and again.already_recorded.size == 2
+}
+
+test "a temporary provision is written in the versions of its section that lack it" {
+  (first, second) = ("s \{ a = 1; a = 0 {for_2023} }", "s from 2023-07-01 {enacted} \{ a = 2")
+  amended = enact("{first} {second} }", ["s.a = 0 through 2023-12-31"])
+  expect amended.text == "{first} {second}; a = 0 {for_2023} }"
+  expect amended.already_recorded.is_empty()
+}
+
+test "a provision clashes with a different version that has its start and enactment" {
+  source = "a = 2 {in_2023} b = 2 {for_2023} s {in_2023} \{ c = 1 }"
+  provision = each(
+    "a = 2.0",
+    `a = 2 cite "s.1"`,
+    "b = 2 through 2023-06-30",
+    `s { c = 2 }`,
+    "s \{ c = 1; c = 2 {in_2024} }",
+  )
+  expect faults(source, [provision]) == ["1 {provision[..1]}: {provision[..1]} {tied}"]
+}
+
+test "each provision that gives a name another shape is named" {
+  source = `s { a = 1; t [] } s from 2020-01-01 enacted 2020-01-01 { a = 1 }`
+  both_kinds = "can't be both a band table and a section"
+  expect faults(source, [`s.a {}`, "s.a = 2 from 2024-01-01", "new s.t.b.threshold = 1"])
+    == ["1 s.a: a can't be both a value and a section", "3 s.t.b.threshold: t {both_kinds}"]
+  expect faults(source, [`s { t {} }`]) == ["1 s: s.t {both_kinds}"]
+  expect faults(source, ["new s.u []", `s { u {} } from 2024-01-01`])
+    == ["1 s.u: s.u {both_kinds}", "2 s: s.u {both_kinds}"]
+
+  mixed = "u can't be both a value and a section"
+  expect faults(source, ["new u = 1", `u {} from 2024-01-01`, "u = 2 from 2025-01-01"])
+    == ["1 u: {mixed}", "2 u: {mixed}", "3 u: {mixed}"]
+}

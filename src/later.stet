@@ -138,6 +138,20 @@ pub fn is_same_amendment(a: Version, b: Version) -> Bool {
   history.is_same_version(as_enacted(a, a.dates), as_enacted(b, b.dates))
 }
 
+// Whether `holder` is the same amendment as `given`, and has each amendment that's inside that too.
+pub fn holds(holder: Version, given: Version) -> Bool {
+  if not is_same_amendment(holder, given) { return false }
+  :section(_, members) = given.body else return true
+  :section(_, held) = holder.body else return false
+  by_name = held.group_by(member => member.name)
+  members.all(
+    member => by_name.get(member.name) is some([found])
+      and member.versions.all(
+        inner => found.versions.any(other => other.dates == inner.dates and holds(other, inner))
+      )
+  )
+}
+
 fn as_enacted(version: Version, outer: Dates) -> Version {
   :section(kind, members) = version.body else return version
   kept = members.map(member => Parameter {

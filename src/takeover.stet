@@ -17,6 +17,7 @@ pub data Obstacle { provision: Size, amendment: Address }
 pub data Takeover {
   insertions: List<Insertion> = [],
   taken: Set<Address> = Set(),
+  written: Set<Address> = Set(),  // The provisions that aren't already wherever they go.
   obstacles: Map<Obstacle, Text> = Map(),
 }
 
@@ -28,15 +29,26 @@ pub fn plan(source: Str, parameters: [Parameter], added: Address) -> Takeover {
   plan_all(source, parameters, later.find(source, parameters, added, candidates))
 }
 
-// Any provisions come first among `amendments`, in the Act's order.
-pub fn plan_all(source: Str, parameters: [Parameter], amendments: [Pending]) -> Takeover {
+// Any provisions come first among `amendments`, in the Act's order. `tables` has the path of each
+// table in the file or in the Act.
+pub fn plan_all(
+  source: Str,
+  parameters: [Parameter],
+  amendments: [Pending],
+  tables: Set<Text> = Set(),
+) -> Takeover {
   root = Section { kind: :plain, members: parameters, span: none, scopes: [] }
-  var copier = Copier {}
+  var copier = Copier { tables }
   insertions = copier.fill(source, root, amendments)
-  Takeover { insertions, taken: copier.taken, obstacles: copier.obstacles }
+  Takeover { insertions, taken: copier.taken, written: copier.written, obstacles: copier.obstacles }
 }
 
-type Copier { taken: Set<Address> = Set(), obstacles: Map<Obstacle, Text> = Map() }
+type Copier {
+  tables: Set<Text>,
+  taken: Set<Address> = Set(),
+  written: Set<Address> = Set(),
+  obstacles: Map<Obstacle, Text> = Map(),
+}
 
 // What one name gains: new versions, in date order, and insertions into those that it has. `since`
 // is the first day and the enactment of the first of its amendments, and `turn` is the first
@@ -140,8 +152,9 @@ fn Copier.gain(edit self, source: Str, section: Section, name: Str, amendments: 
     old_count: found.versions.size,
   }
 
-  for amendment in amendments {
-    if member.encloses(amendment) or not amendment.is_due() { continue }
+  own = amendments.filter(each => each.is_due() and not member.encloses(each))
+  if found.versions.all(version => version.body is :repealed) { @block_mixed_shapes(name, own) }
+  for amendment in own {
     if amendment.role is :taken { @taken.add(amendment.address()) }
     if member.old_count > 0 or amendment.may_add_names() {
       @add_version(edit member, amendment.version(), amendment)
@@ -191,15 +204,32 @@ fn Copier.gain(edit self, source: Str, section: Section, name: Str, amendments: 
   }
 }
 
+// If provisions differ in the shape that they give a name, none of them has the better right to it.
+fn Copier.block_mixed_shapes(edit self, name: Str, amendments: [Pending]) {
+  shaped = amendments.filter(each => each.is_provision() and each.version().body is not :repealed)
+  [first, second, ..] =
+    Set.of(shaped.filter_map(each => syntax.shape_of(each.version().body))).keys() else return
+  for provision in shaped {
+    @block(provision, "{name} can't be both {first} and {second}")
+  }
+}
+
+pub fn tie(name: Str) -> Text { "{name} has two versions with the same start and enactment" }
+
 // Adds a version for the sake of `cause`, unless it's there already or would clash with another.
 fn Copier.add_version(edit self, edit member: Member, version: Version, cause: Pending) {
   from cause
 
   (name, versions) = (member.parameter.name, member.parameter.versions[..])
   if versions.first_where(other => other.dates.rank() == version.dates.rank()) is some(tied) {
-    if not later.is_same_amendment(tied, version) {
-      @block(cause, "{name} has two versions with the same start and enactment")
+    // What's inside a later amendment is taken over by itself, but a provision has to go in whole.
+    is_there = if cause.is_provision() {
+      later.holds(tied, version)
+    } else {
+      later.is_same_amendment(tied, version)
     }
+
+    if not is_there { @block(cause, tie(name)) }
   } else if syntax.shape_of(version.body) is some(shape)
       and versions.first_where(other => other.body is not :repealed) is some(other)
       and syntax.shape_of(other.body) is some(other_shape)
@@ -208,6 +238,7 @@ fn Copier.add_version(edit self, edit member: Member, version: Version, cause: P
   } else {
     member.parameter.versions.push(version)
     member.causes.push(copy cause)
+    if cause.is_provision() { @written.add(cause.address()) }
   }
 }
 
@@ -222,7 +253,8 @@ fn Copier.add_bare_section(edit self, edit member: Member, deeper: [Pending]) {
           is none
       )
   ) else return
-  if later.version_of(cause.origin[member.depth]).body is :section(:bands, _) {
+  path = cause.address().path[..member.depth + 1].join(".")
+  if @tables.has(path) or later.version_of(cause.origin[member.depth]).body is :section(:bands, _) {
     @block(cause, "{member.parameter.name} can't be both a band table and a section")
   } else {
     bare = Version { dates: dates.undated, citation: none, body: :section(:plain, []) }
