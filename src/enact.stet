@@ -2,8 +2,8 @@
 import ./act { Act }
 import ./amend { Amended, Amendment }
 import ./bands { Scope }
-import ./dates { Dates }
-import ./later { Pending }
+import ./dates { Dates, Day }
+import ./later { Pending, Role }
 import ./placement
 import ./splice
 import ./syntax
@@ -26,6 +26,7 @@ pub fn record(source: Str, given: Act) -> Amended {
     text,
     before,
     after: amend.read_back(text),
+    taken_over: planned.taken.difference(own),
     already_recorded: own.difference(planned.written),
   }
 
@@ -105,7 +106,7 @@ fn plan(source: Str, parameters: [Parameter], given: Act) -> Takeover {
     false
   })
 
-  planned = place(source, parameters, drafts, tables)
+  planned = place(source, parameters, given.enacted, drafts, tables)
   for obstacle, reason in planned.obstacles { reasons[obstacle.provision].push_unique(reason) }
 
   var faults = List<Fault>()
@@ -119,24 +120,72 @@ fn plan(source: Str, parameters: [Parameter], given: Act) -> Takeover {
   planned
 }
 
-fn place(source: Str, parameters: [Parameter], drafts: [Draft], tables: Set<Text>) -> Takeover {
-  var coming = Map<List<Text>, List<Dates>>()
+fn place(
+  source: Str,
+  parameters: [Parameter],
+  enacted: Day,
+  drafts: [Draft],
+  tables: Set<Text>,
+) -> Takeover {
+  origins = drafts.map(draft => draft.origin())
+  in_values = drafts.map(draft => later.origins(draft.tree, draft.amendment.path, enacted))
+  in_file = later.origins(parameters, [], enacted)
+
+  var provisions = List<Pending>(), law = List<Pending>(), sections = Set<List<Text>>()
+  for origin in in_file { law.push(Pending { source, origin, role: :in_place }) }
+  for index, draft in drafts {
+    (provision, amendment) = (draft.provision, draft.amendment)
+    role: Role = :provision(amendment.may_add_names)
+    provisions.push(Pending { source: draft.source, origin: origins[index], role, provision })
+    if provisions[index].version().body is not :value(_) { sections.add(amendment.path) }
+    for origin in in_values[index] {
+      law.push(Pending {
+        source: draft.source,
+        origin,
+        role: :in_value(provision, amendment.path.size),
+      })
+    }
+  }
+
+  // Later law stays where it is, unless its placement leads into a section that the Act writes.
+  law.retain(each => is_below_any(each.address().path, sections))
+  placer = Placer { source, parameters, tables, coming: dates_by_path(drafts) }
+  trial = placer.plan(provisions, law)
+
+  // Only now is it known which sections are taken over, and so what just goes along inside them.
+  reached = trial.taken.union(Set.of(trial.obstacles.map((obstacle, _) => obstacle.amendment)))
+  separate =
+    law.filter(each => not later.is_part_of_its_section(each.origin, outer => reached.has(outer)))
+  if separate.size == law.size { trial } else { placer.plan(provisions, separate) }
+}
+
+fn is_below_any(path: [Text], sections: Set<List<Text>>) -> Bool {
+  any size in 1..path.size { sections.has(path[..size]) }
+}
+
+fn dates_by_path(drafts: [Draft]) -> Map<List<Text>, List<Dates>> {
+  var found = Map<List<Text>, List<Dates>>()
   for origin in drafts.flat_map(draft => later.origins(draft.tree, [], dates.first_day)) {
     address = later.address_of(origin)
-    coming.get_or_insert(address.path, []).push(address.dates)
+    found.get_or_insert(address.path, []).push(address.dates)
   }
 
-  origins = drafts.map(draft => draft.origin())
-  var pending = List<Pending>()
-  for index, draft in drafts {
-    pending.push(Pending {
-      source: draft.source,
-      origin: origins[index],
-      days: placement.days_to_place(parameters, draft.amendment.address(), coming),
-      role: :provision(draft.amendment.may_add_names),
-      provision: draft.provision,
-    })
+  found
+}
+
+// `coming` has the dates of all that the Act writes.
+type Placer {
+  source: Str,
+  parameters: [Parameter],
+  tables: Set<Text>,
+  coming: Map<List<Text>, List<Dates>>,
+}
+
+fn Placer.plan(self, provisions: [Pending], law: [Pending]) -> Takeover {
+  var pending = provisions + later.in_turn(copy law)
+  for edit each in pending {
+    each.days = placement.days_to_place(@parameters, each.address(), @coming)
   }
 
-  takeover.plan_all(source, parameters, pending, tables)
+  takeover.plan_all(@source, @parameters, pending, @tables)
 }

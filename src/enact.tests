@@ -1,4 +1,5 @@
 import ./amend { Refusal }
+import ./render
 
 const enacted = "enacted 2022-11-01"
 const in_2023 = "from 2023-01-01 {enacted}"
@@ -164,4 +165,72 @@ test "each provision that gives a name another shape is named" {
   mixed = "u can't be both a value and a section"
   expect faults(source, ["new u = 1", `u {} from 2024-01-01`, "u = 2 from 2025-01-01"])
     == ["1 u: {mixed}", "2 u: {mixed}", "3 u: {mixed}"]
+}
+
+const later_law = "from 2025-01-01 enacted 2024-11-01"
+
+fn taken(amended: Amended) -> List<Text> { amended.taken_over.map(each => render.address(each)) }
+
+test "an old Act may repeal a section and bring it back, though later law amends it" {
+  source = "s \{ a = 1; a = 3 {later_law} }"
+  amended = enact(source, either_way(["s = repealed", `s { a = 2 } from 2024-01-01`]))
+  expect amended.text
+    == "{source}\ns = repealed {in_2023}\ns {in_2024} \{ a = 2; a = 3 {later_law} }"
+  expect taken(amended) == ["s.a {later_law}"]
+}
+
+test "later law goes in the innermost version that the Act adds" {
+  source = "s \{ t \{ a = 1 {later_law} } }"
+  expect enact(source, either_way([`s { t {} }`, `s.t { a = 2 } from 2024-01-01`])).text
+    == "{source}\ns {in_2023} \{ t \{}; t {in_2024} \{ a = 2; a = 1 {later_law} } }"
+}
+
+test "later law that has no place is named with the provision that's in its way" {
+  source = "s \{ t \{ a = 1 {later_law} } b = 2 {in_2024} }"
+  expect faults(source, [`s { t {}; b = 1 }`, "s.t = repealed", "s.b = 3 from 2024-01-01"]) == [
+    "2 s.t: s.t.a {later_law} can't be taken over: "
+      + "s.t isn't a permanent section on 2025-01-01, as known on 2024-11-01",
+    "3 s.b: s.b {in_2024} can't be taken over: b {tied}",
+  ]
+}
+
+test "a provision that was entered by hand moves to the new section, and isn't called taken over" {
+  source = "s \{ a = 1; a = 3 {in_2024} }"
+  amended = enact(source, either_way([`s { a = 2 }`, "s.a = 3 from 2024-01-01"]))
+  expect amended.text == "{source}\ns {in_2023} \{ a = 2; a = 3 {in_2024} }"
+  expect amended.taken_over.is_empty() and amended.already_recorded.is_empty()
+}
+
+test "a provision may use a name or a section that the Act's section takes over" {
+  source = "s \{ t {in_2023} \{ a = 1 }; b = 1 {later_law} }"
+  expect enact(source, either_way([`s {}`, "s.t.a = 2 from 2024-01-01", "s.b = 2"])).text
+    == "{source}\ns {in_2023} \{ b = 2 {in_2023}; b = 1 {later_law}; "
+      + "t {in_2023} \{ a = 1; a = 2 {in_2024} } }"
+}
+
+test "an amendment in one provision's value is taken over by another's section" {
+  first = "\{ a = 1; a = 3 {later_law} }"
+  expect enact(`s {}`, either_way(["s {first}", `s { a = 2 } from 2024-01-01`])).text
+    == "s \{}\ns {in_2023} {first}\ns {in_2024} \{ a = 2; a = 3 {later_law} }"
+  expect taken(enact(`s {}`, [`s { t {} }`, "s.t {first}"])) == []
+}
+
+test "a version goes along inside its section, if any provision takes that over" {
+  inner = "t {later_law} \{ a = 1 from 2023-06-01 enacted 2024-11-01 }"
+  expect enact("s \{ {inner} }", either_way([`s {}`, `s {} from 2024-01-01`])).text
+    == "s \{ {inner} }\ns {in_2023} \{}\ns {in_2024} \{ {inner} }"
+}
+
+test "a section that's already recorded takes nothing over" {
+  source = "s \{ a = 1 {later_law} } s {in_2023} \{ a = 2 }"
+  expect enact(source, [`s { a = 2 }`, "s.a = 3 from 2024-01-01"]).text
+    == source.replace("a = 2", "a = 2; a = 3 {in_2024}")
+}
+
+test "a table that's refused names the later threshold that doesn't fit" {
+  source = "t [ a \{ threshold = 1; threshold = 9 {later_law} } ]"
+  expect enact(source, [`t [ a { threshold = 1 } b { threshold = 2 } ]`]) fails Refusal {
+    reason: "in t on 2025-01-01, as known on 2024-11-01, the threshold of b (2) isn't above that "
+      + "of a (9)\nthe table takes over t.a.threshold from 2025-01-01 enacted 2024-11-01",
+  }
 }

@@ -9,9 +9,9 @@ import ./tree { Address, Parameter, Span, Version }
 
 // An amendment on its way down the tree, to the versions of its section that it goes in.
 pub data Pending {
-  source: Str,      // The text that it's written in.
-  origin: [Scope],  // The versions that lead to it where it's written, and then itself.
-  days: List<Day>,  // Those of its days to place that lead to the section at hand.
+  source: Str,           // The text that it's written in.
+  origin: [Scope],       // The versions that lead to it where it's written, and then itself.
+  days: List<Day> = [],  // Those of its days to place that lead to the section at hand.
   role: Role,
   provision: Size = 0,  // In an Act, the position of the provision that answers for it.
 }
@@ -20,6 +20,8 @@ pub type Role =
   | provision(may_add_names: Bool)  // It's one of an Act's own, and has to be written.
   | taken  // It's been taken over, and has to be written.
   | in_place  // It stays where it's written, unless it reaches a version that's being added.
+  // The same, but it's written in the value of a provision, whose path has `depth` names.
+  | in_value(provision: Size, depth: Size)
 
 pub fn Pending.is_due(self) -> Bool { @role is :provision(_) | :taken }
 
@@ -66,7 +68,6 @@ pub fn origins(
 }
 
 // Those of `candidates` that go into `added`, which is already in the tree, in order of enactment.
-// One that's written in several versions of its section is listed once.
 pub fn find(
   source: Str,
   parameters: [Parameter],
@@ -75,22 +76,32 @@ pub fn find(
 ) -> List<Pending> {
   homes = homes_of(parameters, added)
   var found = List<Pending>(), days_of = Map<Address, List<Day>>()
-  var firsts = Map<(Address, Bool), Size>()
   for origin in candidates {
     address = address_of(origin)
     days =
       days_of.get_or_insert_by(address, () => days_into(homes, parameters, added.path, address))
     is_given = homes.has(version_of(origin[added.path.size - 1]).span)
     later = Pending { source, origin, days, role: if is_given { :in_place } else { :taken } }
-    if later.days.is_empty() or is_part_of_its_section(origin, days_of) { continue }
+    if later.days.is_empty() { continue }
+    if is_part_of_its_section(origin, outer => days_of.get(outer) is some([_, ..])) { continue }
+    found.push(later)
+  }
 
-    first = firsts.get_or_insert((address, is_given), found.size)
-    if first == found.size or not is_same_amendment(found[first].version(), later.version()) {
-      found.push(later)
+  in_turn(found)
+}
+
+// In order of enactment, and only once if it's written in several versions of its section.
+pub fn in_turn(take amendments: List<Pending>) -> List<Pending> {
+  var kept = List<Pending>(), firsts = Map<(Address, Role), Size>()
+  for later in take amendments {
+    first = firsts.get_or_insert((later.address(), later.role), kept.size)
+    if first == kept.size or not is_same_amendment(kept[first].version(), later.version()) {
+      kept.push(later)
     }
   }
 
-  found.sorted_by(later => later.version().dates.enacted)
+  kept.sort_by(later => later.version().dates.enacted)
+  kept
 }
 
 // The versions at `path` that an amendment with these dates has to choose from for `day`.
@@ -122,14 +133,12 @@ fn days_into(homes: Set<Span>, parameters: [Parameter], path: [Text], later: Add
 
 // Whether a dated version has to stay with a section that it can't have been placed in. Otherwise
 // it would outlast a temporary section, or get ahead of one that's taken over.
-fn is_part_of_its_section(origin: [Scope], days_of: Map<Address, List<Day>>) -> Bool {
+pub fn is_part_of_its_section(origin: [Scope], is_taken_over: fn(Address) -> Bool) -> Bool {
   inner = version_of(origin[origin.size - 1]).dates
   any size in 1..origin.size {
     outer = version_of(origin[size - 1]).dates
     (outer.is_temporary() and not inner.is_temporary())
-      or (not effect.can_host(outer, inner)
-        and days_of.get(address_of(origin[..size])) is some(days)
-        and not days.is_empty())
+      or (not effect.can_host(outer, inner) and is_taken_over(address_of(origin[..size])))
   }
 }
 

@@ -140,7 +140,24 @@ fn Member.first_provision(self) -> Size? {
   @causes.first_where(cause => cause.is_provision())?.provision
 }
 
+// All the versions of a name but its repeals have the same shape.
+fn Member.has_value(self) -> Bool {
+  @parameter.versions.first_where(version => version.body is not :repealed)?.body is some(:value(_))
+}
+
 fn Member.encloses(self, amendment: Pending) -> Bool { amendment.origin.size > @depth + 1 }
+
+// Whether the version that's added for `cause` takes over an amendment that's placed in it.
+fn Member.takes_over(self, cause: Pending, amendment: Pending) -> Bool {
+  if cause.is_provision() and (@encloses(cause) or @has_value()) { return false }
+  match amendment.role {
+    :provision(_) => false
+    :taken | :in_place => true
+    // A provision counts as recorded after the sections around it, and has its own value already.
+    :in_value(provision, depth) =>
+      depth <= @depth + 1 and not (cause.is_provision() and cause.provision == provision)
+  }
+}
 
 // Each of `amendments` is to the section's member `name`, or to something inside it.
 fn Copier.gain(edit self, source: Str, section: Section, name: Str, amendments: [Pending]) -> Gain {
@@ -154,9 +171,10 @@ fn Copier.gain(edit self, source: Str, section: Section, name: Str, amendments: 
 
   own = amendments.filter(each => each.is_due() and not member.encloses(each))
   if found.versions.all(version => version.body is :repealed) { @block_mixed_shapes(name, own) }
+  is_named = member.old_count > 0 or amendments.any(each => each.role is :taken)
   for amendment in own {
     if amendment.role is :taken { @taken.add(amendment.address()) }
-    if member.old_count > 0 or amendment.may_add_names() {
+    if is_named or amendment.may_add_names() {
       @add_version(edit member, amendment.version(), amendment)
     } else {
       @block(amendment, no_name(amendment.address().path, amendment.days[0]))
@@ -221,24 +239,33 @@ fn Copier.add_version(edit self, edit member: Member, version: Version, cause: P
   from cause
 
   (name, versions) = (member.parameter.name, member.parameter.versions[..])
-  if versions.first_where(other => other.dates.rank() == version.dates.rank()) is some(tied) {
+  if versions.find_where(other => other.dates.rank() == version.dates.rank()) is some(tied) {
     // What's inside a later amendment is taken over by itself, but a provision has to go in whole.
     is_there = if cause.is_provision() {
-      later.holds(tied, version)
+      later.holds(versions[tied], version)
     } else {
-      later.is_same_amendment(tied, version)
+      later.is_same_amendment(versions[tied], version)
     }
 
-    if not is_there { @block(cause, tie(name)) }
+    if not is_there { @clash(cause, member.cause_of(tied), tie(name)) }
   } else if syntax.shape_of(version.body) is some(shape)
-      and versions.first_where(other => other.body is not :repealed) is some(other)
-      and syntax.shape_of(other.body) is some(other_shape)
+      and versions.find_where(other => other.body is not :repealed) is some(other)
+      and syntax.shape_of(versions[other].body) is some(other_shape)
       and other_shape != shape {
-    @block(cause, "{name} can't be both {other_shape} and {shape}")
+    @clash(cause, member.cause_of(other), "{name} can't be both {other_shape} and {shape}")
   } else {
     member.parameter.versions.push(version)
     member.causes.push(copy cause)
     if cause.is_provision() { @written.add(cause.address()) }
+  }
+}
+
+// Where later law clashes with a version that's being added, that version's provision is at fault.
+fn Copier.clash(edit self, amendment: Pending, rival: read Pending?, reason: Str) {
+  if amendment.role is :taken and rival is some(cause) {
+    @block(Pending { ..amendment, provision: cause.provision }, reason)
+  } else {
+    @block(amendment, reason)
   }
 }
 
@@ -272,8 +299,11 @@ fn Copier.share_out(edit self, member: Member, deeper: [Pending]) -> Map<Size, L
       day => placement.amended_version(versions, when, day)
     ) {
       var share = Pending { ..amendment, days }
-      if not share.is_due() and host is some(index) and member.cause_of(index) is not none {
+      if host is some(index)
+          and member.cause_of(index) is some(cause)
+          and member.takes_over(cause, amendment) {
         share.role = :taken
+        share.provision = cause.provision
       }
 
       if host is some(index) and versions[index].body is :section(_, _) {
