@@ -181,14 +181,19 @@ pub fn threshold_at(band: [Parameter], at: AsOf) -> Text? {
   threshold_of(try view.resolve(band, at).first())
 }
 
+// Views that stand for all those of a table, in order of knowledge and then of day.
+pub fn views_of(members: [Parameter], scopes: [Scope]) -> List<AsOf> {
+  (history, rivals) = dates_of_table(members, scopes)
+  dates.representative_views(history, rivals)
+}
+
 // The place among `members` that's nearest to `wanted` and keeps a new band in order in every view.
 // If there's no such place, the check refuses the one that this returns.
 pub fn nearest_fit(band: [Parameter], wanted: Size, members: [Parameter], scopes: [Scope]) -> Size {
-  (history, rivals) = dates_of_table(members + band, scopes)
   var place = wanted
 
   // The earliest view has the last word, so that a refusal names the later one that clashes.
-  for at in reverse dates.representative_views(history, rivals) {
+  for at in reverse views_of(members + band, scopes) {
     added = threshold_at(band, at) else continue
     var needed = place
     for index in 0..members.size {

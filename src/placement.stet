@@ -75,7 +75,7 @@ pub fn Section.place_for_band(self, band: [Parameter], at: AsOf) -> Size {
 }
 
 // One band's threshold in this view, or else the next that it will have.
-fn next_threshold(band: [Parameter], at: AsOf) -> Text? {
+pub fn next_threshold(band: [Parameter], at: AsOf) -> Text? {
   for other in dates.representative_views(tree.all_dates(band)) {
     later = AsOf { day: max(at.day, other.day), known: max(at.known, other.known) }
     if bands.threshold_at(band, later) is some(found) { return found }

@@ -3,6 +3,7 @@
 // file again every time.
 import ./bands { Scope }
 import ./dates { AsOf, Dates, Day }
+import ./fitting
 import ./later { Pending }
 import ./placement { Section }
 import ./render
@@ -70,11 +71,16 @@ fn Copier.fill(edit self, source: Str, section: Section, amendments: [Pending]) 
   span = section.span else panic("the file itself isn't a table")
   amended = read_copy(splice.excerpt(source, span, lay_out(source, section, old_names, gains)))
   :section(_, members) = amended.versions[0].body else panic("a table stays a table")
+  added = new_names.map(name => read_copy(gains[name].texts().join("\n")))
+  if amendments.any(each => each.is_provision()) {
+    names = fitting.order(members + added, new_names.map(name => gains[name].since), section.scopes)
+    return lay_out(source, section, names, gains)
+  }
+
   var rows = copy members
-  for name in new_names {
-    band = read_copy(gains[name].texts().join("\n"))
+  for band in added {
     table = Section { kind: :bands, members: rows, span, scopes: copy section.scopes }
-    index = table.place_for_band([band], gains[name].since)
+    index = table.place_for_band([band], gains[band.name].since)
     rows.insert(index, band)
   }
 

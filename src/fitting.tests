@@ -1,0 +1,82 @@
+import random { Rng }
+import ./act
+import ./amend { Refusal }
+import ./enact
+import ./helpers { draw_dates, january }
+import ./render
+import ./syntax
+
+fn names_after(source: Str, provisions: Str) -> Text {
+  after = enact.record(source, act.parse("enacted 2020-01-01 from 2020-01-01 {provisions}")).after
+  :section(_, rows) = after[0].versions[0].body else panic("it's a table")
+  rows.map(row => row.name).join(" ")
+}
+
+test "a new band goes where it fits once all of the Act is in" {
+  source = `t [ a { threshold = 0 } b { threshold = 40 } ]`
+  (band, raise) =
+    (each(`new t.x { threshold = 45 }`, "new t.x.threshold = 45"), "t.b.threshold = 50")
+  expect names_after(source, band) == "a b x"
+  expect names_after(source, each("{band} {raise}", "{raise} {band}")) == "a x b"
+}
+
+test "a new band leaves room for another, which ties it to an old one" {
+  source = `t [ a { threshold = 3 } from 2020-01-03 enacted 2020-01-01 ]`
+  x = `new t.x { threshold = 5 } through 2020-01-01`
+  y = `new t.y { threshold = 6; threshold = 2 from 2020-01-02 enacted 2020-01-01 }`
+  expect names_after(source, each("{x} {y}", "{y} {x}")) == "x y a"
+}
+
+test "if no order fits, the refusal names the first day that clashes" {
+  provisions =
+    `new t.y { threshold = 2 } new t.x { threshold = 1 } t.x.threshold = 3 from 2020-01-05`
+  expect names_after(`t [ a { threshold = 9 } ]`, provisions) fails Refusal {
+    reason: "in t on 2020-01-05, as known on 2020-01-01, "
+      + "the threshold of y (2) isn't above that of x (3)",
+  }
+}
+
+fn draw_body(edit rng: Rng) -> Text {
+  step = "threshold = {rng.below(40)}{render.clauses(draw_dates(edit rng), none)}"
+  "\{ threshold = {rng.below(40)} {if rng.below(3) == 0 { "" } else { step }} }"
+}
+
+fn is_in_order(source: Str) -> Bool {
+  bands.check(syntax.parse(source)) catch bands.BadTable(_) { return false }
+  true
+}
+
+// Tries each of `added` in each place.
+fn fits_somehow(rows: [Text], added: [Text], ending: Str) -> Bool {
+  if not is_in_order("t [ {rows.join(" ")} {ending}") { return false }
+  added.is_empty() or any place in 0..=rows.size {
+    fits_somehow(rows[..place] + [added[0]] + rows[place..], added[1..], ending)
+  }
+}
+
+test "new bands are accepted just when some order fits them all" (seed: u64) {
+  var rng = random.new(seed)
+  for _ in 0..10 {
+    rows = ["a", "b"].map(
+      name => "{name}{render.clauses(draw_dates(edit rng), none)} {draw_body(edit rng)}"
+    )
+    ending = "] t = repealed from {january(1 + rng.below(9))} enacted 2020-01-03"
+    source = "t [ {rows.join(" ")} {ending}"
+    if not is_in_order(source) { continue }
+
+    added = ["x", "y", "z"].map(name => {
+      start = 1 + rng.below(5)
+      "{name} {draw_body(edit rng)} from {january(start)} through {january(start + rng.below(3))}"
+    })
+
+    provisions = added.map(band => "new t.{band}").join(" ")
+    is_accepted = {
+      _ = names_after(source, provisions)
+      true
+    } catch Refusal(_) {
+      false
+    }
+
+    expect is_accepted == fits_somehow(rows, added.map(band => "{band} enacted 2020-01-01"), ending)
+  }
+}
