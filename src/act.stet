@@ -6,6 +6,7 @@ import scan { Scanner }
 import ./amend { Amendment, Names }
 import ./dates { Dates, Day }
 import ./syntax { Clauses }
+import ./tree { Address }
 import ./values
 
 const path_bytes = ascii_set_where(c => syntax.name_bytes.has(c) or c == '.')
@@ -14,6 +15,8 @@ pub data Act { enacted: Day, provisions: List<Provision> }
 
 // `line` is where it starts in the Act.
 pub data Provision { amendment: Amendment, line: Size }
+
+pub fn Act.addresses(self) -> List<Address> { @provisions.map(each => each.amendment.address()) }
 
 pub fn parse(source: Str) -> Act {
   var input = syntax.scanner(source)

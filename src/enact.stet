@@ -21,7 +21,7 @@ pub fn record(source: Str, given: Act) -> Amended {
 
   planned = plan(source, before, given)
   text = splice.apply(source, planned.insertions)
-  own = Set.of(given.provisions.map(provision => provision.amendment.address()))
+  own = Set.of(given.addresses())
   amended = Amended {
     text,
     before,

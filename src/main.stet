@@ -5,9 +5,11 @@ import scan
 import system
 import time
 import zone
+import ./act { Act }
 import ./amend { Amended, Amendment }
 import ./bands
 import ./dates { AsOf, Dates, Day, day_text }
+import ./enact
 import ./query { Query }
 import ./render
 import ./syntax
@@ -22,6 +24,7 @@ type Command =
   // list how enactments revised one day's values
   | revisions(file: cli.File, path: Text?, Revisions)
   | amend(file: cli.File, path: Text, value: Text, Amend)  // insert a dated version
+  | enact(file: cli.File, act: cli.File, Enact)  // insert all the provisions of an Act, or none
   | check(file: cli.File)  // check the syntax, and the band thresholds on every date
 
 data Show {
@@ -50,7 +53,13 @@ data Amend {
   dry_run: Bool,         // print the amended file, and don't save it
 } where effective <= (through else effective), "--through is before --from"
 
+data Enact {
+  dry_run: Bool,  // print the amended file, and don't save it
+}
+
 Command is cli.Cli
+
+Enact is cli.Cli
 
 Amend is cli.Cli {
   effective as "--from DATE", through as "--through DATE", enacted as "--enacted DATE"
@@ -68,6 +77,9 @@ Revisions is cli.Cli {
 
 // The file, or what was asked of it, breaks a rule.
 type Refused { message: Text }
+
+// An Act is refused, and the message points into it.
+type BadAct { message: Text }
 
 // Nothing but an amendment writes to a file.
 claim never uses files except [files.read, save_amendment]
@@ -118,12 +130,12 @@ fn Amend.amendment(self, path: Str, value: Str) -> Amendment {
 }
 
 // Returns what it saved.
-fn save_amendment(file: Path, amendment: Amendment) -> Amended {
+fn save_amendment<E>(file: Path, change: readonly fn(Str) -> Amended fails E) -> Amended {
   var saved: Amended? = none
   io.update(file, found => {
     contents = found else fail io.error(file, :missing)
     source = contents.utf8() else fail io.error(file, :not_utf8)
-    amended = amend.amend(source, amendment)
+    amended = change(source)
     updated = copy amended.text.bytes
     saved = amended
     updated
@@ -136,23 +148,65 @@ fn warn(found: [Warning]) {
   for warning in found { io.print_error("taxparams: warning: {warning}") }
 }
 
+fn list_taken_over(amended: Amended) {
+  for taken in amended.taken_over {
+    io.print_error("taxparams: took over {render.address(taken)}")
+  }
+}
+
 fn amend_file(file: Path, amendment: Amendment, is_dry_run: Bool) -> Text {
   claim if is_dry_run { io.update never called }
 
   amended = if is_dry_run {
     amend.amend(io.read_text(file), amendment)
   } else {
-    save_amendment(file, amendment)
+    save_amendment(file, source => amend.amend(source, amendment))
   }
 
-  for taken in amended.taken_over {
-    io.print_error("taxparams: took over {render.address(taken)}")
-  }
-
+  list_taken_over(amended)
   warn(warnings.find(amended.after, amendment.address(), amended.taken_over))
   warn(warnings.unchecked_thresholds(amended.after, earlier: amended.before))
   if is_dry_run { return amended.text }
   "amended {render.address(amendment.address())}\n"
+}
+
+fn enact_file(file: Path, given: Act, is_dry_run: Bool) -> Text {
+  claim if is_dry_run { io.update never called }
+
+  // One save has all of the Act, so an interruption can't leave a part of it.
+  claim io.update.calls.size <= 1
+
+  amended = if is_dry_run {
+    enact.record(io.read_text(file), given)
+  } else {
+    save_amendment(file, source => enact.record(source, given))
+  }
+
+  list_taken_over(amended)
+  warn(warnings.unchecked_thresholds(amended.after, earlier: amended.before))
+  if is_dry_run { return amended.text }
+  given.addresses()
+    .map(address => {
+      outcome = if amended.already_recorded.has(address) { "already recorded" } else { "amended" }
+      "{outcome} {render.address(address)}\n"
+    })
+    .join("")
+}
+
+fn enact_from(file: cli.File, act_file: cli.File, is_dry_run: Bool) -> Text {
+  name = act_file.text()
+  given = act.parse(io.read_text(act_file.path())) catch scan.ParseError(e) {
+    fail BadAct { message: located(name, e) }
+  }
+
+  enact_file(file.path(), given, is_dry_run) catch enact.Unplaced(e) {
+    lines = e.faults.map(fault => "\n{name}:{fault.line}: {fault.path.join(".")}: {fault.reason}")
+    fail BadAct { message: "{file.text()} wasn't amended:{lines.join("")}" }
+  }
+}
+
+fn located(name: Str, error: scan.ParseError) -> Text {
+  "{name}:{error.line}:{error.column}: {error.message}"
 }
 
 // Returns what to print.
@@ -163,6 +217,7 @@ fn Command.run(self) -> Text {
     :revisions(file, path, options) => ask(file, path, options.query())
     :amend(file, path, value, options) =>
       amend_file(file.path(), options.amendment(path, value), options.dry_run)
+    :enact(file, act_file, options) => enact_from(file, act_file, options.dry_run)
     :check(file) => {
       warn(warnings.unchecked_thresholds(load(file)))
       "ok\n"
@@ -173,7 +228,7 @@ fn Command.run(self) -> Text {
 fn Command.file_name(self) -> Text {
   match self {
     :show(file, _, _) | :changes(file, _, _) | :revisions(file, _, _) | :check(file) => file.text()
-    :amend(file, _, _, _) => file.text()
+    :amend(file, _, _, _) | :enact(file, _, _) => file.text()
   }
 }
 
@@ -187,10 +242,11 @@ fn main() -> u8 {
   output = command.run() catch failure {
     name = command.file_name()
     return match failure {
-      scan.ParseError(e) => report(1, "{name}:{e.line}:{e.column}: {e.message}")
+      scan.ParseError(e) => report(1, located(name, e))
       bands.BadTable(e) => report(1, "{name}: {e}")
       amend.Refusal(e) => report(1, "{name} wasn't amended: {e.reason}")
       Refused(e) => report(1, "{name}: {e.message}")
+      BadAct(e) => report(1, e.message)
       io.Error(e) => report(2, "{e.unquoted()}")
       zone.UnknownZone(e) => report(2, "{e}")
     }
