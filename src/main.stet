@@ -144,8 +144,8 @@ fn save_amendment<E>(file: Path, change: readonly fn(Str) -> Amended fails E) ->
   saved else panic("a file that was updated has been amended")
 }
 
-fn warn(found: [Warning]) {
-  for warning in found { io.print_error("taxparams: warning: {warning}") }
+fn warn(found: [Warning], about: Str = "") {
+  for warning in found { io.print_error("taxparams: warning: {about}{warning}") }
 }
 
 fn list_taken_over(amended: Amended) {
@@ -183,6 +183,8 @@ fn enact_file(file: Path, given: Act, is_dry_run: Bool) -> Text {
   }
 
   list_taken_over(amended)
+  found = warnings.for_act(amended.after, given.addresses())
+  for address in given.addresses() { warn(found[address], about: "{render.address(address)}: ") }
   warn(warnings.unchecked_thresholds(amended.after, earlier: amended.before))
   if is_dry_run { return amended.text }
   given.addresses()

@@ -521,6 +521,28 @@ test "a dry run of an Act only prints the result" with scenarios {
   })
 }
 
+test "each warning names its provision, and a second run gives the same ones" with scenarios {
+  with_tool(() => {
+    law = """
+      enacted 2021-11-01 from 2022-01-01
+      sales_tax.reduced = 0.05
+      sales_tax \{ standard = 0.20; reduced = 0.08 }
+      new stamp \{ a \{ threshold = 2 } b \{ threshold = 1 } }
+      sales_tax.reduced = 0.00 through 2022-12-31
+      """
+    expected = "taxparams: warning: sales_tax.reduced from 2022-01-01 enacted 2021-11-01: "
+      + "another version overrides this one on its first day\n"
+      + "taxparams: warning: sales_tax from 2022-01-01 enacted 2021-11-01: this replaces the whole "
+      + "section, with an amendment in it that starts or was enacted later: "
+      + "sales_tax.reduced from 2021-06-01 enacted 2022-03-01\n"
+    expect run_enact(amended_rates, law).stderr
+      == "taxparams: took over sales_tax.standard from 2024-01-01 enacted 2023-11-01\n"
+        + expected
+        + unchecked("stamp")
+    expect run_command("enact r.tax fa.act").stderr == expected
+  })
+}
+
 test "enact says which of its files is at fault" with scenarios {
   with_tool(() => {
     expect run_enact(taxes, "{act_head}\na b") == refused(`fa.act:2:3: expected =, { or [`)

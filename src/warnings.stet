@@ -55,24 +55,76 @@ fn has_threshold(parameter: Parameter) -> Bool {
 
 // `parameters` already has the amendment `added`, with the amendments that it has taken over.
 pub fn find(parameters: [Parameter], added: Address, taken_over: Set<Address>) -> List<Warning> {
+  Changed(parameters, added.path, Set.of([added.dates])).warnings(added.dates, taken_over)
+}
+
+// The warnings for each provision of an Act, all of which are in `parameters`.
+pub fn for_act(parameters: [Parameter], provisions: [Address]) -> Map<Address, List<Warning>> {
+  var found = Map<Address, List<Warning>>()
+  for path, group in provisions.group_by(provision => provision.path) {
+    changed = Changed(parameters, path, Set.of(group.map(provision => provision.dates)))
+    for added in group {
+      found[added] = changed.warnings(added.dates, changed.held_by(added.dates))
+    }
+  }
+
+  found
+}
+
+// A path that has been given new versions, all enacted together. `inside` has the origin of each
+// dated version below it, by the version of the path that it's in. `replaced` says when each new
+// version is in force in place of each other.
+type Changed {
+  parameters: [Parameter],
+  path: [Text],
+  inside: Map<Span, List<List<Scope>>>,
+  replaced: Map<(Dates, Span), List<Period>>,
+}
+
+fn Changed.new(parameters: [Parameter], path: [Text], added: Set<Dates>) -> Changed {
+  inside = later.origins(parameters, path, dates.first_day)
+    .group_by(origin => version_of(origin[path.size - 1]).span)
+  replaced = if inside.is_empty() {
+    Map<(Dates, Span), List<Period>>()
+  } else {
+    replaced_periods(parameters, path, added)
+  }
+
+  Changed { parameters, path, inside, replaced }
+}
+
+// The amendments that have gone into a new version, whether now or when it was first recorded.
+fn Changed.held_by(self, added: Dates) -> Set<Address> {
+  var held = Set<Address>()
+  for _, origins in @inside {
+    if version_of(origins[0][@path.size - 1]).dates != added { continue }
+    held.extend(
+      origins.map(origin => address_of(origin)).filter(inner => effect.can_host(added, inner.dates))
+    )
+  }
+
+  held
+}
+
+fn Changed.warnings(self, added: Dates, taken_over: Set<Address>) -> List<Warning> {
   var found = Set<Warning>()
-  first_day = AsOf { day: added.dates.effective, known: dates.last_day }
-  if shown_at(parameters, added.path, first_day)?.dates != added.dates { found.add(:overridden) }
+  first_day = AsOf { day: added.effective, known: dates.last_day }
+  if shown_at(@parameters, @path, first_day)?.dates != added { found.add(:overridden) }
 
-  inside = later.origins(parameters, added.path, dates.first_day)
-  if inside.is_empty() { return found.keys() }
-  replaced = replaced_periods(parameters, added)
-  for origin in inside {
-    inner = address_of(origin)
-    periods = replaced.get(version_of(origin[added.path.size - 1]).span) else continue
-    if not periods.any(period => period.meets(inner.dates)) { continue }
-    if any size in 1..=origin.size { taken_over.has(address_of(origin[..size])) } { continue }
+  for span, origins in @inside {
+    periods = @replaced.get((added, span)) else continue
+    for origin in origins {
+      when = version_of(origin[origin.size - 1]).dates
+      is_later = when.effective > added.effective or when.enacted > added.enacted
+      if not is_later and not when.is_temporary() { continue }
+      if not periods.any(period => period.meets(when)) { continue }
+      if any size in 1..=origin.size { taken_over.has(address_of(origin[..size])) } { continue }
 
-    if inner.dates.effective > added.dates.effective or inner.dates.enacted > added.dates.enacted {
-      found.add(:hides_later(inner))
-    } else if inner.dates.is_temporary()
-        and loses_a_day(parameters, origin, added.path.size, periods) {
-      found.add(:cuts_short(inner))
+      if is_later {
+        found.add(:hides_later(address_of(origin)))
+      } else if loses_a_day(@parameters, origin, @path.size, periods) {
+        found.add(:cuts_short(address_of(origin)))
+      }
     }
   }
 
@@ -93,36 +145,43 @@ fn shown_at(parameters: [Parameter], path: [Text], at: AsOf) -> read Version? {
   versions[try tree.in_force(versions, at)]
 }
 
-// Some days in force, as known on one day.
-type Period { first: Day, last: Day, known: Day }
+// Some days in force, as known on one day. It's indirect if another of an Act's versions replaced
+// the section first, and so answers for whatever had started by then.
+type Period { first: Day, last: Day, known: Day, is_indirect: Bool = false }
 
 fn Period.meets(self, when: Dates) -> Bool {
+  if @is_indirect and when.effective < @first { return false }
   day = max(@first, when.effective)
   day <= @last and when.applies(AsOf { day, known: @known })
 }
 
-// When `added` is in force in place of each other version, as known at its enactment and in the
-// end.
-fn replaced_periods(parameters: [Parameter], added: Address) -> Map<Span, List<Period>> {
+// When each of `added` is in force in place of each other version, as known at its enactment and in
+// the end.
+fn replaced_periods(
+  parameters: [Parameter],
+  path: [Text],
+  added: Set<Dates>,
+) -> Map<(Dates, Span), List<Period>> {
   var days =
-    added.dates.representative_days(effect.section_dates(parameters, added.path + ["any_member"]))
+    dates.undated.representative_days(effect.section_dates(parameters, path + ["any_member"]))
   days.dedup()
 
-  var periods = Map<Span, List<Period>>()
+  var periods = Map<(Dates, Span), List<Period>>()
   for index, day in days {
-    last: Day = if days.get(index + 1) is some(next) {
-      next - 1
-    } else {
-      added.dates.through else dates.last_day
-    }
-
-    for known in [added.dates.enacted, dates.last_day] {
+    enacted = added.keys().first_where(when => when.covers(day))?.enacted else continue
+    last: Day = if days.get(index + 1) is some(next) { next - 1 } else { dates.last_day }
+    for known in [enacted, dates.last_day] {
       at = AsOf { day, known }
-      versions = versions_at(parameters, added.path, at)
-      if tree.in_force(versions, at) is some(own)
-          and versions[own].dates == added.dates
-          and tree.in_force_among(versions, at, when => when != added.dates) is some(other) {
-        periods.get_or_insert(versions[other].span, []).push(Period { first: day, last, known })
+      versions = versions_at(parameters, path, at)
+      own = versions[tree.in_force(versions, at) else continue].dates
+      if not added.has(own) { continue }
+      other = tree.in_force_among(versions, at, when => when != own) else continue
+      period = Period { first: day, last, known }
+      periods.get_or_insert((own, versions[other].span), []).push(period)
+      if added.has(versions[other].dates)
+          and tree.in_force_among(versions, at, when => not added.has(when)) is some(beneath) {
+        periods.get_or_insert((own, versions[beneath].span), [])
+          .push(Period { ..period, is_indirect: true })
       }
     }
   }

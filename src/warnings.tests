@@ -3,6 +3,8 @@ import ./amend { Amendment, Refusal }
 import ./helpers { as_of, draw_dates, january, permanent, temporary, values_in }
 import ./syntax
 import ./view { Node }
+import ./act
+import ./enact
 
 const added = "from 2021-01-01 enacted 2020-12-01"
 
@@ -168,4 +170,23 @@ test "each temporary version that loses a day is named, and no other is called c
 
     source = amended.text
   }
+}
+
+// The warnings for each provision in turn, with the Act recorded in `source`.
+fn act_warnings(source: Str, provisions: Str) -> List<List<Warning>> {
+  given = act.parse("{added} {provisions}")
+  found = for_act(enact.record(source, given).after, given.addresses())
+  given.addresses().map(address => found[address])
+}
+
+test "an Act gets no warning about its own provision that goes in both versions of a section" {
+  relief = "s.a = 0 from 2021-03-01 through 2022-06-30"
+  expect act_warnings(`s { a = 1 }`, "{relief} s \{ a = 2 } through 2021-12-31") == [[], []]
+}
+
+test "what's scheduled is named by whichever of an Act's versions first hides it" {
+  (early, late) = ("from 2021-06-01 enacted 2020-01-01", "from 2023-01-01 enacted 2020-01-01")
+  provisions = `s = repealed s { a = 2 } from 2022-01-01`
+  expect act_warnings("s \{ a = 1 {early}; a = 3 {late} }", provisions)
+    == [[hides(early)], [hides(late)]]
 }
