@@ -234,3 +234,9 @@ test "a table that's refused names the later threshold that doesn't fit" {
       + "of a (9)\nthe table takes over t.a.threshold from 2025-01-01 enacted 2024-11-01",
   }
 }
+
+test "later law, even of the Act's own day, gets no bare section beside one that the Act adds" {
+  when = each(in_2023, "from 2023-01-01 enacted 2024-11-01")
+  expect faults("s \{ t \{ a = 1 {when} } }", [`s {}`, `new s.t {} from 2024-01-01`])[0]
+    .starts_with("1 s: s.t.a {when} can't be taken over: s.t isn't a permanent section")
+}

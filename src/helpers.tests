@@ -82,3 +82,12 @@ pub Number is Shown {
     if @is_percentage { written + "%" } else { written }
   }
 }
+
+pub fn keeps_every_byte(source: Str, amended: Str) -> Bool {
+  var kept = 0
+  for byte in amended.bytes {
+    if source.get(kept) == byte { kept += 1 }
+  }
+
+  kept == source.size
+}

@@ -1,10 +1,14 @@
 // Records generated amendments in different orders, and compares every view of the files.
 import random { Rng }
+import ./act { Act, Provision }
 import ./amend { Amendment, Refusal }
 import ./dates { Dates }
-import ./helpers { as_of, day, draw_dates, january, values_in }
+import ./enact
+import ./helpers { as_of, day, draw_dates, january, keeps_every_byte, values_in }
+import ./render
 import ./syntax
 import ./view
+import ./warnings
 
 const whole_section =
   `{ a = N; u { b = N; v { c = N } } t [ low { threshold = 0 } mid {} top { threshold = 90 } ] }`
@@ -139,5 +143,107 @@ test "any order of recording that's accepted gives the same values" (seed: u64) 
     rng.shuffle(edit history)
     shuffled = record(first_source(), history) catch Refusal(_) { continue }
     expect_same_values(shuffled, in_turn)
+  }
+}
+
+// Provisions that are all enacted on one day.
+fn draw_act(edit rng: Rng) -> List<Amendment> {
+  enacted = day(january(1 + rng.below(5)))
+  List.filled_by(1 + rng.below(5), _ => {
+    drawn = draw_target(edit rng).draw(edit rng)
+    Amendment { ..drawn, dates: Dates { ..drawn.dates, enacted } }
+  })
+}
+
+// Returns none if the Act is refused.
+fn enact_all(source: Str, provisions: [Amendment]) -> amend.Amended? {
+  given = Act {
+    enacted: provisions[0].dates.enacted,
+    provisions: provisions.map(amendment => Provision { amendment, line: 1 }),
+  }
+
+  enact.record(source, given) catch e {
+    expect e is Refusal(_) | enact.Unplaced(_)
+    none
+  }
+}
+
+test "an Act of one provision is recorded just as amend would record it" (seed: u64) {
+  var rng = random.new(seed)
+  source = record(first_source(), draw_history(edit rng))
+  for target in Target.all {
+    only = Amendment { ..target.draw(edit rng), may_add_names: rng.below(2) == 0 }
+    enacted = enact_all(source, [only])
+    amended = amend.amend(source, only) catch Refusal(_) {
+      expect enacted is none or enacted?.text == source
+      continue
+    }
+
+    expect enacted == amended
+    expect warnings.for_act(amended.after, [only.address()])[only.address()]
+      == warnings.find(amended.after, only.address(), amended.taken_over)
+  }
+}
+
+test "an Act gives the values that amend would, with sections first and later law last" (
+  seed: u64,
+) {
+  var rng = random.new(seed)
+  history = draw_history(edit rng)
+  source = record(first_source(), history)
+  for _ in 0..5 {
+    provisions = draw_act(edit rng)
+    turn = history.partition_point(other => other.dates.enacted < provisions[0].dates.enacted)
+    in_order = history[..turn] + provisions.sorted_by(each => each.path.size) + history[turn..]
+    in_turn = record(first_source(), in_order) catch Refusal(_) { continue }
+    recorded = enact_all(source, provisions) else {
+      // In its turn, --new added a section around one, which another has now added with dates.
+      expect provisions.any(each => may_lack_its_section(each, history))
+      continue
+    }
+
+    expect_same_values(recorded.text, in_turn)
+  }
+}
+
+// Puts an amendment in some of the values, and takes `new` from some of the paths.
+fn vary(provisions: [Amendment], edit rng: Rng) -> List<Amendment> {
+  strict = draw_target(edit rng).path
+  provisions.map(each => {
+    step = "c = 7{render.clauses(draw_dates(edit rng), none)}; c = "
+    value: Text = if rng.below(2) == 0 { each.value.replace("c = ", step) } else { each.value }
+    Amendment { ..each, value, may_add_names: each.path.join(".") != strict }
+  })
+}
+
+test "an Act gives the same values in any order, leaves the past alone, and goes in only once" (
+  seed: u64,
+) {
+  var rng = random.new(seed)
+  source = record(first_source(), draw_history(edit rng))
+  for _ in 0..5 {
+    var provisions = vary(draw_act(edit rng), edit rng)
+
+    // Some of it may have been entered by hand.
+    begun = record(source, provisions[..rng.below(2)]) catch Refusal(_) { continue }
+    first = enact_all(begun, provisions)
+    rng.shuffle(edit provisions)
+    second = enact_all(begun, provisions)
+    expect (first is none) == (second is none)
+    (some(recorded), some(shuffled)) = (first, second) else continue
+    expect_same_values(recorded.text, shuffled.text)
+    expect keeps_every_byte(begun, recorded.text)
+    for on in 1..=8 {
+      at = dates.AsOf { day: day(january(on)), known: provisions[0].dates.enacted - 1 }
+      expect view.resolve(recorded.after, at) == view.resolve(recorded.before, at)
+    }
+
+    // Nor does it go in again after other law has been recorded.
+    other = draw_target(edit rng).draw(edit rng)
+    since = record(recorded.text, [other]) catch Refusal(_) { recorded.text }
+    for text in [recorded.text, since] {
+      again = enact_all(text, provisions)
+      expect again?.text == text and again?.already_recorded.size == provisions.size
+    }
   }
 }

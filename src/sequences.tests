@@ -1,7 +1,7 @@
 // Makes generated amendments one after another, and looks at every view after each of them.
 import ./amend { Amendment, Refusal }
 import ./dates { AsOf, Dates }
-import ./helpers { Number, as_of, day, january, values_in }
+import ./helpers { Number, as_of, day, january, keeps_every_byte, values_in }
 import ./query { Query }
 import ./render
 import ./syntax
@@ -49,15 +49,6 @@ fn Step.amendment(self) -> Amendment {
     },
     may_add_names: true,
   }
-}
-
-fn keeps_every_byte(source: Str, amended: Str) -> Bool {
-  var kept = 0
-  for byte in amended.bytes {
-    if source.get(kept) == byte { kept += 1 }
-  }
-
-  kept == source.size
 }
 
 // A float is exact enough for these few digits, and shares nothing with the program's comparison.
