@@ -12,6 +12,7 @@ import ./values
 const path_bytes = ascii_set_where(c => syntax.name_bytes.has(c) or c == '.')
 
 pub data Act { enacted: Day, provisions: List<Provision> }
+  where provisions.all(each => each.amendment.dates.enacted == enacted)
 
 // `line` is where it starts in the Act.
 pub data Provision { amendment: Amendment, line: Size }

@@ -188,7 +188,7 @@ pub fn Amendment.version_text(self) -> Text {
 }
 
 // What the inserted text has to read back as.
-fn Amendment.version(self) -> Version {
+pub fn Amendment.version(self) -> Version {
   body = checked_value("the value", @value).body
   Version { dates: @dates, citation: @citation.map(text => values.quoted(text)), body }
 }

@@ -2,20 +2,52 @@
 import ./act { Act }
 import ./amend { Amended, Amendment }
 import ./bands { Scope }
-import ./dates { Dates, Day }
+import ./dates { AsOf, Dates, Day }
+import ./effect
+import ./history
 import ./later { Pending, Role }
 import ./placement
 import ./splice
 import ./syntax
 import ./takeover { Takeover }
 import ./tree { Address, Kind, Parameter }
+import ./view
 
 // Each provision that has no place or clashes, in the Act's order.
 pub data Unplaced { faults: List<Fault> }
 
 pub data Fault { line: Size, path: List<Text>, reason: Text }
 
+// The amended source is read back and checked, so no Act can spoil a file.
 pub fn record(source: Str, given: Act) -> Amended {
+  claim if succeeds { splice.only_adds(source, result.text) }
+
+  // Whoever asks what was known before the enactment gets the same tree from either text.
+  claim if succeeds {
+    syntax.parse(source) returns original
+      and syntax.parse(result.text) returns updated
+      and every at: AsOf {
+        if at.known < given.enacted { view.seen(updated, at) == view.seen(original, at) }
+      }
+  }
+
+  // Nor does any view change, except at the paths of the provisions that its dates cover.
+  claim if succeeds {
+    syntax.parse(source) returns original
+      and syntax.parse(result.text) returns updated
+      and history.keeps_the_rest(original, updated, Set.of(given.addresses()))
+  }
+
+  claim if succeeds {
+    syntax.parse(result.text) returns updated
+      and every at: AsOf { bands.all_tables_rise(view.seen(updated, at)) }
+  }
+
+  claim if succeeds {
+    syntax.parse(result.text) returns updated
+      and every provision in given.provisions { shows_as_given(updated, provision.amendment) }
+  }
+
   before = syntax.parse(source)
   bands.check(before)
 
@@ -31,7 +63,41 @@ pub fn record(source: Str, given: Act) -> Amended {
   }
 
   bands.check(amended.after) catch e { fail amended.refusal_for(e) }
+  if not history.only_differ_at(amended.before, amended.after, own) {
+    panic("an Act only adds versions that have the paths and dates of its provisions")
+  }
+
+  for provision in given.provisions { check_placement(amended.after, provision.amendment) }
+
+  again = plan(amended.text, amended.after, given) catch _ { panic("an Act fits its own result") }
+  if not again.insertions.is_empty() { panic("all of an Act is written at once") }
   amended
+}
+
+// A value or a repeal shows in every view that its dates cover, unless something may hide it. This
+// leaves out a section, which other provisions and later law may amend from inside.
+spec fn shows_as_given(parameters: [Parameter], amendment: Amendment) -> Bool {
+  amendment.version() returns added
+    and (added.body is :section(_, _) or every at: AsOf {
+      if tree.is_candidate(amendment.dates, at) {
+        effect.takes_effect(parameters, amendment.path, added, at)
+      }
+    })
+}
+
+fn check_placement(parameters: [Parameter], amendment: Amendment) {
+  claim if succeeds { shows_as_given(parameters, amendment) }
+
+  added = amendment.version()
+  if added.body is not :section(_, _) and not effect.is_placed(parameters, amendment.path, added) {
+    panic("a provision is written where it takes effect")
+  }
+}
+
+pub proof fn recording_again_changes_nothing(source: Str, given: Act) {
+  claim if record(source, given) returns first and record(first.text, given) returns second {
+    second.text == first.text
+  }
 }
 
 // One provision, written as a file of its own inside bare sections.
