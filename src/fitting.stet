@@ -25,6 +25,7 @@ pub fn order(rows: [Parameter], starts: [AsOf], scopes: [Scope]) -> List<Text> {
 
   above = links(pairs[..kept], rows.size)
   below = links(pairs[..kept].map(pair => Pair { lower: pair.upper, upper: pair.lower }), rows.size)
+  views = List.filled_by(rows.size, row => bands.views_of(rows[row..row + 1], []))
   var placed = List.filled_by(old_count, row => Size(row))
   for band in old_count..rows.size {
     (lower, upper) = (nearest_placed(below, band), nearest_placed(above, band))
@@ -33,7 +34,7 @@ pub fn order(rows: [Parameter], starts: [AsOf], scopes: [Scope]) -> List<Text> {
     wanted = if first == last {
       last
     } else {
-      first_higher(rows, placed[..last], band, starts[band - old_count])
+      first_higher(rows, views, placed[..last], band, starts[band - old_count])
     }
 
     placed.insert(max(first, wanted), band)
@@ -111,10 +112,17 @@ fn nearest_placed(links: [List<Size>], band: Size) -> List<Bool> {
 
 // The position of the first of `placed` that has or will have a higher threshold, or else their
 // end.
-fn first_higher(rows: [Parameter], placed: [Size], band: Size, at: AsOf) -> Size {
-  added = placement.next_threshold(rows[band..band + 1], at) else return placed.size
+fn first_higher(
+  rows: [Parameter],
+  views: [List<AsOf>],
+  placed: [Size],
+  band: Size,
+  at: AsOf,
+) -> Size {
+  added =
+    placement.next_threshold_among(rows[band..band + 1], views[band], at) else return placed.size
   placed.find_where(
-    row => placement.next_threshold(rows[row..row + 1], at) is some(other)
+    row => placement.next_threshold_among(rows[row..row + 1], views[row], at) is some(other)
       and values.compare(added, other) == -1
   ) else placed.size
 }

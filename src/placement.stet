@@ -75,9 +75,15 @@ pub fn Section.place_for_band(self, band: [Parameter], at: AsOf) -> Size {
 }
 
 // One band's threshold in this view, or else the next that it will have.
-pub fn next_threshold(band: [Parameter], at: AsOf) -> Text? {
-  for other in dates.representative_views(tree.all_dates(band)) {
+fn next_threshold(band: [Parameter], at: AsOf) -> Text? {
+  next_threshold_among(band, bands.views_of(band, []), at)
+}
+
+// `views` are the band's own, which are slow to list if it has a long history.
+pub fn next_threshold_among(band: [Parameter], views: [AsOf], at: AsOf) -> Text? {
+  for index, other in views {
     later = AsOf { day: max(at.day, other.day), known: max(at.known, other.known) }
+    if index > 0 and later == at { continue }
     if bands.threshold_at(band, later) is some(found) { return found }
   }
 
