@@ -96,6 +96,9 @@ fn Changed.new(parameters: [Parameter], path: [Text], added: Set<Dates>) -> Chan
 // The amendments that have gone into a new version, whether now or when it was first recorded.
 fn Changed.held_by(self, added: Dates) -> Set<Address> {
   var held = Set<Address>()
+
+  // They only matter where something is replaced, and they're slow to list in a deep tree.
+  if @replaced.is_empty() { return held }
   for _, origins in @inside {
     if version_of(origins[0][@path.size - 1]).dates != added { continue }
     held.extend(
