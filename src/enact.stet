@@ -194,23 +194,29 @@ fn place(
   tables: Set<Text>,
 ) -> Takeover {
   origins = drafts.map(draft => draft.origin())
-  in_values = drafts.map(draft => later.origins(draft.tree, draft.amendment.path, enacted))
-  in_file = later.origins(parameters, [], enacted)
-
-  var provisions = List<Pending>(), law = List<Pending>(), sections = Set<List<Text>>()
-  for origin in in_file { law.push(Pending { source, origin, role: :in_place }) }
+  var provisions = List<Pending>(), sections = Set<List<Text>>()
   for index, draft in drafts {
-    (provision, amendment) = (draft.provision, draft.amendment)
-    role: Role = :provision(amendment.may_add_names)
-    provisions.push(Pending { source: draft.source, origin: origins[index], role, provision })
-    if provisions[index].version().body is not :value(_) { sections.add(amendment.path) }
-    for origin in in_values[index] {
-      law.push(Pending {
-        source: draft.source,
-        origin,
-        role: :in_value(provision, amendment.path.size),
-      })
-    }
+    role: Role = :provision(draft.amendment.may_add_names)
+    provisions.push(Pending {
+      source: draft.source,
+      origin: origins[index],
+      role,
+      provision: draft.provision,
+    })
+
+    if provisions[index].version().body is not :value(_) { sections.add(draft.amendment.path) }
+  }
+
+  in_file = later.origins(parameters, [], enacted)
+  var law = List<Pending>()
+  for origin in in_file { law.push(Pending { source, origin, role: :in_place }) }
+
+  // These are sorted so that the Act's order can't decide which of two copies is taken over.
+  sorted = drafts.sorted_by(draft => (draft.amendment.path, draft.amendment.dates.rank()))
+  in_values = sorted.map(draft => later.origins(draft.tree, draft.amendment.path, enacted))
+  for index, draft in sorted {
+    role: Role = :in_value(draft.provision, draft.amendment.path.size)
+    for origin in in_values[index] { law.push(Pending { source: draft.source, origin, role }) }
   }
 
   // Later law stays where it is, unless its placement leads into a section that the Act writes.
@@ -219,9 +225,9 @@ fn place(
   trial = placer.plan(provisions, law)
 
   // Only now is it known which sections are taken over, and so what just goes along inside them.
-  reached = trial.taken.union(Set.of(trial.obstacles.map((obstacle, _) => obstacle.amendment)))
-  separate =
-    law.filter(each => not later.is_part_of_its_section(each.origin, outer => reached.has(outer)))
+  separate = law.filter(
+    each => not later.is_part_of_its_section(each.origin, outer => trial.reached.has(outer))
+  )
   if separate.size == law.size { trial } else { placer.plan(provisions, separate) }
 }
 

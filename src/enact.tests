@@ -240,3 +240,10 @@ test "later law, even of the Act's own day, gets no bare section beside one that
   expect faults("s \{ t \{ a = 1 {when} } }", [`s {}`, `new s.t {} from 2024-01-01`])[0]
     .starts_with("1 s: s.t.a {when} can't be taken over: s.t isn't a permanent section")
 }
+
+test "a version in a provision's value stays with the dated section around it, as for amend" {
+  value = "\{ t {later_law} \{ a = 1 from 2023-06-01 enacted 2024-11-01 } }"
+  repeal = "t = repealed {in_2023}"
+  expect enact("s \{ {repeal} }", ["s {value}"]).text
+    == "s \{ {repeal} }\ns {in_2023} \{ {repeal}; {value[2..]}"
+}

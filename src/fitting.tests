@@ -80,3 +80,13 @@ test "new bands are accepted just when some order fits them all" (seed: u64) {
     expect is_accepted == fits_somehow(rows, added.map(band => "{band} enacted 2020-01-01"), ending)
   }
 }
+
+test "bands that are taken over from other provisions fit together, in either order" {
+  (day_3, known) = ("from 2020-01-03", "enacted 2020-01-01")
+  x = "s \{ t [ x {day_3} through 2020-01-03 {known} \{ threshold = 5 } ] }"
+  y = "s from 2020-01-02 \{ t [ y {day_3} {known} "
+    + "\{ threshold = 6; threshold = 2 from 2020-01-04 {known} } ] }"
+  a = "s {day_3} \{ t [ a from 2020-01-05 enacted 2019-01-01 \{ threshold = 3 } ] }"
+  provisions = each("{x} {y} {a}", "{y} {x} {a}")
+  _ = enact.record(`s {}`, act.parse("{known} from 2020-01-01 {provisions}"))
+}

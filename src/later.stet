@@ -27,6 +27,10 @@ pub fn Pending.is_due(self) -> Bool { @role is :provision(_) | :taken }
 
 pub fn Pending.is_provision(self) -> Bool { @role is :provision(_) }
 
+pub fn Pending.is_in_value_of(self, other: Pending) -> Bool {
+  other.is_provision() and @role is :in_value(provision, _) and provision == other.provision
+}
+
 pub fn Pending.may_add_names(self) -> Bool { @role is :provision(true) | :taken }
 
 pub fn Pending.version(self) -> read Version { version_of(@origin[@origin.size - 1]) }

@@ -18,6 +18,8 @@ pub data Obstacle { provision: Size, amendment: Address }
 pub data Takeover {
   insertions: List<Insertion> = [],
   taken: Set<Address> = Set(),
+  // The later law that goes in an Act's sections, or is there already.
+  reached: Set<Address> = Set(),
   written: Set<Address> = Set(),  // The provisions that aren't already wherever they go.
   obstacles: Map<Obstacle, Text> = Map(),
 }
@@ -39,14 +41,22 @@ pub fn plan_all(
   tables: Set<Text> = Set(),
 ) -> Takeover {
   root = Section { kind: :plain, members: parameters, span: none, scopes: [] }
-  var copier = Copier { tables }
+  var copier = Copier { tables, is_act: amendments.any(each => each.is_provision()) }
   insertions = copier.fill(source, root, amendments)
-  Takeover { insertions, taken: copier.taken, written: copier.written, obstacles: copier.obstacles }
+  Takeover {
+    insertions,
+    taken: copier.taken,
+    reached: copier.reached,
+    written: copier.written,
+    obstacles: copier.obstacles,
+  }
 }
 
 type Copier {
   tables: Set<Text>,
+  is_act: Bool,
   taken: Set<Address> = Set(),
+  reached: Set<Address> = Set(),
   written: Set<Address> = Set(),
   obstacles: Map<Obstacle, Text> = Map(),
 }
@@ -72,7 +82,9 @@ fn Copier.fill(edit self, source: Str, section: Section, amendments: [Pending]) 
   amended = read_copy(splice.excerpt(source, span, lay_out(source, section, old_names, gains)))
   :section(_, members) = amended.versions[0].body else panic("a table stays a table")
   added = new_names.map(name => read_copy(gains[name].texts().join("\n")))
-  if amendments.any(each => each.is_provision()) {
+
+  // Placed one at a time, as amend places them, they might only fit in one order of the provisions.
+  if @is_act {
     names = fitting.order(members + added, new_names.map(name => gains[name].since), section.scopes)
     return lay_out(source, section, names, gains)
   }
@@ -153,15 +165,14 @@ fn Member.has_value(self) -> Bool {
 
 fn Member.encloses(self, amendment: Pending) -> Bool { amendment.origin.size > @depth + 1 }
 
-// Whether the version that's added for `cause` takes over an amendment that's placed in it.
-fn Member.takes_over(self, cause: Pending, amendment: Pending) -> Bool {
+// Whether the version that's added for `cause` has to have an amendment that's placed in it.
+fn Member.draws_in(self, cause: Pending, amendment: Pending) -> Bool {
   if cause.is_provision() and (@encloses(cause) or @has_value()) { return false }
   match amendment.role {
     :provision(_) => false
     :taken | :in_place => true
-    // A provision counts as recorded after the sections around it, and has its own value already.
-    :in_value(provision, depth) =>
-      depth <= @depth + 1 and not (cause.is_provision() and cause.provision == provision)
+    // A provision counts as recorded after the sections around it.
+    :in_value(_, depth) => depth <= @depth + 1
   }
 }
 
@@ -307,9 +318,12 @@ fn Copier.share_out(edit self, member: Member, deeper: [Pending]) -> Map<Size, L
       var share = Pending { ..amendment, days }
       if host is some(index)
           and member.cause_of(index) is some(cause)
-          and member.takes_over(cause, amendment) {
-        share.role = :taken
-        share.provision = cause.provision
+          and member.draws_in(cause, amendment) {
+        if not amendment.is_due() { @reached.add(amendment.address()) }
+        if not amendment.is_in_value_of(cause) {
+          share.role = :taken
+          share.provision = cause.provision
+        }
       }
 
       if host is some(index) and versions[index].body is :section(_, _) {
