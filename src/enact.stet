@@ -6,6 +6,7 @@ import ./dates { AsOf, Dates, Day }
 import ./effect
 import ./history
 import ./later { Pending, Role }
+import ./paths
 import ./placement
 import ./splice
 import ./syntax
@@ -31,7 +32,22 @@ pub fn record(source: Str, given: Act) -> Amended {
       }
   }
 
-  // Nor does any view change, except at the paths of the provisions that its dates cover.
+  // Both texts pass the check, and the same paths were known then.
+  claim if succeeds {
+    syntax.parse(source) returns original
+      and syntax.parse(result.text) returns updated
+      and bands.check(original) returns _
+      and bands.check(updated) returns _
+      and every known: Day {
+        every path: List<Text> {
+          if known < given.enacted {
+            paths.is_known(updated, path, known) == paths.is_known(original, path, known)
+          }
+        }
+      }
+  }
+
+  // No view changes, except at the paths of the provisions that its dates cover.
   claim if succeeds {
     syntax.parse(source) returns original
       and syntax.parse(result.text) returns updated
@@ -47,6 +63,10 @@ pub fn record(source: Str, given: Act) -> Amended {
     syntax.parse(result.text) returns updated
       and every provision in given.provisions { shows_as_given(updated, provision.amendment) }
   }
+
+  // Nothing is left to write afterward, and where nothing is, the text stays as it was.
+  claim if succeeds { has_all_of(result.text, given) }
+  claim if succeeds and has_all_of(source, given) { result.text == source }
 
   before = syntax.parse(source)
   bands.check(before)
@@ -72,6 +92,12 @@ pub fn record(source: Str, given: Act) -> Amended {
   again = plan(amended.text, amended.after, given) catch _ { panic("an Act fits its own result") }
   if not again.insertions.is_empty() { panic("all of an Act is written at once") }
   amended
+}
+
+spec fn has_all_of(source: Str, given: Act) -> Bool {
+  syntax.parse(source) returns parameters
+    and plan(source, parameters, given) returns planned
+    and planned.insertions.size == 0
 }
 
 // A value or a repeal shows in every view that its dates cover, unless something may hide it. This

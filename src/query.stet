@@ -1,8 +1,10 @@
 // What show, changes and revisions print.
+import ./act { Act }
 import ./amend { Amendment }
 import ./bands
 import ./changes { Change, Timeline }
 import ./dates { AsOf, Day, day_text }
+import ./enact
 import ./history
 import ./paths
 import ./render
@@ -75,6 +77,31 @@ pub proof fn earlier_answers_stay(
   }
 
   if amend.amend(source, amendment) returns amended
+      and syntax.parse(source) returns before
+      and syntax.parse(amended.text) returns after {
+    same_answer(before, after, query, path)
+  }
+}
+
+// Nor does an Act.
+pub proof fn earlier_answers_outlast_an_act(
+  source: Str,
+  given: Act,
+  query: Query,
+  path: List<Text>,
+) {
+  require query.known() < given.enacted
+  claim if enact.record(source, given) returns amended {
+    syntax.parse(source) returns before
+      and syntax.parse(amended.text) returns after
+      and bands.check(before) returns _
+      and bands.check(after) returns _
+      and if query.answer(before, path) returns first and query.answer(after, path) returns second {
+        first == second
+      }
+  }
+
+  if enact.record(source, given) returns amended
       and syntax.parse(source) returns before
       and syntax.parse(amended.text) returns after {
     same_answer(before, after, query, path)

@@ -57,6 +57,7 @@ pub spec fn only_adds(source: [u8], longer: [u8]) -> Bool {
 // Each offset is one in `source`, before anything is inserted.
 pub fn apply(source: Str, insertions: [Insertion]) -> Text {
   claim only_adds(source, result)
+  claim if insertions.size == 0 { result == source }
 
   var output = "", copied: Size = 0
   for insertion in insertions.sorted_by(each => each.offset) {
