@@ -103,5 +103,5 @@ Acts
 - A temporary provision that only some versions of its section have is written in the rest, and is
   listed as `amended`.
 - Later law that can't be taken over is named with the provision that's in its way.
-- A provision that's already recorded still gets its warnings. An amendment that starts under the
-  second of two versions that an Act gives a section gets its warning from that one.
+- A provision that's already recorded still gets its warnings. Where an Act gives a section two
+  versions, the second also warns of what it hides in the version that was there before the Act.

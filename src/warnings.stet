@@ -61,10 +61,16 @@ pub fn find(parameters: [Parameter], added: Address, taken_over: Set<Address>) -
 // The warnings for each provision of an Act, all of which are in `parameters`.
 pub fn for_act(parameters: [Parameter], provisions: [Address]) -> Map<Address, List<Warning>> {
   var found = Map<Address, List<Warning>>()
-  for path, group in provisions.group_by(provision => provision.path) {
-    changed = Changed(parameters, path, Set.of(group.map(provision => provision.dates)))
+  var act = Map<List<Text>, Set<Dates>>()
+  for provision in provisions {
+    act.get_or_insert(provision.path, Set()).add(provision.dates)
+  }
+
+  for path, group in act {
+    changed = Changed(parameters, path, group)
     for added in group {
-      found[added] = changed.warnings(added.dates, changed.held_by(added.dates))
+      found[Address { path: copy path, dates: added }] =
+        changed.warnings(added, changed.held_by(added), act)
     }
   }
 
@@ -109,7 +115,13 @@ fn Changed.held_by(self, added: Dates) -> Set<Address> {
   held
 }
 
-fn Changed.warnings(self, added: Dates, taken_over: Set<Address>) -> List<Warning> {
+// `act` has the dates of an Act's provisions, by their paths.
+fn Changed.warnings(
+  self,
+  added: Dates,
+  taken_over: Set<Address>,
+  act: Map<List<Text>, Set<Dates>> = Map(),
+) -> List<Warning> {
   var found = Set<Warning>()
   first_day = AsOf { day: added.effective, known: dates.last_day }
   if shown_at(@parameters, @path, first_day)?.dates != added { found.add(:overridden) }
@@ -125,7 +137,7 @@ fn Changed.warnings(self, added: Dates, taken_over: Set<Address>) -> List<Warnin
 
       if is_later {
         found.add(:hides_later(address_of(origin)))
-      } else if loses_a_day(@parameters, origin, @path.size, periods) {
+      } else if loses_a_day(@parameters, origin, @path.size, periods, act) {
         found.add(:cuts_short(address_of(origin)))
       }
     }
@@ -149,11 +161,11 @@ fn shown_at(parameters: [Parameter], path: [Text], at: AsOf) -> read Version? {
 }
 
 // Some days in force, as known on one day. It's indirect if another of an Act's versions replaced
-// the section first, and so answers for whatever had started by then.
+// the section first, and so answers for any permanent version that had started by then.
 type Period { first: Day, last: Day, known: Day, is_indirect: Bool = false }
 
 fn Period.meets(self, when: Dates) -> Bool {
-  if @is_indirect and when.effective < @first { return false }
+  if @is_indirect and not when.is_temporary() and when.effective < @first { return false }
   day = max(@first, when.effective)
   day <= @last and when.applies(AsOf { day, known: @known })
 }
@@ -194,14 +206,24 @@ fn replaced_periods(
 
 // Whether a version would have shown in one of `periods`, and doesn't. The first `depth` versions
 // of its origin lead to the section that's replaced.
-fn loses_a_day(parameters: [Parameter], origin: [Scope], depth: Size, periods: [Period]) -> Bool {
+fn loses_a_day(
+  parameters: [Parameter],
+  origin: [Scope],
+  depth: Size,
+  periods: [Period],
+  act: Map<List<Text>, Set<Dates>>,
+) -> Bool {
   (inner, version) = (address_of(origin), version_of(origin[origin.size - 1]))
   rivals = origin[depth..].flat_map(scope => scope.section.versions.map(rival => rival.dates))
   turns = inner.dates.representative_days(rivals)
   for period in periods {
     for day in turns.filter(turn => period.first < turn <= period.last) + [period.first] {
       at = AsOf { day, known: period.known }
-      if not bands.are_in_force(origin[depth..], at) { continue }
+      if not (every index in depth..origin.size {
+        would_show(origin, index, at, act.get(inner.path[..index + 1]))
+      }) {
+        continue
+      }
 
       // The new version of the section may repeat it.
       shown = shown_at(parameters, inner.path, at) else return true
@@ -210,4 +232,17 @@ fn loses_a_day(parameters: [Parameter], origin: [Scope], depth: Size, periods: [
   }
 
   false
+}
+
+// Whether one version of an origin is in force. If it's a section on the way, an Act's `rivals` for
+// it don't count, since they can't warn of a day on which the section around them is replaced too.
+fn would_show(origin: [Scope], index: Size, at: AsOf, rivals: read Set<Dates>?) -> Bool {
+  scope = origin[index]
+  own = version_of(scope).dates
+  is_last = index + 1 == origin.size
+  tree.in_force_among(
+    scope.section.versions,
+    at,
+    when => is_last or when == own or not (rivals is some(act) and act.has(when)),
+  ) == scope.version
 }

@@ -190,3 +190,41 @@ test "what's scheduled is named by whichever of an Act's versions first hides it
   expect act_warnings("s \{ a = 1 {early}; a = 3 {late} }", provisions)
     == [[hides(early)], [hides(late)]]
 }
+
+test "a temporary version is named though an Act replaces two sections around it" {
+  relief = "a = 0 from 2022-01-01 through 2022-06-30 enacted 2020-01-01"
+  cut = Address {
+    path: ["s", "t", "a"],
+    dates: temporary("2022-01-01", "2022-06-30", "2020-01-01"),
+  }
+
+  expect act_warnings("s \{ t \{ {relief} } }", `s.t = repealed s {} from 2022-01-01`)
+    == [[], [:cuts_short(cut)]]
+}
+
+test "an Act names each temporary or later version that it hides" (seed: u64) {
+  var rng = random.new(seed)
+  var source: Text = `s { t { a = -1 } }`
+  for step in 0..4 {
+    amendment = Amendment { path: ["s", "t", "a"], value: "{step}", dates: draw_dates(edit rng) }
+    source = (amend.amend(source, amendment).text) catch Refusal(_) { continue }
+  }
+
+  choices = [`s { t { a = -2 } }`, `s.t { a = -3 }`, "s.t = repealed"]
+  provisions = List.filled_by(1 + rng.below(3), _ => {
+    clauses = render.clauses(draw_dates(edit rng), none).cut_text(" enacted").0
+    "{choices[rng.below(3)]}{clauses}"
+  })
+
+  given = act.parse("enacted {january(1 + rng.below(3))} {provisions.join(" ")}")
+  amended = enact.record(source, given) catch enact.Unplaced(_) { return }
+  messages = for_act(amended.after, given.addresses())
+    .values()
+    .flat_map(found => found.map(each => "{each}"))
+  for name, when in lost_inside("s", amended) {
+    is_later = given.addresses().all(each => when.effective > each.dates.effective)
+    if not when.is_temporary() and not is_later { continue }
+    expect messages.any(message => message.ends_with(": {name}"))
+      or amended.taken_over.any(taken => render.address(taken) == name)
+  }
+}
