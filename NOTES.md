@@ -10,6 +10,8 @@ Each has the answer that the program gives today.
   law?** No, since the name would be there if the section had been recorded first.
 - **Does a section that's already recorded take over later law?** No, since a second run could then
   break rule 12. Whatever it hides gets a warning.
+- **Should `amend` fit the new bands that it takes over together, as `enact` does?** It doesn't, since
+  other commands were to stay unchanged. So it can, rarely, refuse a table that an Act would get in.
 
 ## Rules that must always hold
 1. An amendment never changes what I see for a day of knowledge before its enactment: not the

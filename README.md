@@ -50,12 +50,44 @@ version is a repeal, or if bands would be out of order, the new version is refus
     taxparams: took over sales_tax.standard from 2024-01-01 enacted 2023-11-01
     amended sales_tax from 2022-01-01 enacted 2021-11-01
 
+**enact** records a whole Act, or none of it. It takes `--dry-run` too.
+
+    $ cat > fa.act <<'END'
+    enacted 2024-11-01 from 2025-01-01 cite "Finance Act 2024"
+    income_tax.allowance = 13000.00 cite "s.1"  # A comment.
+    new income_tax.bands.upper { threshold = 160000; rate = 43% }
+    income_tax.bands.top.threshold = 200000
+    sales_tax.reduced = 0.00 from 2025-04-01 through 2025-09-30
+    END
+    $ ./taxparams enact r.tax fa.act
+    amended income_tax.allowance from 2025-01-01 enacted 2024-11-01
+    amended income_tax.bands.upper from 2025-01-01 enacted 2024-11-01
+    amended income_tax.bands.top.threshold from 2025-01-01 enacted 2024-11-01
+    amended sales_tax.reduced from 2025-04-01 through 2025-09-30 enacted 2024-11-01
+
+The head has `enacted`, and may have `from` and `cite`. Each provision is written like a version, with
+a full path for its name and no `enacted`. Without `from`, it takes the head's. Its citation is the
+head's and then its own, as in "Finance Act 2024 s.1". `new` works as `--new`, for every provision with
+that path. Comments outside a value aren't copied.
+
+Each provision is placed as `amend` would place it, but the Act is judged as a whole, so their order
+doesn't matter:
+- Bands only have to be in order once all of it is in, and a new band goes where it fits then. Other
+  new names go last in their section, in the Act's order.
+- A provision inside a section that the Act adds or replaces is placed as if that section had been
+  recorded first. Later law is taken over with all of the Act in place.
+- One that the file already has is listed as `already recorded`, so it's safe to run an Act again.
+- A refusal names each provision that has no place or clashes, with its line, as in `fa.act:4`.
+
+Standard error has `amend`'s notes and warnings for the finished file. A warning about a provision
+begins with its path and dates.
+
 **check** checks the syntax, and the band thresholds on every date. So do the other commands.
 
     $ ./taxparams check r.tax
     ok
 
-The exit code is 1 if the file, the path or the amendment is refused, 2 for a wrong command line or
+The exit code is 1 if the file, the path, the amendment or the Act is refused, 2 for a wrong command line or
 a file that can't be read or saved, and 3 if output was lost.
 
 ## The file
@@ -98,12 +130,13 @@ The proofs start from the tree that has been read from a file, and cover the cal
 - A PATH gives just that part of the whole view, and no value from outside it. It's refused just when
   no value or repeal at or below it had been enacted, with the sections around it, by the day of
   knowledge.
-- If a tree passes the check, as it has to before and after an amendment, its thresholds strictly
+- If a tree passes the check, as it has to before and after an amendment or an Act, its thresholds strictly
   increase on every day, as known on every day. That's by their exact amounts, with any sign,
   fraction or `%`. That a good file passes is only tested, and so is which words count as numbers.
 - `changes` and `revisions` list what comparing every day with the day before would. The comparison
   of two days, with its citations, is only tested.
-- The amended text has every byte of the old one, in order.
+- The amended text has every byte of the old one, in order, after an amendment or an Act.
+- `enact` saves the file at most once, and never in a dry run.
 
 **Checked on every amendment.** The new text is read back and checked before it's saved, and if that
 fails, the command panics and saves nothing. It's proved that if the checks pass:
@@ -121,6 +154,15 @@ fails, the command panics and saves nothing. It's proved that if the checks pass
 - A section differs from the value that was given only at the paths of the amendments that it takes
   over, in the views that they cover. They're all inside it, and none was enacted before it.
 
+**Checked on every Act,** in the same way. It's proved that if the checks pass:
+- `show`, `changes` and `revisions` give the same text as before for any day of knowledge before the
+  enactment, with any PATH, and refuse the same paths.
+- A view only changes at or below the paths of the provisions whose dates cover it.
+- Each provision that's a value or a repeal is in force as an amendment would be. For a section or a
+  table, that's only tested.
+- If the Act is accepted again straight afterward, it changes no byte. That it's accepted is only
+  tested, and so is a run after other amendments.
+
 **Only tested**
 - Reading and printing, with decimals as written, and the command line.
 - That `show`, `changes`, `revisions` and `check` refuse a file that fails the check of its bands,
@@ -131,8 +173,13 @@ fails, the command panics and saves nothing. It's proved that if the checks pass
 - Every warning: of an amendment that's overridden, hidden or cut short, and of unchecked thresholds.
 - Which amendments a late section takes over, that they're copied as written, and that every view then
   has the values that recording it in its turn would have given.
-- That a refused amendment leaves the file alone, and that saving survives a crash, a power cut and
+- Reading an Act, with its dates and citations. That the order of its provisions changes no value, nor
+  whether it's accepted. That it gives the values that `amend` would, which provisions it refuses, and
+  that its new bands are accepted whenever some order fits.
+- That a refused amendment or Act leaves the file alone, and that saving survives a crash, a power cut and
   a second run at the same time.
 - Files with 100,000 versions in all, or 2,000 of one table or section, and a section that takes them
   all over. Time grows faster than the number of versions of or in one table, so with thousands, a
   command can take many seconds.
+- Acts of 1,000 provisions on such a file of 100,000 versions, in under six seconds. Time grows with
+  the square of the number of new names in one section, so an Act with 100,000 takes most of a minute.
