@@ -3,15 +3,9 @@
 ## Open questions
 Each has the answer that the program gives today.
 
-- **Is a section already recorded, if the Act writes a dated version inside it that the file lacks?**
-  No, it's refused as a clash. The two are otherwise one amendment, but to skip it would lose that
-  version and break rule 8.
-- **Does a provision need `new` for a name that the Act's section lacks, but takes over from later
-  law?** No, since the name would be there if the section had been recorded first.
-- **Does a section that's already recorded take over later law?** No, since a second run could then
-  break rule 12. Whatever it hides gets a warning.
-- **Should `amend` fit the new bands that it takes over together, as `enact` does?** It doesn't, since
-  other commands were to stay unchanged. So it can, rarely, refuse a table that an Act would get in.
+- **Should `get` look ahead to law that's in my file, but was enacted after the day of knowledge?**
+  It doesn't, since an amendment would then change an earlier message and break rule 1. So "nor on
+  any later day" means as known on `--known`, and a later `--known` may find a day.
 
 ## Rules that must always hold
 1. An amendment never changes what I see for a day of knowledge before its enactment: not the
@@ -32,6 +26,9 @@ Each has the answer that the program gives today.
     nothing known before its enactment.
 11. The order of an Act's provisions changes no value, nor whether it's accepted.
 12. Recording an Act again changes no byte of my file.
+13. `get` prints a value just when `show` has one at that PATH for the same days, and it's the same
+    value.
+14. `get` never changes my file.
 
 ## Other rules
 Files
@@ -58,6 +55,10 @@ Views and changes
 - A value has changed if it's written differently, so 0.5 to 0.50 is listed. A new citation alone isn't.
 - A change cites its new version, or else the version of the section that brought the value in or
   dropped it. A version with its own dates doesn't borrow a citation. A PATH makes no difference.
+- `get` calls PATH a section just when `show` prints one there, even one that only holds repeals. For
+  one that's repealed or has nothing in force, it looks ahead.
+- Looking ahead, `get` passes over the days on which PATH is a section or a table. So a path that's
+  only ever a section has no value "on any later day", even if the section is yet to start.
 
 Amendments
 - An amendment may be recorded late, with an enactment date before others in the file. It changes
@@ -73,6 +74,8 @@ Amendments
   is too. Then it only goes along inside it.
 - Later amendments are taken over together, and only the result has to be sound, even if they wouldn't
   fit in the order of their enactment.
+- Known fault: `amend` should fit the new bands that it takes over together, as `enact` does, but
+  doesn't yet. So it can, rarely, refuse a table that an Act would get in.
 - Two versions with the same path and dates are one amendment if they have the same citation and the
   same value as written, apart from amendments made inside them. If they differ, and would both be
   in a new version of their section, that version is refused.
@@ -100,10 +103,14 @@ Acts
 - A section that the Act adds counts as recorded first, so a provision inside it that starts earlier
   is refused, even with `new`. A section that `new` only adds on the way to a path doesn't count as
   there for a provision with that section's own path.
+- A provision needs no `new` for a name that the Act's section lacks, but takes over from later law.
 - A new name takes its turn from the first provision that adds it. Those from later law come after.
 - New bands are refused only if no order fits them all.
 - A temporary provision that only some versions of its section have is written in the rest, and is
   listed as `amended`.
 - Later law that can't be taken over is named with the provision that's in its way.
+- A section is refused as a clash, and isn't already recorded, if the Act writes a dated version
+  inside it that the file lacks.
+- A section that's already recorded takes over no later law. Whatever it hides gets a warning.
 - A provision that's already recorded still gets its warnings. Where an Act gives a section two
   versions, the second also warns of what it hides in the version that was there before the Act.
