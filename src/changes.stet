@@ -78,7 +78,7 @@ fn along(parameters: [Parameter], start: Day, end: Day, timeline: Timeline) -> L
 }
 
 // The days after `start` and up to `end` on which the view may change, in order.
-fn Timeline.steps(self, parameters: [Parameter], start: Day, end: Day) -> List<Day> {
+pub fn Timeline.steps(self, parameters: [Parameter], start: Day, end: Day) -> List<Day> {
   claim every day in result { start < day <= end }
   claim every later in 0..result.size {
     every earlier in 0..later { result[earlier] < result[later] }

@@ -10,16 +10,19 @@ import ./amend { Amended, Amendment }
 import ./bands
 import ./dates { AsOf, Dates, Day, day_text }
 import ./enact
+import ./lookup
 import ./query { Query }
 import ./render
 import ./syntax
 import ./tree { Parameter }
+import ./values
 import ./warnings { Warning }
 
 // Reads and amends files of dated tax parameters. A DATE is YYYY-MM-DD, and a PATH is names with
 // dots between them, such as income_tax.allowance.
 type Command =
   | show(file: cli.File, path: Text?, Show)        // print the tree in force on a day
+  | get(file: cli.File, path: Text, Show)          // print just the value in force at a path
   | changes(file: cli.File, path: Text?, Changes)  // list the changes in force between two days
   // list how enactments revised one day's values
   | revisions(file: cli.File, path: Text?, Revisions)
@@ -96,14 +99,28 @@ fn load(file: cli.File) -> List<Parameter> {
 
 fn ask(file: cli.File, path: Text?, query: Query) -> Text {
   names: List<Text> = if path is some(dotted) { syntax.split_path(dotted) } else { [] }
-  query.answer(load(file), names) else fail Refused {
-    message: "nothing is named {names.join(".")}, as known on {day_text(query.known())}",
+  query.answer(load(file), names) else fail unknown_path(names, query.known())
+}
+
+fn unknown_path(names: [Text], known: Day) -> Refused {
+  Refused { message: "nothing is named {names.join(".")}, as known on {day_text(known)}" }
+}
+
+fn get_value(file: cli.File, path: Str, at: AsOf) -> Text {
+  claim never uses files except [files.read]
+
+  names = syntax.split_path(path)
+  no_value = "{path} has no value on {day_text(at.day)}"
+  match lookup.find(load(file), names, at) {
+    :value(written) => values.bare(written) + "\n"
+    :unknown => fail unknown_path(names, at.known)
+    :section => fail Refused { message: "{path} is a section, not a value" }
+    :next_on(day) => fail Refused { message: "{no_value}; it next has one on {day_text(day)}" }
+    :never_again => fail Refused { message: "{no_value}, nor on any later day" }
   }
 }
 
-fn Show.query(self) -> Query {
-  :show(AsOf { day: day_or_today(@on), known: day_or_today(@known) })
-}
+fn Show.as_of(self) -> AsOf { AsOf { day: day_or_today(@on), known: day_or_today(@known) } }
 
 fn Changes.query(self) -> Query {
   :changes(@start.day_number(), @end.day_number(), day_or_today(@known))
@@ -214,7 +231,8 @@ fn located(name: Str, error: scan.ParseError) -> Text {
 // Returns what to print.
 fn Command.run(self) -> Text {
   match self {
-    :show(file, path, options) => ask(file, path, options.query())
+    :show(file, path, options) => ask(file, path, :show(options.as_of()))
+    :get(file, path, options) => get_value(file, path, options.as_of())
     :changes(file, path, options) => ask(file, path, options.query())
     :revisions(file, path, options) => ask(file, path, options.query())
     :amend(file, path, value, options) =>
@@ -230,7 +248,7 @@ fn Command.run(self) -> Text {
 fn Command.file_name(self) -> Text {
   match self {
     :show(file, _, _) | :changes(file, _, _) | :revisions(file, _, _) | :check(file) => file.text()
-    :amend(file, _, _, _) | :enact(file, _, _) => file.text()
+    :get(file, _, _) | :amend(file, _, _, _) | :enact(file, _, _) => file.text()
   }
 }
 

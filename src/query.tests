@@ -1,8 +1,9 @@
-// Compares all that show, changes and revisions print with a slow model, on generated files that
+// Compares what show, get, changes and revisions answer with a slow model, on generated files that
 // have dates, citations and repeals at every depth. The model uses none of the program's code.
 import random { Rng }
 import ./bands
 import ./helpers { Fraction, Number, as_of, day, january }
+import ./lookup { Found }
 import ./syntax
 
 // Days are dates in January 2020.
@@ -196,6 +197,37 @@ test "show matches the model, for any path" (seed: u64) {
 
 fn number_at(file: [Entry], shown: Map<List<Text>, Int>, path: [Text]) -> Number? {
   if file[try shown.get(path)].form is :number(number) { number } else { none }
+}
+
+// No version starts or ends after the 8th.
+fn found_at(file: [Entry], path: [Text], on: Int, known: Int) -> Found {
+  if not is_known(file, path, known) { return :unknown }
+  shown = visible(file, on, known)
+  if number_at(file, shown, path) is some(number) { return :value("{number}") }
+  inside = leaves_within(file, path).filter(leaf => file[leaf].path != path)
+  if inside.any(leaf => shown.values().has(leaf)) { return :section }
+  for later in on + 1..=9 {
+    if number_at(file, visible(file, later, known), path) is not none {
+      return :next_on(day(january(later)))
+    }
+  }
+
+  :never_again
+}
+
+test "get matches the model, which looks ahead a day at a time" (seed: u64) {
+  var rng = random.new(seed)
+  file = draw_file(edit rng)
+  parameters = parsed(file)
+  for on in 1..=8 {
+    for known in 1..=5 {
+      for path in [draw_path(edit rng), rng.choice(file)?.path else []] {
+        if path.is_empty() { continue }
+        expect lookup.find(parameters, path, as_of(january(on), january(known)))
+          == found_at(file, path, on, known)
+      }
+    }
+  }
 }
 
 // That of the innermost version at or above `path` that's new, and has dates or a citation.

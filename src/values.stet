@@ -96,3 +96,8 @@ pub fn quoted(text: Str) -> Text { `"` + text.replace(`\`, `\\`).replace(`"`, `\
 pub fn unquoted(written: Str) -> Text {
   written[1..written.size - 1].split_text(`\\`).map(piece => piece.replace(`\"`, `"`)).join(`\`)
 }
+
+// A text loses its quotes and escapes, and any other value stays as it's written.
+pub fn bare(written: Str) -> Text {
+  if written.starts_with(`"`) { unquoted(written) } else { written }
+}
