@@ -2,6 +2,7 @@
 import ./dates { AsOf, Day }
 import ./changes { Timeline }
 import ./paths
+import ./reigns
 import ./tree { Parameter }
 import ./view { Node }
 
@@ -21,8 +22,35 @@ pub fn find(parameters: [Parameter], path: [Text], at: AsOf) -> Found {
 
   // Only what was known counts, or an amendment could change an earlier answer.
   days = Timeline.in_force(at.known).steps(kept, at.day, dates.last_day)
-  next = days.first_where(day => value_in(view.resolve(kept, AsOf { ..at, day }), path) is not none)
-  if next is some(day) { :next_on(day) } else { :never_again }
+  if first_with_value(kept, path, days, at.known) is some(day) {
+    :next_on(day)
+  } else {
+    :never_again
+  }
+}
+
+// The first of `days`, which are in order, on which `path` has a value.
+fn first_with_value(
+  parameters: [Parameter],
+  path: [Text],
+  take days: List<Day>,
+  known: Day,
+) -> Day? {
+  [name, ..] = path else return none
+  parameter = try parameters.first_where(parameter => parameter.name == name)
+  var found = List<Day>()
+  shares = reigns.share_out(parameter.versions, days, known)
+  for index, share in take shares {
+    first: Day? = match parameter.versions[index].body {
+      :value(_) if path.size == 1 => share.first()
+      :section(_, members) => first_with_value(members, path[1..], share, known)
+      else => none
+    }
+
+    if first is some(day) { found.push(day) }
+  }
+
+  found.min()
 }
 
 fn value_in(nodes: [Node], path: [Text]) -> Text? {

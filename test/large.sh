@@ -32,6 +32,8 @@ awk 'BEGIN {
 "$PROGRAM" revisions large.tax --on 2100-01-01 --from 1900-01-01 --to 2100-01-01 > out
 [ "$(wc -l < out)" -eq $((2000 * 50 + 9 * 600 + 1)) ]
 
+[ "$("$PROGRAM" get large.tax section50.value7 --on 2000-12-31 --known 2100-01-01)" = 2000.00 ]
+
 "$PROGRAM" show large.tax --on 2000-12-31 --known 2025-05-31 > before
 "$PROGRAM" amend large.tax section50.value7 0.10 --from 2000-12-15 --enacted 2025-06-01
 "$PROGRAM" show large.tax --on 2000-12-31 --known 2025-05-31 > after
