@@ -1,12 +1,52 @@
 // Finds the version in force on each of many days at once. Asking day by day would take time in
 // the square of a long history's length.
 import ./dates { AsOf, Dates, Day }
-import ./tree { Version }
+import ./tree { Version, is_candidate, overrides, winner }
 
-// Shares out `days`, which are in order. Each version gets those on which it's in force.
+part proofs/reigns
+
+pub spec fn are_in_order(days: [Day]) -> Bool {
+  every later in 0..days.size {
+    every earlier in 0..later { days[earlier] < days[later] }
+  }
+}
+
+// Shares out `days`. Each version gets those on which it's in force.
 pub fn share_out(versions: [Version], take days: List<Day>, known: Day) -> List<List<Day>> {
+  proved require are_in_order(days)
+  claim result.size == versions.size
+  claim every index, share in result {
+    are_in_order(share) and every day: Day {
+      share.has(day) == ((old days).has(day) and winner(versions, AsOf { day, known }) == index)
+    }
+  }
+
   var shares = List.filled(versions.size, List<Day>())
-  for index in by_precedence(versions) {
+  order = by_precedence(versions)
+  for turn, index in order {
+    invariant shares.size == versions.size and are_in_order(days)
+    invariant every day: Day {
+      days.has(day)
+        == ((old days).has(day) and is_free(versions, order[..turn], AsOf { day, known }))
+    }
+
+    invariant every other, share in shares {
+      are_in_order(share) and every day: Day {
+        share.has(day)
+          == (order[..turn].has(other)
+            and (old days).has(day)
+            and winner(versions, AsOf { day, known }) == other)
+      }
+    }
+
+    prove every day: Day {
+      (winner(versions, AsOf { day, known }) == index)
+        == (is_candidate(versions[index].dates, AsOf { day, known })
+          and is_free(versions, order[..turn], AsOf { day, known }))
+    } by {
+      first_to_apply_wins(versions, order, turn, AsOf { day, known })
+    }
+
     when = versions[index].dates
     if when.enacted <= known { shares[index] = take_covered(edit days, when) }
   }
@@ -16,6 +56,8 @@ pub fn share_out(versions: [Version], take days: List<Day>, known: Day) -> List<
 
 // The positions of the versions, with each before those that it overrides.
 fn by_precedence(versions: [Version]) -> List<Int> {
+  claim is_ranking(versions, result)
+
   heights = versions.map(version => height(version.dates))
   var order = List.filled_by(versions.size, index => index)
   order.sort_by_int(index => -heights[index])
@@ -30,6 +72,16 @@ fn height(when: Dates) -> Int {
 }
 
 fn take_covered(edit days: List<Day>, when: Dates) -> List<Day> {
+  proved require are_in_order(days)
+  claim are_in_order(result) and are_in_order(days)
+  claim every day: Day {
+    result.has(day) == ((old days).has(day) and when.covers(day))
+  }
+
+  claim every day: Day {
+    days.has(day) == ((old days).has(day) and not when.covers(day))
+  }
+
   start = days.partition_point(day => day < when.effective)
   end = days.partition_point(day => day < when.effective or when.covers(day))
   covered = copy days[start..end]

@@ -7,7 +7,7 @@ spec fn turns(when: Dates, day: Day, timeline: Timeline) -> Bool {
     and when.applies(timeline.view_on(day - 1)) != when.applies(timeline.view_on(day))
 }
 
-spec fn is_quiet(parameters: [Parameter], day: Day, timeline: Timeline) -> Bool {
+pub spec fn is_quiet(parameters: [Parameter], day: Day, timeline: Timeline) -> Bool {
   every when: Dates {
     if tree.has_dates(parameters, when) { not turns(when, day, timeline) }
   }
