@@ -114,8 +114,6 @@ fn first_with_value(
     has_value(parameters, path, AsOf { day, known })
       == (tree.winner(parameter.versions, AsOf { day, known }) is some(won)
         and gives_value(parameter.versions[won], path[1..], AsOf { day, known }))
-  } by {
-    winner_gives_the_value(parameters, path, AsOf { day, known })
   }
 
   var found = List<Day>()

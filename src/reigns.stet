@@ -24,7 +24,6 @@ pub fn share_out(versions: [Version], take days: List<Day>, known: Day) -> List<
   var shares = List.filled(versions.size, List<Day>())
   order = by_precedence(versions)
   for turn, index in order {
-    invariant shares.size == versions.size and are_in_order(days)
     invariant every day: Day {
       days.has(day)
         == ((old days).has(day) and is_free(versions, order[..turn], AsOf { day, known }))

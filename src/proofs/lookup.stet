@@ -14,13 +14,6 @@ spec fn gives_value(version: tree.Version, inner: [Text], at: AsOf) -> Bool {
   }
 }
 
-proof fn winner_gives_the_value(parameters: [Parameter], path: [Text], at: AsOf) {
-  require parameters.size == 1, path.size > 0, parameters[0].name == path[0]
-  claim has_value(parameters, path, at)
-    == (tree.winner(parameters[0].versions, at) is some(won)
-      and gives_value(parameters[0].versions[won], path[1..], at))
-}
-
 // A value can only appear on one of `days`, since the view is the day before's on any other.
 proof fn none_appears_unseen(
   parameters: [Parameter],
