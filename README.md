@@ -17,6 +17,18 @@ Build it, and take a copy of the example:
       allowance = 12500.00 from 2021-01-01 enacted 2020-11-03 cite "Finance Act 2020 s.2"
     }
 
+**get** prints one bare value, for a script. It takes `--on` and `--known` as `show` does. A text loses
+its quotes and escapes, and any other value is printed as it's written.
+
+    $ ./taxparams get r.tax income_tax.allowance --on 2021-02-01 --known 2021-03-01
+    12500.00
+    $ ./taxparams get r.tax sales_tax.reduced --on 2019-12-01 --known 2019-12-01
+    taxparams: r.tax: sales_tax.reduced has no value on 2019-12-01; it next has one on 2020-01-01
+
+With no value to print, it exits with 1 and prints nothing on standard output. The message says that
+the PATH is unknown or a section, or gives the first later day on which it has a value, or ends in "nor
+on any later day". Looking ahead, it only counts what was enacted by `--known`.
+
 **changes** lists each change in force after `--from` and up to `--to`. It takes `--known` too.
 
     $ ./taxparams changes r.tax sales_tax.standard --from 2020-01-01 --to 2021-12-31
@@ -130,6 +142,11 @@ The proofs start from the tree that has been read from a file, and cover the cal
 - A PATH gives just that part of the whole view, and no value from outside it. It's refused just when
   no value or repeal at or below it had been enacted, with the sections around it, by the day of
   knowledge.
+- `get` finds a value just when the view that `show` prints has one at that PATH, and it's the same
+  one. It finds a PATH unknown just when `show` does, and a section just when that view has one there
+  with a value or a repeal in it. Otherwise it finds the first later day with a value, as known on the
+  same day, or there's no such day. Taking off a text's quotes, and the messages, are only tested.
+- `get` does nothing to any file but read it.
 - If a tree passes the check, as it has to before and after an amendment or an Act, its thresholds strictly
   increase on every day, as known on every day. That's by their exact amounts, with any sign,
   fraction or `%`. That a good file passes is only tested, and so is which words count as numbers.
@@ -141,8 +158,8 @@ The proofs start from the tree that has been read from a file, and cover the cal
 **Checked on every amendment.** The new text is read back and checked before it's saved, and if that
 fails, the command panics and saves nothing. It's proved that if the checks pass:
 - `show`, `changes` and `revisions` give the same text as before for any day of knowledge before the
-  enactment, with any PATH, and refuse the same paths. Turning a refusal into a message and an exit
-  code is only tested.
+  enactment, with any PATH, and refuse the same paths. `get` finds the same too, even when it looks
+  ahead. Turning a refusal into a message and an exit code is only tested.
 - No view changes for a day before the amendment starts or after it expires. No path beside the
   amended one changes in any view, and nor does a value above it, such as `s.a` in one version of `s`
   when `s.a.b` is amended in another.
@@ -156,7 +173,7 @@ fails, the command panics and saves nothing. It's proved that if the checks pass
 
 **Checked on every Act,** in the same way. It's proved that if the checks pass:
 - `show`, `changes` and `revisions` give the same text as before for any day of knowledge before the
-  enactment, with any PATH, and refuse the same paths.
+  enactment, with any PATH, and refuse the same paths. `get` finds the same too.
 - A view only changes at or below the paths of the provisions whose dates cover it.
 - Each provision that's a value or a repeal is in force as an amendment would be. For a section or a
   table, that's only tested.
@@ -165,7 +182,7 @@ fails, the command panics and saves nothing. It's proved that if the checks pass
 
 **Only tested**
 - Reading and printing, with decimals as written, and the command line.
-- That `show`, `changes`, `revisions` and `check` refuse a file that fails the check of its bands,
+- That `show`, `get`, `changes`, `revisions` and `check` refuse a file that fails the check of its bands,
   and that a table can't come back as a plain section, which isn't checked.
 - All that `show`, `changes` and `revisions` print, and the verdict on the bands, against slow models.
   Their generated files have dates, repeals and citations at every depth, and decimals in every form.
@@ -181,5 +198,6 @@ fails, the command panics and saves nothing. It's proved that if the checks pass
 - Files with 100,000 versions in all, or 2,000 of one table or section, and a section that takes them
   all over. Time grows faster than the number of versions of or in one table, so with thousands, a
   command can take many seconds.
+- That `get` looks ahead past 100,000 versions of one name in under five seconds.
 - Acts of 1,000 provisions on such a file of 100,000 versions, in under six seconds. Time grows with
   the square of the number of new names in one section, so an Act with 100,000 takes most of a minute.
