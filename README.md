@@ -133,7 +133,9 @@ section have a `threshold` directly inside them, on any dates, `check` warns of 
 amendment that brings that about. The file is still accepted, and its top level gets no warning.
 
 ## What's proved, and what isn't
-The proofs start from the tree that has been read from a file, and cover the calls that don't panic.
+The proofs cover the work between reading and printing, in runs that don't panic. Reading a file or the
+command line, printing, messages, exit codes and saving are only tested. Below, a *view* is the tree in
+force on one day, as known on another.
 
 **Proved**
 - The version that's chosen was enacted in time, has begun, hasn't expired, and isn't overridden
@@ -142,41 +144,43 @@ The proofs start from the tree that has been read from a file, and cover the cal
 - A PATH gives just that part of the whole view, and no value from outside it. It's refused just when
   no value or repeal at or below it had been enacted, with the sections around it, by the day of
   knowledge.
-- `get` finds a value just when the view that `show` prints has one at that PATH, and it's the same
-  one. It finds a PATH unknown just when `show` does, and a section just when that view has one there
-  with a value or a repeal in it. Otherwise it finds the first later day with a value, as known on the
-  same day, or there's no such day. Taking off a text's quotes, and the messages, are only tested.
+- `get` finds a value just when the view has one at that PATH, and it's the same one. Taking off a
+  text's quotes is only tested.
+- With no value, `get` finds the right reason: `show` refuses the PATH too, or the view has a section
+  there with a value or a repeal in it. Otherwise it finds the first later day with a value, if there
+  is one. It only counts law that was enacted by the day of knowledge.
 - `get` does nothing to any file but read it.
-- If a tree passes the check, as it has to before and after an amendment or an Act, its thresholds strictly
-  increase on every day, as known on every day. That's by their exact amounts, with any sign,
-  fraction or `%`. That a good file passes is only tested, and so is which words count as numbers.
-- `changes` and `revisions` list what comparing every day with the day before would. The comparison
-  of two days, with its citations, is only tested.
+- If a file passes the check of its bands, each table's thresholds strictly increase in every view, by
+  their exact amounts, with any sign, fraction or `%`. It has to pass before and after an amendment or
+  an Act. That a good file passes is only tested, and so is which words count as numbers.
+- `changes` and `revisions` skip no day on which the view changes. What they list for that day, with
+  its citations, is only tested.
 - The amended text has every byte of the old one, in order, after an amendment or an Act.
 - `enact` saves the file at most once, and never in a dry run.
 
 **Checked on every amendment.** The new text is read back and checked before it's saved, and if that
-fails, the command panics and saves nothing. It's proved that if the checks pass:
+fails, the command refuses or panics, and saves nothing. It's proved that if the checks pass:
 - `show`, `changes` and `revisions` give the same text as before for any day of knowledge before the
   enactment, with any PATH, and refuse the same paths. `get` finds the same too, even when it looks
-  ahead. Turning a refusal into a message and an exit code is only tested.
+  ahead.
 - No view changes for a day before the amendment starts or after it expires. No path beside the
   amended one changes in any view, and nor does a value above it, such as `s.a` in one version of `s`
   when `s.a.b` is amended in another.
-- In every view that its dates cover, the amendment is in force with the value, dates and citation
-  that were given, unless a version of the same name overrides it, or a version of a section around
-  it hides it. Only a section that was enacted later can hide a temporary amendment. One that's
-  temporary or starts later can also hide a permanent one. That's of the file as it's saved: a section
-  that's recorded afterward can replace the amendment's.
-- A section differs from the value that was given only at the paths of the amendments that it takes
-  over, in the views that they cover. They're all inside it, and none was enacted before it.
+- On its days, once it's enacted, the amendment is in force with the value, dates and citation that
+  you gave. That's in the file as it's saved, and a section that you record afterward can replace it.
+  There are three exceptions:
+  - Another version of the same name overrides it.
+  - A version of a section around it hides it. That version has to have been enacted later, or, if the
+    amendment is permanent, to be temporary or start later.
+  - It's a section, and takes over other amendments. Those are all inside it, none was enacted before
+    it, and each only changes its own path on its own days.
 
 **Checked on every Act,** in the same way. It's proved that if the checks pass:
 - `show`, `changes` and `revisions` give the same text as before for any day of knowledge before the
   enactment, with any PATH, and refuse the same paths. `get` finds the same too.
 - A view only changes at or below the paths of the provisions whose dates cover it.
-- Each provision that's a value or a repeal is in force as an amendment would be. For a section or a
-  table, that's only tested.
+- Each provision that's a value or a repeal is in force as you gave it, unless it's overridden or
+  hidden as above. For a section or a table, that's only tested.
 - If the Act is accepted again straight afterward, it changes no byte. That it's accepted is only
   tested, and so is a run after other amendments.
 
@@ -197,7 +201,8 @@ fails, the command panics and saves nothing. It's proved that if the checks pass
   a second run at the same time.
 - Files with 100,000 versions in all, or 2,000 of one table or section, and a section that takes them
   all over. Time grows faster than the number of versions of or in one table, so with thousands, a
-  command can take many seconds.
+  command can take many seconds. `changes` and `revisions` can take a minute or two if there are
+  100,000 different values and thousands of different dates.
 - That `get` looks ahead past 100,000 versions of one name in under five seconds.
 - Acts of 1,000 provisions on such a file of 100,000 versions, in under six seconds. Time grows with
   the square of the number of new names in one section, so an Act with 100,000 takes most of a minute.
