@@ -10,6 +10,11 @@ I found no wrong value, lost data or panic. I found two faults of speed, and the
 - About 95,000 generated Acts: shuffled, run again, and run again after another amendment. They had
   ties, odd layouts, values that become sections, and the first and last days there are. The order
   never mattered, and no rerun changed a byte.
+- Generated Acts against `amend`, one provision at a time. On files that the program had written, the
+  values always agreed. On files with dates written at random, about 1 Act in 300 differed, and only
+  where a version starts or was enacted before its section, or is permanent inside a temporary one.
+  NOTES.md has special rules for those. A few Acts only went in by `amend`, and NOTES.md explains the
+  ones that I read.
 - By hand: escapes and Unicode, empty and dotted PATHs, negative values, CR LF with a byte-order mark,
   1,000 levels, links, pipes, a full disk for output, time zones, 38 writers at once, and several
   shapes of 100,000 versions.
