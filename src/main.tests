@@ -543,6 +543,35 @@ test "each warning names its provision, and a second run gives the same ones" wi
   })
 }
 
+test "a clause that starts a line of an Act has to be indented" with scenarios {
+  with_tool(() => {
+    (source, head) = ("allowance = 12000\nfee = 50\n", "enacted 2024-11-01 from 2025-01-01")
+    rule = "starts a line, so it has to be indented further than the provision that it belongs to"
+    expect run_enact(source, "{head}\nallowance = 13000\n\nfrom 2026-01-01\nfee = 60\n")
+      == refused("fa.act:4:1: `from` {rule}")
+    expect read_file("r.tax") == source
+    expect run_enact(source, "{head}\ncite \"s.1\" allowance = 13000\ncite \"s.2\" fee = 60\n")
+      == refused("fa.act:3:1: `cite` {rule}")
+    expect read_file("r.tax") == source
+
+    wrapped = """
+      enacted 2024-11-01
+      from 2025-01-01
+      cite "Finance Act 2024"
+      allowance = 13000
+        from 2026-01-01
+        cite "s.1"
+      fee = 60
+      """
+    expect run_enact(source, wrapped, "--dry-run") == printed("""
+      allowance = 12000
+      allowance = 13000 from 2026-01-01 enacted 2024-11-01 cite "Finance Act 2024 s.1"
+      fee = 50
+      fee = 60 from 2025-01-01 enacted 2024-11-01 cite "Finance Act 2024"
+      """)
+  })
+}
+
 test "enact says which of its files is at fault" with scenarios {
   with_tool(() => {
     expect run_enact(taxes, "{act_head}\na b") == refused(`fa.act:2:3: expected =, { or [`)
