@@ -1,3 +1,4 @@
+import random { Rng }
 import ./helpers { permanent, temporary }
 
 const head = `enacted 2022-11-01 from 2023-01-01`
@@ -60,6 +61,59 @@ test "bad syntax is reported at its first line and column" {
   expect fault("enacted 2022-11-01\nnew s.a = 1")
     == "2:1: s.a needs `from`, since the Act's head has none"
   expect fault("{head}\n{"s \{".repeat(2000)}").ends_with(syntax.too_deep)
+}
+
+// The words of one provision, with its clauses on either side of the value. The value counts as one
+// word, so what's inside its brackets stays unindented.
+fn draw_words(edit rng: Rng) -> List<Text> {
+  var clauses: List<Text> = ["from 2024-01-01", "through 2024-12-31", `cite "s.1"`]
+  rng.shuffle(edit clauses)
+  clauses.truncate(rng.below(4))
+  names: List<Text> = ["a", "s.b", "new c", "new", "cited", "from-x"]
+  bodies: List<Text> = ["= 1", "\{ a = 1\ncite \"A\"\n}", "[ a\ncite \"A\" \{}\n\t]"]
+  split = rng.below(clauses.size + 1)
+  [names[rng.below(names.size)]]
+    + clauses[..split]
+    + [bodies[rng.below(bodies.size)]]
+    + clauses[split..]
+}
+
+fn last_indent(source: Str) -> Int {
+  line = source.trim_prefix("\u{feff}").split('\n').last() else ""
+  line.size - line.trim_start().size
+}
+
+test "an Act means the same in any layout, or is refused at its first unindented clause" (
+  seed: u64,
+) {
+  var rng = random.new(seed)
+  indents: List<Text> = ["", " ", "\t", "  ", " \t "]
+  breaks: List<Text> = ["\n", "\r\n", " # from\n", "\n\n", "\n    \n# cite\n"]
+  for _ in 0..10 {
+    start = ["", "\u{feff}"][rng.below(2)] + indents[rng.below(3)]
+    var source = start + if rng.below(2) == 0 { head } else { head.replace(" from", "\nfrom") }
+    var one_line: Text = head, bad_lines = List<Int>(), margin = 0
+    for _ in 0..=rng.below(3) {
+      for index, word in draw_words(edit rng) {
+        starts_line = rng.below(3) == 0
+        source += if starts_line { breaks[rng.below(5)] + indents[rng.below(5)] } else { " " }
+        if index == 0 {
+          margin = last_indent(source)
+        } else if starts_line and word[0].is_letter() and last_indent(source) <= margin {
+          bad_lines.push(source.count("\n") + 1)
+        }
+
+        source += word
+        one_line += " {word}"
+      }
+    }
+
+    if bad_lines.first() is some(line) {
+      expect fault(source).starts_with("{line}:") and fault(source).contains("indented")
+    } else {
+      expect amendments(source) == amendments(one_line)
+    }
+  }
 }
 
 test "any text is read or refused" (text: Text) { _ = fault(each(text, "{head} {text}")) }
