@@ -82,6 +82,15 @@ a full path for its name and no `enacted`. Without `from`, it takes the head's. 
 head's and then its own, as in "Finance Act 2024 s.1". `new` works as `--new`, for every provision with
 that path. Comments outside a value aren't copied.
 
+A clause before the first provision is always the head's, so the head may take several lines. After
+that, outside braces and brackets, a line that begins with `from`, `through` or `cite` continues the
+provision above it. It must be indented further than the line on which that provision began, or the Act
+is refused as bad syntax. A space or a tab counts as one.
+
+    income_tax.allowance = 13500.00
+      from 2026-01-01
+      cite "s.2"
+
 Each provision is placed as `amend` would place it, but the Act is judged as a whole, so their order
 doesn't matter:
 - Bands only have to be in order once all of it is in, and a new band goes where it fits then. Other
@@ -194,7 +203,7 @@ fails, the command refuses or panics, and saves nothing. It's proved that if the
 - Every warning: of an amendment that's overridden, hidden or cut short, and of unchecked thresholds.
 - Which amendments a late section takes over, that they're copied as written, and that every view then
   has the values that recording it in its turn would have given.
-- Reading an Act, with its dates and citations. That the order of its provisions changes no value, nor
+- Reading an Act, with its dates, citations and indents. That the order of its provisions changes no value, nor
   whether it's accepted. That it gives the values that `amend` would, which provisions it refuses, and
   that its new bands are accepted whenever some order fits.
 - That a refused amendment or Act leaves the file alone, and that saving survives a crash, a power cut and

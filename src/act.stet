@@ -2,6 +2,8 @@
 //
 //   act       = clause+ ";"? provision+
 //   provision = "new"? PATH clause* ("=" value | "{" version* "}" | "[" version* "]") clause* ";"?
+//
+// A provision's clause may only start a line that's indented further than the provision's first.
 import scan { Scanner }
 import ./amend { Amendment, Names }
 import ./dates { Dates, Day }
@@ -49,7 +51,7 @@ fn parse_provision(edit input: Scanner, head: Clauses, enacted: Day) -> Amendmen
   start = input.offset()
   may_add_names = eat_new(edit input)
   path = parse_path(edit input)
-  var own = Clauses { barred: "enacted" }
+  var own = Clauses { barred: "enacted", provision_start: start }
   syntax.parse_up_to_value(edit input, edit own)
   value = syntax.parse_value(edit input).written
   syntax.parse_clauses(edit input, edit own)

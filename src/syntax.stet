@@ -23,7 +23,8 @@ pub data Clauses {
   through: Day? = none,
   enacted: Day? = none,
   citation: Text? = none,
-  barred: Text? = none,  // A keyword that can't be among them.
+  barred: Text? = none,           // A keyword that can't be among them.
+  provision_start: Size? = none,  // In an Act, the offset of the provision that they belong to.
 }
 
 pub fn parse(source: Str) -> List<Parameter> {
@@ -207,8 +208,29 @@ pub fn parse_clauses(edit input: Scanner, edit clauses: Clauses) {
       else => return
     }
 
+    if clauses.provision_start is some(start) { check_indent(input, keyword, start) }
     input = ahead
   }
+}
+
+// A clause that isn't indented looks like a heading, or like the start of the next provision.
+// `input` is straight after the word before the clause.
+fn check_indent(input: Scanner, keyword: Str, provision_start: Size) {
+  var clause = copy input
+  _ = clause.skip_to_token()
+  if not clause.text_since(input.offset()).has('\n') { return }
+  if indent_at(input.text, clause.offset()) <= indent_at(input.text, provision_start) {
+    fail clause.error(
+      "`{keyword}` starts a line, so it has to be indented further than the provision that it "
+        + "belongs to"
+    )
+  }
+}
+
+// The number of spaces and tabs before the first word on the line that has `offset`.
+fn indent_at(source: Str, offset: Size) -> Int {
+  line = source[..offset].cut_last('\n').1 else source[..offset].trim_prefix("\u{feff}")
+  line[..line.size - line.trim_start().size].bytes.count(byte => byte is ' ' | '\t')
 }
 
 fn Clauses.dates(self, input: Scanner, start: Size) -> Dates {
