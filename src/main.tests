@@ -543,6 +543,31 @@ test "each warning names its provision, and a second run gives the same ones" wi
   })
 }
 
+test "an Act warns of a scheduled rate that its versions cancel together" with scenarios {
+  with_tool(() => {
+    source = """
+      levy from 2020-01-01 enacted 2019-11-01 \{
+        rate = 1%
+        rate = 5% from 2024-01-01 enacted 2020-11-01
+      }
+      """
+    law = """
+      enacted 2021-11-01
+      levy \{ rate = 2% } from 2022-01-01
+      levy \{ rate = 3% } from 2023-01-01
+      levy \{ rate = 0% } from 2024-01-01 through 2024-03-31
+      """
+    expect run_enact(source, law) == CommandResult {
+      stdout: "amended levy from 2022-01-01 enacted 2021-11-01\n"
+        + "amended levy from 2023-01-01 enacted 2021-11-01\n"
+        + "amended levy from 2024-01-01 through 2024-03-31 enacted 2021-11-01\n",
+      stderr: "taxparams: warning: levy from 2023-01-01 enacted 2021-11-01: this replaces the "
+        + "whole section, with an amendment in it that starts or was enacted later: "
+        + "levy.rate from 2024-01-01 enacted 2020-11-01\n",
+    }
+  })
+}
+
 test "a clause that starts a line of an Act has to be indented" with scenarios {
   with_tool(() => {
     (source, head) = ("allowance = 12000\nfee = 50\n", "enacted 2024-11-01 from 2025-01-01")

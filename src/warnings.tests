@@ -191,6 +191,20 @@ test "what's scheduled is named by whichever of an Act's versions first hides it
     == [[hides(early)], [hides(late)]]
 }
 
+test "what's scheduled is named though a temporary version in the file covers its first day" {
+  scheduled = "from 2023-01-01 enacted 2020-01-01"
+  holiday = `s {} from 2023-01-01 through 2023-03-31 enacted 2020-06-01`
+  expect act_warnings("s \{ a = 1 {scheduled} } {holiday}", `s {} s = repealed from 2022-01-01`)
+    == [[], [hides(scheduled)]]
+}
+
+test "what was enacted after an Act is named though the Act's first version never shows" {
+  later = "from 2020-06-01 enacted 2022-01-01"
+  holiday = `s {} from 2021-01-01 through 2021-12-31 enacted 2020-06-01`
+  expect act_warnings("s \{ a = 1 {later} } {holiday}", `s {} s {} from 2022-01-01`)
+    == [[:overridden], [hides(later)]]
+}
+
 test "a temporary version is named though an Act replaces two sections around it" {
   relief = "a = 0 from 2022-01-01 through 2022-06-30 enacted 2020-01-01"
   cut = Address {
