@@ -242,3 +242,104 @@ test "an Act names each temporary or later version that it hides" (seed: u64) {
       or amended.taken_over.any(taken => render.address(taken) == name)
   }
 }
+
+table Target   | path: Str | value: Str {
+  outer        | "s"       | `{ t { a = -1 } }`
+  outer_repeal | "s"       | "repealed"
+  inner        | "s.t"     | `{ a = -1 }`
+  inner_repeal | "s.t"     | "repealed"
+  leaf         | "s.t.a"   | "1"
+}
+
+fn draw_amendment(edit rng: Rng, targets: [Target]) -> Amendment {
+  target = targets[rng.below(targets.size)]
+  Amendment {
+    path: syntax.split_path(target.path),
+    value: target.value,
+    dates: draw_dates(edit rng),
+  }
+}
+
+// The dates of each version in a view, by its path.
+fn versions_in(nodes: [Node], outer: [Text] = []) -> Map<List<Text>, Dates> {
+  var found = Map<List<Text>, Dates>()
+  for node in nodes {
+    path = outer + [node.name]
+    found[path] = node.dates
+    :section(_, members) = node.content else continue
+    for inner, when in versions_in(members, path) { found[inner] = when }
+  }
+
+  found
+}
+
+fn is_scheduled_inside(inner: Address, section: Address) -> Bool {
+  inner.is_inside(section.path)
+    and (inner.dates.effective > section.dates.effective
+      or inner.dates.enacted > section.dates.enacted)
+}
+
+// Whether a provision would replace its section in a view, if it were the only one.
+fn replaces(provision: Address, versions: Map<List<Text>, Dates>, at: AsOf) -> Bool {
+  provision.dates.applies(at)
+    and provision.dates.rank() > versions[provision.path].rank()
+    and every size in 1..provision.path.size {
+      effect.can_host(versions[provision.path[..size]], provision.dates)
+    }
+}
+
+// What a view has lost, that was scheduled inside a section that one of `provisions` replaces.
+fn cancelled(amended: amend.Amended, provisions: [Address], at: AsOf) -> List<Address> {
+  before = versions_in(view.resolve(amended.before, at))
+  after = versions_in(view.resolve(amended.after, at))
+  before
+    .map((path, when) => Address { path: copy path, dates: when })
+    .filter(
+      inner => after.get(inner.path) != inner.dates
+        and provisions.any(each => is_scheduled_inside(inner, each) and replaces(each, before, at))
+    )
+}
+
+test "no Act cancels a scheduled amendment without naming it, however its versions overlap" (
+  seed: u64,
+) {
+  var rng = random.new(seed)
+  for _ in 0..20 {
+    enacted = helpers.day(january(1 + rng.below(3)))
+    sections: List<Target> = [:outer, :outer, :outer_repeal, :inner, :inner, :inner_repeal]
+    provisions = List.filled_by(2 + rng.below(4), _ => {
+      drawn = draw_amendment(edit rng, sections)
+      Amendment { ..drawn, dates: Dates { ..drawn.dates, enacted } }
+    })
+
+    // Some of the Act may have been entered by hand, and then amended.
+    var source: Text = `s { t { a = -1 } }`
+    history = List.filled_by(5, _ => draw_amendment(edit rng, [:outer, :inner, :leaf, :leaf]))
+    for amendment in provisions[..rng.below(2)] + history {
+      source = (amend.amend(source, amendment).text) catch Refusal(_) { continue }
+    }
+
+    given = act.Act {
+      enacted,
+      provisions: provisions.map(amendment => act.Provision { amendment, line: 1 }),
+    }
+
+    amended = enact.record(source, given) catch enact.Unplaced(_) { continue }
+
+    // A provision that was entered by hand moves like one that's taken over, and has its own line.
+    var named = amended.taken_over.union(Set.of(given.addresses()))
+    for provision, found in for_act(amended.after, given.addresses()) {
+      for warning in found {
+        if warning is :hides_later(inner) { expect is_scheduled_inside(inner, provision) }
+        if warning is :hides_later(inner) | :cuts_short(inner) { named.add(inner) }
+      }
+    }
+
+    for on in 1..=8 {
+      for known in [enacted, dates.last_day] {
+        at = AsOf { day: helpers.day(january(on)), known }
+        expect cancelled(amended, given.addresses(), at).filter(lost => not named.has(lost)) == []
+      }
+    }
+  }
+}
