@@ -29,6 +29,8 @@ Each has the answer that the program gives today.
 13. `get` prints a value just when `show` has one at that PATH for the same days, and it's the same
     value.
 14. `get` never changes my file.
+15. An Act never hides a scheduled amendment, by replacing or repealing its section, without naming
+    it.
 
 ## Other rules
 Files
@@ -114,3 +116,6 @@ Acts
 - A section that's already recorded takes over no later law. Whatever it hides gets a warning.
 - A provision that's already recorded still gets its warnings. Where an Act gives a section two
   versions, the second also warns of what it hides in the version that was there before the Act.
+- If an Act hides an amendment that no provision would otherwise name, as when its versions overlap,
+  the warning goes once to a provision that starts or was enacted before that amendment, and that
+  would have hidden it alone.

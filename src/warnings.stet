@@ -66,11 +66,26 @@ pub fn for_act(parameters: [Parameter], provisions: [Address]) -> Map<Address, L
     act.get_or_insert(provision.path, Set()).add(provision.dates)
   }
 
+  var held = Map<Address, Set<Address>>(), named = Set<Address>(), paths = List<Changed>()
   for path, group in act {
     changed = Changed(parameters, path, group)
     for added in group {
-      found[Address { path: copy path, dates: added }] =
-        changed.warnings(added, changed.held_by(added), act)
+      provision = Address { path: copy path, dates: added }
+      held[provision] = changed.held_by(added)
+      found[provision] = changed.warnings(added, held[provision], act)
+      for warning in found[provision] {
+        if warning is :hides_later(inner) | :cuts_short(inner) { named.add(inner) }
+      }
+    }
+
+    paths.push(changed)
+  }
+
+  // A provision only speaks of its own days, so versions that overlap may all pass over something.
+  for changed in paths {
+    for inner, provision in changed.cancelled(act, held, named) {
+      named.add(inner)
+      found[provision].push(:hides_later(inner))
     }
   }
 
@@ -78,25 +93,21 @@ pub fn for_act(parameters: [Parameter], provisions: [Address]) -> Map<Address, L
 }
 
 // A path that has been given new versions, all enacted together. `inside` has the origin of each
-// dated version below it, by the version of the path that it's in. `replaced` says when each new
-// version is in force in place of each other.
+// dated version below it, by the version of the path that it's in. `replaced` has the periods of
+// `spells`, by the new version and the one that it replaces.
 type Changed {
   parameters: [Parameter],
   path: [Text],
   inside: Map<Span, List<List<Scope>>>,
+  spells: List<Spell>,
   replaced: Map<(Dates, Span), List<Period>>,
 }
 
 fn Changed.new(parameters: [Parameter], path: [Text], added: Set<Dates>) -> Changed {
   inside = later.origins(parameters, path, dates.first_day)
     .group_by(origin => version_of(origin[path.size - 1]).span)
-  replaced = if inside.is_empty() {
-    Map<(Dates, Span), List<Period>>()
-  } else {
-    replaced_periods(parameters, path, added)
-  }
-
-  Changed { parameters, path, inside, replaced }
+  spells = if inside.is_empty() { List<Spell>() } else { spells_of(parameters, path, added) }
+  Changed { parameters, path, inside, replaced: replaced_periods(spells), spells }
 }
 
 // The amendments that have gone into a new version, whether now or when it was first recorded.
@@ -130,12 +141,10 @@ fn Changed.warnings(
     periods = @replaced.get((added, span)) else continue
     for origin in origins {
       when = version_of(origin[origin.size - 1]).dates
-      is_later = when.effective > added.effective or when.enacted > added.enacted
-      if not is_later and not when.is_temporary() { continue }
-      if not periods.any(period => period.meets(when)) { continue }
-      if any size in 1..=origin.size { taken_over.has(address_of(origin[..size])) } { continue }
+      if not is_later(when, added) and not when.is_temporary() { continue }
+      if not periods.any(period => period.meets(when)) or is_among(origin, taken_over) { continue }
 
-      if is_later {
+      if is_later(when, added) {
         found.add(:hides_later(address_of(origin)))
       } else if loses_a_day(@parameters, origin, @path.size, periods, act) {
         found.add(:cuts_short(address_of(origin)))
@@ -144,6 +153,75 @@ fn Changed.warnings(
   }
 
   found.keys()
+}
+
+fn is_later(inner: Dates, section: Dates) -> Bool {
+  inner.effective > section.effective or inner.enacted > section.enacted
+}
+
+// Whether a version is one of `addresses`, or is inside one.
+fn is_among(origin: [Scope], addresses: Set<Address>) -> Bool {
+  any size in 1..=origin.size { addresses.has(address_of(origin[..size])) }
+}
+
+// Each later amendment that the new versions hide and that isn't yet `named`, with the provision
+// that answers for it. `held` has what has gone into each provision.
+fn Changed.cancelled(
+  self,
+  act: Map<List<Text>, Set<Dates>>,
+  held: Map<Address, Set<Address>>,
+  named: Set<Address>,
+) -> Map<Address, Address> {
+  var found = Map<Address, Address>()
+  for _, origins in @inside {
+    hiding = @spells.filter(spell => spell.hides(origins[0][@path.size - 1]))
+    if hiding.is_empty() { continue }
+    by_version = hiding.group_by(spell => spell.own)
+    for origin in origins {
+      inner = address_of(origin)
+      if named.has(inner) { continue }
+
+      // This spares the search for old law, which no provision gets ahead of.
+      if inner.dates.enacted <= hiding[0].own.enacted
+          and forestaller(origin, inner.dates.effective, act) is none {
+        continue
+      }
+
+      for own, spells in by_version {
+        if not spells.any(spell => spell.period.meets(inner.dates)) { continue }
+        if is_among(origin, held[Address { path: copy @path, dates: own }]) { continue }
+        for spell in spells.filter(spell => spell.period.meets(inner.dates)) {
+          day = max(spell.period.first, inner.dates.effective)
+          provision = forestaller(origin, day, act) else continue
+          if not is_among(origin, held[provision]) { _ = found.get_or_insert(inner, provision) }
+        }
+      }
+    }
+  }
+
+  found
+}
+
+// The provision that would by itself replace a section around a version on `day`, out of those that
+// start or were enacted before that version.
+fn forestaller(origin: [Scope], day: Day, act: Map<List<Text>, Set<Dates>>) -> Address? {
+  inner = address_of(origin)
+  for depth, scope in origin[..origin.size - 1] {
+    path = inner.path[..depth + 1]
+    provisions = act.get(path) else continue
+    var best = version_of(scope).dates
+    for when in provisions {
+      if not is_later(inner.dates, when) or not when.covers(day) { continue }
+      if when.rank() <= best.rank() { continue }
+      if origin[..depth].all(outer => effect.can_host(version_of(outer).dates, when)) {
+        best = when
+      }
+    }
+
+    if best != version_of(scope).dates { return Address { path: copy path, dates: best } }
+  }
+
+  none
 }
 
 // The versions at `path`, inside the sections that are in force.
@@ -161,7 +239,8 @@ fn shown_at(parameters: [Parameter], path: [Text], at: AsOf) -> read Version? {
 }
 
 // Some days in force, as known on one day. It's indirect if another of an Act's versions replaced
-// the section first, and so answers for any permanent version that had started by then.
+// the section first. A permanent version that had started by then is left to that one, or else to
+// `cancelled`.
 type Period { first: Day, last: Day, known: Day, is_indirect: Bool = false }
 
 fn Period.meets(self, when: Dates) -> Bool {
@@ -170,18 +249,29 @@ fn Period.meets(self, when: Dates) -> Bool {
   day <= @last and when.applies(AsOf { day, known: @known })
 }
 
-// When each of `added` is in force in place of each other version, as known at its enactment and in
+// A period in which the new version `own` is in force among `versions`. Without it, the one at
+// `other` would be, and without any of the new versions, the one at `beneath`.
+type Spell { period: Period, versions: [Version], own: Dates, other: Size, beneath: Size? }
+
+// Whether a version would be in force, but for the new versions that override it.
+fn Spell.hides(self, scope: Scope) -> Bool {
+  when = version_of(scope).dates
+  scope.section.versions[0].span == @versions[0].span
+    and when != @own
+    and when.applies(AsOf { day: @period.first, known: @period.known })
+    and not (@beneath is some(index) and when.rank() < @versions[index].dates.rank())
+}
+
+// When each of `added` is in force in place of another version, as known at its enactment and in
 // the end.
-fn replaced_periods(
-  parameters: [Parameter],
-  path: [Text],
-  added: Set<Dates>,
-) -> Map<(Dates, Span), List<Period>> {
+fn spells_of(parameters: [Parameter], path: [Text], added: Set<Dates>) -> List<Spell> {
+  from parameters, path
+
   var days =
     dates.undated.representative_days(effect.section_dates(parameters, path + ["any_member"]))
   days.dedup()
 
-  var periods = Map<(Dates, Span), List<Period>>()
+  var spells = List<Spell>()
   for index, day in days {
     enacted = added.keys().first_where(when => when.covers(day))?.enacted else continue
     last: Day = if days.get(index + 1) is some(next) { next - 1 } else { dates.last_day }
@@ -191,13 +281,32 @@ fn replaced_periods(
       own = versions[tree.in_force(versions, at) else continue].dates
       if not added.has(own) { continue }
       other = tree.in_force_among(versions, at, when => when != own) else continue
-      period = Period { first: day, last, known }
-      periods.get_or_insert((own, versions[other].span), []).push(period)
-      if added.has(versions[other].dates)
-          and tree.in_force_among(versions, at, when => not added.has(when)) is some(beneath) {
-        periods.get_or_insert((own, versions[beneath].span), [])
-          .push(Period { ..period, is_indirect: true })
+      beneath: Size? = if added.has(versions[other].dates) {
+        tree.in_force_among(versions, at, when => not added.has(when))
+      } else {
+        other
       }
+
+      spells.push(Spell {
+        period: Period { first: day, last, known },
+        versions,
+        own,
+        other,
+        beneath,
+      })
+    }
+  }
+
+  spells
+}
+
+fn replaced_periods(spells: [Spell]) -> Map<(Dates, Span), List<Period>> {
+  var periods = Map<(Dates, Span), List<Period>>()
+  for spell in spells {
+    periods.get_or_insert((spell.own, spell.versions[spell.other].span), []).push(spell.period)
+    if spell.beneath is some(beneath) and beneath != spell.other {
+      periods.get_or_insert((spell.own, spell.versions[beneath].span), [])
+        .push(Period { ..spell.period, is_indirect: true })
     }
   }
 

@@ -205,6 +205,19 @@ test "what was enacted after an Act is named though the Act's first version neve
     == [[:overridden], [hides(later)]]
 }
 
+test "what's scheduled is named though another provision starts on its very day" {
+  scheduled = "from 2023-01-01 enacted 2020-01-01"
+  expect act_warnings("s \{ a = 1 {scheduled} }", `s {} s {} from 2023-01-01`)
+    == [[hides(scheduled)], []]
+
+  // The temporary provision isn't written in the first version of s, whose days are all taken.
+  holiday = `s { t {} } from 2021-01-01 through 2022-12-31 enacted 2020-06-01`
+  inner = Address { path: ["s", "t", "a"], dates: permanent("2023-01-01", "2020-01-01") }
+  provisions = `s.t {} through 2023-12-31 s { t {} } from 2023-01-01`
+  expect act_warnings("s \{ t \{ a = 1 {scheduled} } } {holiday}", provisions)
+    == [[:hides_later(inner)], []]
+}
+
 test "a temporary version is named though an Act replaces two sections around it" {
   relief = "a = 0 from 2022-01-01 through 2022-06-30 enacted 2020-01-01"
   cut = Address {
