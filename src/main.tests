@@ -372,6 +372,38 @@ const taxes = """
 
   """
 
+test "a late table is accepted if some order fits all the bands that it takes over" with scenarios {
+  with_tool(() => {
+    write_file(
+      "t.tax",
+      """
+        t [
+          x from 2020-01-01 through 2020-12-31 enacted 2019-11-01 \{ threshold = 5 }
+          y from 2020-01-01 enacted 2019-11-02 \{
+            threshold = 6
+            threshold = 2 from 2021-01-01 enacted 2019-11-02
+          }
+        ]
+        """,
+    )
+    table = `[ a { threshold = 3 } from 2022-01-01 enacted 2019-01-01 ]`
+    outcome = run_command("amend t.tax t '{table}' --from 2020-01-01 --enacted 2019-01-01")
+    expect outcome.stdout == "amended t from 2020-01-01 enacted 2019-01-01\n"
+    expect outcome.exit_code == 0 and outcome.stderr.contains("took over t.y")
+    expect run_command("show t.tax --on 2022-01-01 --known 2022-01-01") == printed("""
+      # In force on 2022-01-01, as known on 2022-01-01
+      t from 2020-01-01 enacted 2019-01-01 [
+        y from 2020-01-01 enacted 2019-11-02 \{
+          threshold = 2 from 2021-01-01 enacted 2019-11-02
+        }
+        a from 2022-01-01 enacted 2019-01-01 \{
+          threshold = 3
+        }
+      ]
+      """)
+  })
+}
+
 const act_head = `enacted 2022-11-01 from 2023-01-01 cite "Finance Act 2022"`
 
 const finance_act = """
