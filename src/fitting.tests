@@ -1,8 +1,8 @@
 import random { Rng }
 import ./act
-import ./amend { Refusal }
+import ./amend { Amendment, Refusal }
 import ./enact
-import ./helpers { draw_dates, january }
+import ./helpers { draw_dates, january, permanent }
 import ./render
 import ./syntax
 
@@ -78,6 +78,39 @@ test "new bands are accepted just when some order fits them all" (seed: u64) {
     }
 
     expect is_accepted == fits_somehow(rows, added.map(band => "{band} enacted 2020-01-01"), ending)
+  }
+}
+
+// A band that lasts for two days and has a threshold for each, so that it meets few others.
+fn draw_band(edit rng: Rng, name: Str, start: Int, enacted: Str) -> Text {
+  step = "threshold = {rng.below(40)} from {january(start + 1)} enacted {enacted}"
+  "{name} from {january(start)} through {january(start + 1)} enacted {enacted} "
+    + "\{ threshold = {rng.below(40)}; {step} }"
+}
+
+test "amend and an Act both accept a late table just when some order fits what it takes over" (
+  seed: u64,
+) {
+  var rng = random.new(seed)
+  for _ in 0..40 {
+    later = ["x", "y", "z"].map(
+      name => draw_band(edit rng, name, 1 + rng.below(3), january(1 + rng.below(3)))
+    )
+    source = "t [ {later.join(" ")} ]"
+    if not is_in_order(source) { continue }
+
+    rows = ["a", "b"][..1 + rng.below(2)].map(
+      name => draw_band(edit rng, name, 1 + rng.below(4), "2019-01-01")
+    )
+    value = "[ {rows.join(" ")} ]"
+    late = Amendment { path: ["t"], value, dates: permanent("2020-01-01", "2019-01-01") }
+    given = act.parse("enacted 2019-01-01 from 2020-01-01 t {value}")
+    if fits_somehow(rows, later, "]") {
+      expect amend.amend(source, late) == enact.record(source, given)
+    } else {
+      expect amend.amend(source, late) fails Refusal { .. }
+      expect enact.record(source, given) fails Refusal { .. }
+    }
   }
 }
 
