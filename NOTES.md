@@ -31,6 +31,8 @@ Each has the answer that the program gives today.
 14. `get` never changes my file.
 15. An Act never hides a scheduled amendment, by replacing or repealing its section, without naming
     it.
+16. `amend` accepts a late table just when an Act with that one provision is accepted, unless it's
+    already recorded.
 
 ## Other rules
 Files
@@ -76,8 +78,7 @@ Amendments
   is too. Then it only goes along inside it.
 - Later amendments are taken over together, and only the result has to be sound, even if they wouldn't
   fit in the order of their enactment.
-- Known fault: `amend` should fit the new bands that it takes over together, as `enact` does, but
-  doesn't yet. So it can, rarely, refuse a table that an Act would get in.
+- The new bands that a table takes over are refused only if no order fits them all.
 - Two versions with the same path and dates are one amendment if they have the same citation and the
   same value as written, apart from amendments made inside them. If they differ, and would both be
   in a new version of their section, that version is refused.

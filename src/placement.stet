@@ -62,7 +62,7 @@ pub fn Section.spot_before(self, index: Size) -> Spot {
 
 // Where it has the choice, a new band goes before the first that has or will have a higher
 // threshold.
-pub fn Section.place_for_band(self, band: [Parameter], at: AsOf) -> Size {
+fn Section.place_for_band(self, band: [Parameter], at: AsOf) -> Size {
   added = next_threshold(band, at) else return @members.size
   for index in 0..@members.size {
     if next_threshold(@members[index..index + 1], at) is some(other)

@@ -41,7 +41,7 @@ pub fn plan_all(
   tables: Set<Text> = Set(),
 ) -> Takeover {
   root = Section { kind: :plain, members: parameters, span: none, scopes: [] }
-  var copier = Copier { tables, is_act: amendments.any(each => each.is_provision()) }
+  var copier = Copier { tables }
   insertions = copier.fill(source, root, amendments)
   Takeover {
     insertions,
@@ -54,7 +54,6 @@ pub fn plan_all(
 
 type Copier {
   tables: Set<Text>,
-  is_act: Bool,
   taken: Set<Address> = Set(),
   reached: Set<Address> = Set(),
   written: Set<Address> = Set(),
@@ -82,21 +81,8 @@ fn Copier.fill(edit self, source: Str, section: Section, amendments: [Pending]) 
   amended = read_copy(splice.excerpt(source, span, lay_out(source, section, old_names, gains)))
   :section(_, members) = amended.versions[0].body else panic("a table stays a table")
   added = new_names.map(name => read_copy(gains[name].texts().join("\n")))
-
-  // Placed one at a time, as amend places them, they might only fit in one order of the provisions.
-  if @is_act {
-    names = fitting.order(members + added, new_names.map(name => gains[name].since), section.scopes)
-    return lay_out(source, section, names, gains)
-  }
-
-  var rows = copy members
-  for band in added {
-    table = Section { kind: :bands, members: rows, span, scopes: copy section.scopes }
-    index = table.place_for_band([band], gains[band.name].since)
-    rows.insert(index, band)
-  }
-
-  lay_out(source, section, rows.map(row => row.name), gains)
+  names = fitting.order(members + added, new_names.map(name => gains[name].since), section.scopes)
+  lay_out(source, section, names, gains)
 }
 
 fn read_copy(entry: Str) -> Parameter {
