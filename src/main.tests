@@ -534,6 +534,26 @@ test "an old Act repeals a section and brings it back with later law" with scena
   })
 }
 
+test "an Act may bring in a levy and also end it" with scenarios {
+  with_tool(() => {
+    law = """
+      enacted 2022-11-01 from 2023-01-01 cite "Levy Act 2022"
+      {each("", "new ")}levy = repealed from 2025-01-01 cite "s.9"
+      new levy.rate = 1% cite "s.1"
+      """
+    expect run_enact("currency = \"RUR\"\n", law) == printed("""
+      amended levy from 2025-01-01 enacted 2022-11-01
+      amended levy.rate from 2023-01-01 enacted 2022-11-01
+      """)
+
+    command = "changes r.tax --from 2022-01-01 --to 2026-01-01 --known 2026-01-01"
+    expect run_command(command) == printed("""
+      2023-01-01 levy.rate: none -> 1% cite "Levy Act 2022 s.1"
+      2025-01-01 levy.rate: 1% -> none cite "Levy Act 2022 s.9"
+      """)
+  })
+}
+
 test "a dry run of an Act only prints the result" with scenarios {
   with_tool(() => {
     start = "fees \{\n  filing = 10.00  # Per return.\n"
