@@ -206,6 +206,59 @@ test "an Act gives the values that amend would, with sections first and later la
   }
 }
 
+// Provisions for names that aren't in the file. Only some have `new`, and no two share a first day.
+fn draw_new_law(edit rng: Rng) -> List<Amendment> {
+  targets: List<Target> = [
+    :outer_repeal,
+    :middle,
+    :empty,
+    :inner,
+    :inner_repeal,
+    :middle_value,
+    :inner_value,
+  ]
+  enacted = day(january(1 + rng.below(5)))
+  var provisions = List<Amendment>(), new_paths = Set<List<Text>>()
+  for _ in 0..2 + rng.below(4) {
+    drawn = targets[rng.below(targets.size)].draw(edit rng)
+    if provisions.any(other => other.dates.effective == drawn.dates.effective) { continue }
+    if drawn.value[0].is_digit() or rng.below(3) == 0 { new_paths.add(drawn.path) }
+    provisions.push(Amendment { ..drawn, dates: Dates { ..drawn.dates, enacted } })
+  }
+
+  // A temporary provision that runs on into the Act's section is placed as if that had been
+  // recorded first. So the names inside aren't those that amend finds there, and they may need
+  // `new`.
+  for outer in provisions {
+    inside = provisions.filter(each => each.address().is_inside(outer.path))
+    if inside.any(each => each.dates.is_temporary() and each.dates.covers(outer.dates.effective)) {
+      for each in inside { new_paths.add(each.path) }
+    }
+  }
+
+  provisions.map(each => Amendment { ..each, may_add_names: new_paths.has(each.path) })
+}
+
+test "an Act that adds names is accepted in any order, if amend accepts it by first days" (
+  seed: u64,
+) {
+  var rng = random.new(seed)
+  for _ in 0..20 {
+    source =
+      ["", `s {}`, `s { u {} }`, "s \{} s from 2020-01-04 enacted 2020-01-01 \{}"][rng.below(4)]
+    var provisions = draw_new_law(edit rng)
+    by_first_days = provisions.sorted_by(each => each.dates.effective)
+    in_turn = record(source, by_first_days) catch Refusal(_) { continue }
+    for _ in 0..3 {
+      rng.shuffle(edit provisions)
+      recorded = enact_all(source, provisions)
+      expect recorded is not none
+      expect_same_values(recorded?.text else "", in_turn)
+      expect enact_all(recorded?.text else "", provisions)?.text == recorded?.text
+    }
+  }
+}
+
 // Puts an amendment in some of the values, and takes `new` from some of the paths.
 fn vary(provisions: [Amendment], edit rng: Rng) -> List<Amendment> {
   strict = draw_target(edit rng).path
