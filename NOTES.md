@@ -104,8 +104,9 @@ Acts
 - Two provisions with the same path and first day are refused even if they're the same, unless just
   one is temporary. Where provisions clash with each other, each is named.
 - A section that the Act adds counts as recorded first, so a provision inside it that starts earlier
-  is refused, even with `new`. A section that `new` only adds on the way to a path doesn't count as
-  there for a provision with that section's own path.
+  is refused, unless one with `new` does, and so adds the section on its way.
+- A section that `new` adds on the way is only there for the provisions with its own path if they all
+  start on a later day. It takes its turn among the new names from the provision that adds it.
 - A provision needs no `new` for a name that the Act's section lacks, but takes over from later law.
 - A new name takes its turn from the first provision that adds it. Those from later law come after.
 - New bands are refused only if no order fits them all.

@@ -97,6 +97,8 @@ doesn't matter:
   new names go last in their section, in the Act's order.
 - A provision inside a section that the Act adds or replaces is placed as if that section had been
   recorded first. Later law is taken over with all of the Act in place.
+- Where `new` adds a section on the way to a path, a provision may repeal or replace that section from
+  a later day, and needs no `new`. So one Act can bring in a levy and also end it.
 - One that the file already has is listed as `already recorded`, so it's safe to run an Act again.
 - A refusal names each provision that has no place or clashes, with its line, as in `fa.act:4`.
 

@@ -77,6 +77,39 @@ test "new names go last in the Act's order, and share the sections on their way"
     """
 }
 
+test "a section that new adds on the way may be repealed or replaced from a later day" {
+  (start, ending) = (each("", "new "), each("= repealed", `{ b = 2 }`))
+  provisions = either_way(["new u.a = 1", "{start}u from 2024-01-01 {ending}"])
+  written = if ending == "= repealed" { "{ending} {in_2024}" } else { "{in_2024} {ending}" }
+  expect enact("", provisions).text == "u \{\n  a = 1 {in_2023}\n}\nu {written}\n"
+}
+
+test "a temporary provision adds that section in each version of the one around it" {
+  source = `s {} s from 2024-01-01 enacted 2020-01-01 {}`
+  provisions = either_way([
+    "new s.u.a = 1 through 2024-01-31",
+    `s.u { a = 2 } from 2024-01-01 through 2024-12-31`,
+    "new s.u.b = 3 from 2025-01-01",
+  ])
+  expect faults(source, provisions) == []
+}
+
+test "such a section takes its turn from the provision that adds it" {
+  (added, ended) = ("new u.a = 1", "u = repealed from 2024-01-01")
+  expect enact("", [added, "new y = 2", ended]).after.map(each => each.name) == ["u", "y"]
+  expect enact("", [ended, "new y = 2", added]).after.map(each => each.name) == ["y", "u"]
+}
+
+test "it isn't there for a provision that starts no later, or that gives it another shape" {
+  (provision, day) = each(
+    (`u { a = 2 }`, "2023-01-01"),
+    ("u = repealed from 2022-01-01", "2022-01-01"),
+    ("u = 2 from 2024-01-01", "2024-01-01"),
+  )
+  expect faults("", ["new u.a = 1", provision])
+    == ["2 u: nothing is named u on {day}; `new` would add it"]
+}
+
 test "every provision that has no place is named" {
   provisions: List<Text> = [
     "s.typo = 1",
@@ -86,7 +119,7 @@ test "every provision that has no place is named" {
     "new u.a = 1",
     "u.b = 1",
     `new w { a = 1 } from 2024-01-01`,
-    "new w.a = 2",
+    "w.a = 2",
   ]
   expect faults(`s { a = 1 }`, provisions) == [
     "1 s.typo: nothing is named s.typo on 2023-01-01; `new` would add it",

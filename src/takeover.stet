@@ -140,8 +140,9 @@ type Member { parameter: Parameter, depth: Size, old_count: Size, causes: List<P
 
 fn Member.cause_of(self, index: Size) -> read Pending? { @causes.get(index - @old_count) }
 
+// A bare section is added last, but it's what brings the name in.
 fn Member.first_provision(self) -> Size? {
-  @causes.first_where(cause => cause.is_provision())?.provision
+  @causes.filter(cause => cause.is_provision()).min_by(cause => not @encloses(cause))?.provision
 }
 
 // All the versions of a name but its repeals have the same shape.
@@ -173,8 +174,10 @@ fn Copier.gain(edit self, source: Str, section: Section, name: Str, amendments: 
   }
 
   own = amendments.filter(each => each.is_due() and not member.encloses(each))
+  deeper = amendments.filter(each => member.encloses(each))
+  is_added_first = member.old_count == 0 and is_added_on_the_way(deeper, own)
   if found.versions.all(version => version.body is :repealed) { @block_mixed_shapes(name, own) }
-  is_named = member.old_count > 0 or amendments.any(each => each.role is :taken)
+  is_named = member.old_count > 0 or is_added_first or amendments.any(each => each.role is :taken)
   for amendment in own {
     if amendment.role is :taken { @taken.add(amendment.address()) }
     if is_named or amendment.may_add_names() {
@@ -184,8 +187,7 @@ fn Copier.gain(edit self, source: Str, section: Section, name: Str, amendments: 
     }
   }
 
-  deeper = amendments.filter(each => member.encloses(each))
-  if member.old_count == 0 and member.first_provision() is none {
+  if is_added_first or (member.old_count == 0 and member.first_provision() is none) {
     @add_bare_section(edit member, deeper)
   }
 
@@ -223,6 +225,15 @@ fn Copier.gain(edit self, source: Str, section: Section, name: Str, amendments: 
     since: AsOf { day: first.effective, known: first.enacted },
     turn: member.first_provision(),
   }
+}
+
+// Whether `new` adds a section on the way to one of `deeper`, before the first day on which a
+// provision among `own` repeals or replaces it.
+fn is_added_on_the_way(deeper: [Pending], own: [Pending]) -> Bool {
+  provisions = own.filter(each => each.is_provision())
+  if provisions.any(each => each.version().body is :value(_) | :section(:bands, _)) { return false }
+  first_day = provisions.map(each => each.version().dates.effective).min() else return false
+  deeper.any(each => each.role is :provision(true) and each.version().dates.effective < first_day)
 }
 
 // If provisions differ in the shape that they give a name, none of them has the better right to it.
