@@ -44,3 +44,24 @@ test "an amendment with no citation isn't put down to its section's" {
     `s cite "S" { a = 1; b = 2 from 2020-06-01 through 2020-06-01 enacted 2020-01-01 }`
   ) == ["2020-06-01 s.b: none -> 2", "2020-06-02 s.b: 2 -> none"]
 }
+
+test "a day's lines are in the file's order, and then come those for what has gone" {
+  (may, june) = ("from 2020-05-01 through 2020-05-31", "from 2020-06-01")
+  source = """
+    emptied \{ a = 1 {may} enacted 2020-01-01 }
+    b = 2 {may} enacted 2020-01-01
+    kept \{ c = 3 {may} enacted 2020-01-01; d = 4; e = 5 {june} enacted 2020-01-01 }
+    quiet \{ f = 6 {may} enacted 2020-01-01; g = 7 }
+    cited cite "A" \{ h = 8 {may} enacted 2020-01-01 }
+    i = 9 {june} enacted 2020-01-01
+    """
+  expect during_2020(source).filter_map(line => Text(try line.strip_prefix("2020-06-01 "))) == [
+    "kept.e: none -> 5",
+    "kept.c: 3 -> none",
+    "quiet.f: 6 -> none",
+    "cited.h: 8 -> none",
+    "i: none -> 9",
+    "emptied.a: 1 -> none",
+    "b: 2 -> none",
+  ]
+}

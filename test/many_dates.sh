@@ -18,3 +18,35 @@ timeout 10 "$PROGRAM" changes tariff.tax --from 1974-01-01 --to 2025-01-01 --kno
 cmp out expected
 timeout 10 "$PROGRAM" revisions tariff.tax --on 2025-01-01 --from 1974-01-01 --to 2025-01-01 > out
 cmp out expected
+
+# The same goes for any shape. This takes the number of items in each section, or 0 for no sections,
+# the number of versions of each item, and whether each version only lasts for a day.
+list_all() {
+  awk -v width="$1" -v versions="$2" -v is_temporary="$3" 'BEGIN {
+    print "code cite \"Code\" from 1970-01-01 enacted 1970-01-01 {"
+    for (n = 0; n < 100000; n++) {
+      item = int(n / versions)
+      if (width && n % (width * versions) == 0) print "part" item " {"
+      step = n * 7919 % 16800
+      day = sprintf("%d-%02d-%02d", 1975 + int(step / 336), int(step / 28) % 12 + 1, step % 28 + 1)
+      print "item" item " = " n " from " day (is_temporary ? " through " day : "") " enacted " day
+      if (width && (n + 1) % (width * versions) == 0) print "}"
+    }
+    print "}"
+  }' > in.tax
+
+  timeout 10 "$PROGRAM" changes in.tax --from 1974-01-01 --to 2025-01-01 --known 2025-01-01 > out ||
+    { echo "changes, $*: ended with $?"; exit 1; }
+  [ "$(wc -l < out)" -eq $((100000 + 100000 * $3)) ]
+
+  timeout 10 "$PROGRAM" revisions in.tax --on 2025-01-01 --from 1974-01-01 --to 2025-01-01 > out ||
+    { echo "revisions, $*: ended with $?"; exit 1; }
+  [ "$(wc -l < out)" -eq $((100000 - 100000 * $3)) ]
+}
+
+for width in 0 1 1000; do
+  list_all "$width" 1 0
+  list_all "$width" 1 1
+  list_all "$width" 50 0
+done
+list_all 100000 1 1
