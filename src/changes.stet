@@ -38,7 +38,7 @@ pub spec fn day_by_day(
   earlier = day_by_day(parameters, start, end - 1, timeline)
   before = seen(parameters, timeline.view_on(end - 1))
   after = seen(parameters, timeline.view_on(end))
-  if before == after { earlier } else { earlier + differences(end, before, after) }
+  earlier + differences(Context { day: end, prefix: "" }, before, after)
 }
 
 // What changes in force after `start` and up to `end`, as it was known on one day.
@@ -68,7 +68,7 @@ fn along(parameters: [Parameter], start: Day, end: Day, timeline: Timeline) -> L
 
     proof quiet_days_add_nothing(parameters, start, reached, day - 1, timeline)
     after = view.resolve(parameters, timeline.view_on(day))
-    if before != after { changes.append(differences(day, before, after)) }
+    Context { day, prefix: "" }.compare(before, after, edit changes)
     before = after
     spec reached = day
   }
@@ -106,55 +106,127 @@ pub fn Timeline.steps(self, parameters: [Parameter], start: Day, end: Day) -> Li
   days.keys().filter(day => start < day <= end).sorted()
 }
 
-fn differences(day: Day, before: [Node], after: [Node]) -> List<Change> {
-  var changes = List<Change>()
-  Context { day, prefix: "", cause: none }.compare(before, after, edit changes)
-  changes
+// `cause` is the citation of the innermost enclosing section whose version changed on `day`.
+pub data Context { day: Day, prefix: Text, cause: Text? = none }
+
+// The lines for two views of a section: those for the members that it has afterward, and then those
+// for the members that have gone.
+pub spec fn differences(context: Context, before: [Node], after: [Node]) -> [Change] {
+  if before == after {
+    []
+  } else {
+    staying(context, before, after) + gone(context, before, after)
+  }
 }
 
-// `cause` is the citation of the innermost enclosing section whose version changed on `day`.
-data Context { day: Day, prefix: Text, cause: Text? }
+pub spec fn staying(context: Context, before: [Node], after: [Node]) -> [Change] {
+  last = after.last() else return []
+  staying(context, before, after[..after.size - 1])
+    + altered(context, named(before, last.name), last)
+}
+
+pub spec fn gone(context: Context, before: [Node], after: [Node]) -> [Change] {
+  last = before.last() else return []
+  earlier = gone(context, before[..before.size - 1], after)
+  if named(after, last.name) is none { earlier + dropped(context, last) } else { earlier }
+}
+
+pub spec fn named(nodes: [Node], name: Text) -> Node? {
+  last = try nodes.last()
+  if last.name == name { last } else { named(nodes[..nodes.size - 1], name) }
+}
+
+pub spec fn altered(context: Context, before: Node?, after: Node) -> [Change] {
+  cause = if is_cause(before, after) { after.citation } else { context.cause }
+  inner = Context { day: context.day, prefix: prefix_inside(context.prefix, after.name), cause }
+  below = match after.content {
+    :section(_, members) => differences(inner, members_of(before), members)
+    else => gone(inner, members_of(before), [])
+  }
+
+  if value_of(before) == value_of(after) { return below }
+  [context.line(after.name, before, after, cause)] + below
+}
+
+pub spec fn dropped(context: Context, before: Node) -> [Change] {
+  match before.content {
+    :section(_, members) =>
+      gone(Context { ..context, prefix: prefix_inside(context.prefix, before.name) }, members, [])
+    :value(_) => [context.line(before.name, before, none, context.cause)]
+    :repealed => []
+  }
+}
 
 fn Context.compare(self, before: [Node], after: [Node], edit changes: List<Change>) {
-  var unmatched = Map<Text, Size>()
-  for index, node in before { unmatched[node.name] = index }
-  for node in after {
-    match unmatched.swap_remove(node.name) {
-      some(index) => if before[index] != node {
-        @compare_one(node.name, before[index], node, edit changes)
+  claim changes == old changes + differences(self, before, after)
+
+  if before == after { return }
+  (were, are) = (positions(before), positions(after))
+  for index, node in after {
+    invariant changes == old changes + staying(self, before, after[..index])
+
+    match were.get(node.name) {
+      some(found) => if before[found] != node {
+        @compare_one(node.name, before[found], node, edit changes)
       }
       none => @compare_one(node.name, none, node, edit changes)
     }
   }
 
-  for node in before {
-    if unmatched.has(node.name) { @compare_one(node.name, node, none, edit changes) }
+  for index, node in before {
+    invariant changes
+      == old changes + staying(self, before, after) + gone(self, before[..index], after)
+
+    if not are.has(node.name) { @compare_one(node.name, node, none, edit changes) }
   }
 }
 
-fn Context.compare_one(
+fn positions(nodes: [Node]) -> Map<Text, Size> {
+  claim is_index(result, nodes)
+
+  var found = Map<Text, Size>()
+  for index, node in nodes {
+    invariant is_index(found, nodes[..index])
+
+    found[node.name] = index
+  }
+
+  found
+}
+
+pub fn Context.compare_one(
   self,
-  name: Str,
+  name: Text,
   before: read Node?,
   after: read Node?,
   edit changes: List<Change>,
 ) {
-  path = @prefix + name
-  cause = if after is some(node) and is_cause(before, node) { node.citation } else { @cause }
-  if value_of(before) != value_of(after) {
-    citation = after?.citation else cause
-    changes.push(Change {
-      day: @day,
-      path,
-      before: value_of(before),
-      after: value_of(after),
-      citation,
-    })
+  claim if after is some(node) and node.name == name {
+    changes == old changes + altered(self, before, node)
   }
 
-  inner = Context { day: @day, prefix: path + ".", cause }
+  claim if after is none and before is some(node) and node.name == name {
+    changes == old changes + dropped(self, node)
+  }
+
+  cause = if after is some(node) and is_cause(before, node) { node.citation } else { @cause }
+  if value_of(before) != value_of(after) { changes.push(@line(name, before, after, cause)) }
+
+  inner = Context { day: @day, prefix: prefix_inside(@prefix, name), cause }
   inner.compare(members_of(before), members_of(after), edit changes)
 }
+
+fn Context.line(self, name: Str, before: read Node?, after: read Node?, cause: Text?) -> Change {
+  Change {
+    day: @day,
+    path: @prefix + name,
+    before: value_of(before),
+    after: value_of(after),
+    citation: after?.citation else cause,
+  }
+}
+
+pub fn prefix_inside(prefix: Str, name: Str) -> Text { "{prefix}{name}." }
 
 // A version with no dates and no citation came in with its section, which stays the cause.
 fn is_cause(before: read Node?, after: Node) -> Bool {

@@ -34,3 +34,12 @@ proof fn quiet_days_add_nothing(
   quiet_days_add_nothing(parameters, start, reached, end - 1, timeline)
   view.same_view(parameters, timeline.view_on(end - 1), timeline.view_on(end))
 }
+
+spec fn is_index(positions: Map<Text, Size>, nodes: [Node]) -> Bool {
+  every name: Text {
+    match positions.get(name) {
+      some(index) => index < nodes.size and named(nodes, name) == nodes[index]
+      none => named(nodes, name) is none
+    }
+  }
+}
