@@ -1,5 +1,6 @@
 // Lists how values change between two dates, along either timeline.
 import ./dates { AsOf, Dates, Day, day_text }
+import ./diary
 import ./tree { Parameter }
 import ./view { Node, seen }
 
@@ -21,6 +22,15 @@ pub fn Timeline.view_on(self, step: Day) -> AsOf {
   match self {
     :in_force(known) => AsOf { day: step, known }
     :knowledge(day) => AsOf { day, known: step }
+  }
+}
+
+// Dates that cover just the steps on which a version applies, if there can be any.
+pub fn Timeline.days_of(self, when: Dates) -> Dates? {
+  match self {
+    :in_force(known) if when.enacted <= known => when
+    :knowledge(day) if when.covers(day) => Dates { ..when, effective: when.enacted, through: none }
+    else => none
   }
 }
 
@@ -58,18 +68,17 @@ pub fn revisions(parameters: [Parameter], start: Day, end: Day, day: Day) -> Lis
 fn along(parameters: [Parameter], start: Day, end: Day, timeline: Timeline) -> List<Change> {
   claim result == day_by_day(parameters, start, end, timeline)
 
-  days = timeline.steps(parameters, start, end)
-  var changes = List<Change>(), before = view.resolve(parameters, timeline.view_on(start))
+  pages = diary.of_section(parameters, "", diary.Period { start, end, timeline })
+  days = pages.keys().sorted()
+  var changes = List<Change>()
   spec var reached: Day = start
   for index, day in days {
     invariant reached == if index == 0 { start } else { days[index - 1] }
-    invariant before == seen(parameters, timeline.view_on(reached))
     invariant changes == day_by_day(parameters, start, reached, timeline)
 
     proof quiet_days_add_nothing(parameters, start, reached, day - 1, timeline)
-    after = view.resolve(parameters, timeline.view_on(day))
-    Context { day, prefix: "" }.compare(before, after, edit changes)
-    before = after
+    changes.extend(pages[day].staying)
+    changes.extend(pages[day].gone)
     spec reached = day
   }
 
@@ -88,22 +97,36 @@ pub fn Timeline.steps(self, parameters: [Parameter], start: Day, end: Day) -> Li
     if start < day <= end and not result.has(day) { is_quiet(parameters, day, self) }
   }
 
-  var days = Set<Day>()
-  history = tree.all_dates(parameters)
-  for index, when in history {
-    invariant every day: Day {
-      every done in history[..index] {
-        if turns(done, day, self) { days.has(day) }
-      }
-    }
+  @turning_days(tree.all_dates(parameters), start, end)
+}
 
-    match self {
-      :in_force(known) => if when.enacted <= known { days.extend(when.turning_days()) }
-      :knowledge(day) => if when.covers(day) { days.add(when.enacted) }
+// The same, for the days on which one of `history` may start or cease to apply.
+pub fn Timeline.turning_days(self, history: [Dates], start: Day, end: Day) -> List<Day> {
+  claim every day in result { start < day <= end }
+  claim every later in 0..result.size {
+    every earlier in 0..later { result[earlier] < result[later] }
+  }
+
+  claim every day: Day {
+    every when in history {
+      if start < day <= end and turns(when, day, self) { result.has(day) }
     }
   }
 
-  days.keys().filter(day => start < day <= end).sorted()
+  var days = Set<Day>()
+  for index, when in history {
+    invariant every day: Day {
+      every done in history[..index] {
+        if start < day <= end and turns(done, day, self) { days.has(day) }
+      }
+    }
+
+    steps = @days_of(when) else continue
+    if start < steps.effective <= end { days.add(steps.effective) }
+    if steps.through is some(last) and start <= last < end { days.add(last + 1) }
+  }
+
+  days.keys().sorted()
 }
 
 // `cause` is the citation of the innermost enclosing section whose version changed on `day`.

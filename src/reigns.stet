@@ -70,7 +70,8 @@ fn height(when: Dates) -> Int {
   ((if is_temporary { day_count } else { 0 }) + major) * day_count + minor
 }
 
-fn take_covered(edit days: List<Day>, when: Dates) -> List<Day> {
+// Removes and returns the days that `when` covers.
+pub fn take_covered(edit days: List<Day>, when: Dates) -> List<Day> {
   proved require are_in_order(days)
   claim are_in_order(result) and are_in_order(days)
   claim every day: Day {

@@ -52,7 +52,15 @@ pub fn resolve(parameters: [Parameter], at: AsOf) -> List<Node> {
 fn resolve_one(parameter: Parameter, at: AsOf) -> Node? {
   claim result == seen_parameter(parameter, at)
 
-  version = parameter.versions[try tree.in_force(parameter.versions, at)]
+  resolve_version(parameter, tree.in_force(parameter.versions, at), at)
+}
+
+// `chosen` is the position of the version that's in force, which is slow to find in a long history.
+pub fn resolve_version(parameter: Parameter, chosen: Size?, at: AsOf) -> Node? {
+  proved require chosen == tree.winner(parameter.versions, at)
+  claim result == seen_parameter(parameter, at)
+
+  version = parameter.versions[try chosen]
   content: Content = match version.body {
     :value(written) => :value(written)
     :repealed => :repealed
@@ -90,7 +98,7 @@ proof fn others_decide(versions: [Version], index: Int, at: AsOf) {
   if index < earlier.size { others_decide(earlier, index, at) }
 }
 
-proof fn same_winner(versions: [Version], a: AsOf, b: AsOf) {
+pub proof fn same_winner(versions: [Version], a: AsOf, b: AsOf) {
   require every version in versions { version.dates.applies(a) == version.dates.applies(b) }
   claim tree.winner(versions, a) == tree.winner(versions, b)
 

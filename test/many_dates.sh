@@ -50,3 +50,15 @@ for width in 0 1 1000; do
   list_all "$width" 50 0
 done
 list_all 100000 1 1
+
+# One section's items all start together, and then expire one by one.
+awk 'BEGIN {
+  print "reliefs {"
+  for (n = 0; n < 100000; n++) {
+    day = sprintf("%d-%02d-%02d", 1700 + int(n / 336), int(n / 28) % 12 + 1, n % 28 + 1)
+    print "item" n " = 1 from 1700-01-01 through " day " enacted 1700-01-01"
+  }
+  print "}"
+}' > in.tax
+timeout 10 "$PROGRAM" changes in.tax --from 1700-01-01 --to 2025-01-01 --known 2025-01-01 > out
+[ "$(grep -c ': 1 -> none$' out)" -eq 100000 ]

@@ -1,8 +1,8 @@
-// Why the days that `along` skips have no changes.
+// Why the days that `along` skips have no changes, and how `compare` finds a name.
 part of changes
 
 // Whether a version applies on just one of `day` and the day before.
-spec fn turns(when: Dates, day: Day, timeline: Timeline) -> Bool {
+pub spec fn turns(when: Dates, day: Day, timeline: Timeline) -> Bool {
   day > dates.first_day
     and when.applies(timeline.view_on(day - 1)) != when.applies(timeline.view_on(day))
 }
@@ -22,17 +22,21 @@ proof fn quiet_days_add_nothing(
 ) {
   require start <= reached <= end
   require every day: Day {
-    if reached < day <= end { is_quiet(parameters, day, timeline) }
+    if reached < day <= end {
+      differences(
+        Context { day, prefix: "" },
+        seen(parameters, timeline.view_on(day - 1)),
+        seen(parameters, timeline.view_on(day)),
+      ).size == 0
+    }
   }
 
   decreases end - reached
-  claim seen(parameters, timeline.view_on(end)) == seen(parameters, timeline.view_on(reached))
   claim day_by_day(parameters, start, end, timeline)
     == day_by_day(parameters, start, reached, timeline)
 
   if end == reached { return }
   quiet_days_add_nothing(parameters, start, reached, end - 1, timeline)
-  view.same_view(parameters, timeline.view_on(end - 1), timeline.view_on(end))
 }
 
 spec fn is_index(positions: Map<Text, Size>, nodes: [Node]) -> Bool {

@@ -2,7 +2,7 @@
 part of reigns
 
 // Whether the version at `a` would be chosen over the one at `b`. A tie goes to the first.
-spec fn beats(versions: [Version], a: Int, b: Int) -> Bool {
+pub spec fn beats(versions: [Version], a: Int, b: Int) -> Bool {
   0 <= a < versions.size
     and 0 <= b < versions.size
     and if a < b {
@@ -27,7 +27,7 @@ spec fn is_free(versions: [Version], done: [Int], at: AsOf) -> Bool {
   }
 }
 
-proof fn winner_beats_the_rest(versions: [Version], at: AsOf) {
+pub proof fn winner_beats_the_rest(versions: [Version], at: AsOf) {
   claim if winner(versions, at) is some(won) { is_candidate(versions[won].dates, at) }
   claim every index, version in versions {
     if is_candidate(version.dates, at) {
