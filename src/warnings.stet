@@ -218,10 +218,24 @@ fn forestaller(origin: [Scope], day: Day, act: Map<List<Text>, Set<Dates>>) -> A
       }
     }
 
-    if best != version_of(scope).dates { return Address { path: copy path, dates: best } }
+    if best == version_of(scope).dates { continue }
+    if has_ended(scope, AsOf { day, known: best.enacted }, provisions) { return none }
+    return Address { path: copy path, dates: best }
   }
 
   none
+}
+
+// Whether a version has expired or been replaced for good, without the help of `provisions`.
+fn has_ended(scope: Scope, at: AsOf, provisions: Set<Dates>) -> Bool {
+  own = version_of(scope).dates
+  if own.through is some(last) { return last < at.day }
+  scope.section.versions.any(
+    other => not other.dates.is_temporary()
+      and other.dates.applies(at)
+      and other.dates.rank() > own.rank()
+      and not provisions.has(other.dates)
+  )
 }
 
 // The versions at `path`, inside the sections that are in force.

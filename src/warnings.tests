@@ -218,6 +218,16 @@ test "what's scheduled is named though another provision starts on its very day"
     == [[:hides_later(inner)], []]
 }
 
+test "an Act isn't blamed for what's in a section that had already ended" {
+  holder = `{ a = 1 from 2023-01-01 enacted 2020-01-01 }`
+  ended = each(
+    "t {holder} t \{} from 2020-06-01 enacted 2020-01-01",
+    "t \{} t {holder} from 2020-06-01 through 2021-06-01 enacted 2020-01-01",
+  )
+  provisions = `s.t {} through 2023-12-31 s { t {} } from 2023-01-01`
+  expect act_warnings("s \{ {ended} }", provisions) == [[], []]
+}
+
 test "a temporary version is named though an Act replaces two sections around it" {
   relief = "a = 0 from 2022-01-01 through 2022-06-30 enacted 2020-01-01"
   cut = Address {
