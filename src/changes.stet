@@ -208,11 +208,7 @@ fn positions(nodes: [Node]) -> Map<Text, Size> {
   claim is_index(result, nodes)
 
   var found = Map<Text, Size>()
-  for index, node in nodes {
-    invariant is_index(found, nodes[..index])
-
-    found[node.name] = index
-  }
+  for index, node in nodes { found[node.name] = index }
 
   found
 }

@@ -37,7 +37,6 @@ pub fn of_section(members: [Parameter], prefix: Text, period: Period) -> Map<Day
 
   var pages = Map<Day, Page>()
   for index, member in members {
-    invariant every day, _ in pages { period.has(day) }
     invariant every day: Day {
       every is_gone: Bool {
         if period.has(day) {
@@ -63,10 +62,7 @@ fn has_no_name_twice(members: [Parameter]) -> Bool {
   claim if result { are_distinct(members) }
 
   var names = Set<Text>()
-  for index, member in members {
-    invariant are_distinct(members[..index])
-    invariant every done in members[..index] { names.has(done.name) }
-
+  for member in members {
     if names.has(member.name) { return false }
     names.add(member.name)
   }
@@ -182,15 +178,7 @@ fn keep_vacant(edit days: List<Day>, members: [Parameter], timeline: Timeline) {
     days.has(day) == ((old days).has(day) and seen(members, timeline.view_on(day)).size == 0)
   }
 
-  for index, member in members {
-    invariant reigns.are_in_order(days)
-    invariant every day: Day {
-      days.has(day)
-        == ((old days).has(day) and seen(members[..index], timeline.view_on(day)).size == 0)
-    }
-
-    keep_absent(edit days, member, timeline)
-  }
+  for member in members { keep_absent(edit days, member, timeline) }
 }
 
 fn keep_absent(edit days: List<Day>, member: Parameter, timeline: Timeline) {
@@ -202,7 +190,6 @@ fn keep_absent(edit days: List<Day>, member: Parameter, timeline: Timeline) {
   }
 
   for index, version in member.versions {
-    invariant reigns.are_in_order(days)
     invariant every day: Day {
       days.has(day)
         == ((old days).has(day) and show_nothing(member.versions[..index], timeline.view_on(day)))

@@ -85,6 +85,8 @@ proof fn quiet_days_keep_the_winner(
 
   if end == reached { return }
   quiet_days_keep_the_winner(versions, shown, start, reached, end - 1, timeline)
+
+  // The same versions apply on both days, so the same one wins.
   view.same_winner(versions, timeline.view_on(end - 1), timeline.view_on(end))
 }
 
