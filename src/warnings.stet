@@ -175,27 +175,19 @@ fn Changed.cancelled(
   var found = Map<Address, Address>()
   for _, origins in @inside {
     hiding = @spells.filter(spell => spell.hides(origins[0][@path.size - 1]))
-    if hiding.is_empty() { continue }
-    by_version = hiding.group_by(spell => spell.own)
     for origin in origins {
       inner = address_of(origin)
       if named.has(inner) { continue }
 
-      // This spares the search for old law, which no provision gets ahead of.
-      if inner.dates.enacted <= hiding[0].own.enacted
-          and forestaller(origin, inner.dates.effective, act) is none {
-        continue
-      }
+      // Only the first day counts, since whatever starts before a version has started by then.
+      spell = hiding.first_where(spell => spell.period.meets(inner.dates)) else continue
+      provision =
+        forestaller(origin, max(spell.period.first, inner.dates.effective), act) else continue
 
-      for own, spells in by_version {
-        if not spells.any(spell => spell.period.meets(inner.dates)) { continue }
-        if is_among(origin, held[Address { path: copy @path, dates: own }]) { continue }
-        for spell in spells.filter(spell => spell.period.meets(inner.dates)) {
-          day = max(spell.period.first, inner.dates.effective)
-          provision = forestaller(origin, day, act) else continue
-          if not is_among(origin, held[provision]) { _ = found.get_or_insert(inner, provision) }
-        }
-      }
+      // If it has gone into one of the new versions, it's the copy there that may be hidden.
+      own = Address { path: copy @path, dates: spell.own }
+      if is_among(origin, held[own]) or is_among(origin, held[provision]) { continue }
+      _ = found.get_or_insert(inner, provision)
     }
   }
 

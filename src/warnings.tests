@@ -228,6 +228,11 @@ test "an Act isn't blamed for what's in a section that had already ended" {
   expect act_warnings("s \{ {ended} }", provisions) == [[], []]
 }
 
+test "what one of an Act's steps takes over isn't blamed on the step before it" {
+  source = `s { a = 1 from 2022-01-01 enacted 2020-12-01 }`
+  expect act_warnings(source, `s {} s {} from 2022-01-01 s {} from 2023-01-01`) == [[], [], []]
+}
+
 test "a temporary version is named though an Act replaces two sections around it" {
   relief = "a = 0 from 2022-01-01 through 2022-06-30 enacted 2020-01-01"
   cut = Address {

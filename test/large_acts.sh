@@ -53,3 +53,13 @@ record 1970 '"new bands.n" n " { threshold = " n " } from " day " through " day'
 
 record 1970 '"section" n % 100 " { a = 1 } from " day'
 [ "$(grep -c '^taxparams: took over ' err)" -eq 100000 ]
+
+# All of one section is scheduled for the very days of an Act's steps, so no step names any of it.
+awk 'BEGIN {
+  print "s {"
+  for (n = 0; n < 10000; n++)
+    printf "  value%d = 1 from 2026-%02d-%02d enacted 2020-01-01\n", n / 50, n % 50 / 25 + 2, n % 25 + 1
+  print "}"
+}' > large.tax
+record 2026 '"s {} from " day'
+[ "$(grep -c '^taxparams: warning: ' err)" -eq 10000 ]
