@@ -3,9 +3,13 @@
 ## Open questions
 Each has the answer that the program gives today.
 
-- **Should `get` look ahead to law that's in my file, but was enacted after the day of knowledge?**
-  It doesn't, since an amendment would then change an earlier message and break rule 1. So "nor on
-  any later day" means as known on `--known`, and a later `--known` may find a day.
+- **Is an amendment "scheduled", for rule 15, if it starts on the very day that its section is
+  replaced?** Not by that alone: it has to start or have been enacted later than the new version, as
+  for `amend`. So an Act whose only provision starts on that day cancels it with no warning. If the Act
+  also replaces the section from an earlier day, it's named.
+- **Does rule 15 cover a day of knowledge between the Act's enactment and the last in my file?** As for
+  `amend`, only those two count. So there's no warning of a later amendment that the Act only hid until
+  a still later version of the section overrode the Act's.
 
 ## Rules that must always hold
 1. An amendment never changes what I see for a day of knowledge before its enactment: not the
@@ -39,7 +43,8 @@ Files
 - A file is UTF-8. A name is an ASCII letter and then letters, digits, `_` or `-`, and isn't `from`,
   `through`, `enacted` or `cite`. A text stays on one line, and its only escapes are `\"` and `\\`.
 - Lines end with LF or CR LF. Another line break with text on both sides, such as a bare CR, is refused.
-- Dates and citations may go before or after a value, and on another line. `;` is optional.
+- Dates and citations may go before or after a value, and on another line, with any indent. `;` is
+  optional.
 - The versions of a name are written together, and are all values, all sections or all tables.
   In another version of the section around it, a value may become a section or a table, or the
   reverse. But a path is never both a table and a plain section.
@@ -57,10 +62,14 @@ Views and changes
   and so is an empty section.
 - `show` prints a repeal in place of what it repealed, and leaves out a section with nothing in force.
 - A value has changed if it's written differently, so 0.5 to 0.50 is listed. A new citation alone isn't.
+- One day's changes are in the file's order, except that in each section, the names that are no longer
+  there come last.
 - A change cites its new version, or else the version of the section that brought the value in or
   dropped it. A version with its own dates doesn't borrow a citation. A PATH makes no difference.
 - `get` calls PATH a section just when `show` prints one there, even one that only holds repeals. For
   one that's repealed or has nothing in force, it looks ahead.
+- `get` doesn't look ahead to law that was enacted after the day of knowledge, even if it's in my file.
+  So "nor on any later day" means as known on `--known`, and a later `--known` may find a day.
 - Looking ahead, `get` passes over the days on which PATH is a section or a table. So a path that's
   only ever a section has no value "on any later day", even if the section is yet to start.
 
@@ -90,6 +99,8 @@ Amendments
   move the leading one first, replace the table, or record them in one Act.
 - A new band goes where its threshold is in order on every date, and is refused if there's no such
   place. Any other new name goes last in its section.
+- `amend` places a single new band before that band takes over any amendment from a replaced table. If
+  it then doesn't fit, it's refused, though it may go in as an Act.
 - A band keeps its place in its table, even after it expires. To go elsewhere, it needs a new name.
 - An amendment is saved with a warning if another version overrides it on its first day.
 - Replacing or repealing a section gets a warning for each amendment inside it that starts or was

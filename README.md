@@ -164,8 +164,8 @@ force on one day, as known on another.
 - If a file passes the check of its bands, each table's thresholds strictly increase in every view, by
   their exact amounts, with any sign, fraction or `%`. It has to pass before and after an amendment or
   an Act. That a good file passes is only tested, and so is which words count as numbers.
-- `changes` and `revisions` skip no day on which the view changes. What they list for that day, with
-  its citations, is only tested.
+- `changes` and `revisions` list just what comparing each day's whole view with the day before's would,
+  in the same order. What counts as a changed value, and each line's text and citation, are only tested.
 - The amended text has every byte of the old one, in order, after an amendment or an Act.
 - `enact` saves the file at most once, and never in a dry run.
 
@@ -203,17 +203,20 @@ fails, the command refuses or panics, and saves nothing. It's proved that if the
   Their generated files have dates, repeals and citations at every depth, and decimals in every form.
 - That a valid amendment is accepted and passes the checks above, and where its text goes.
 - Every warning: of an amendment that's overridden, hidden or cut short, and of unchecked thresholds.
+  That an Act names each scheduled amendment that it hides, however its versions overlap.
 - Which amendments a late section takes over, that they're copied as written, and that every view then
-  has the values that recording it in its turn would have given.
-- Reading an Act, with its dates, citations and indents. That the order of its provisions changes no value, nor
-  whether it's accepted. That it gives the values that `amend` would, which provisions it refuses, and
-  that its new bands are accepted whenever some order fits.
+  has the values that recording it in its turn would have given. That `amend` and `enact` both accept a
+  late table just when some order fits the bands that it takes over.
+- Reading an Act, with its dates, citations and indents. That the order of its provisions changes no
+  value, nor whether it's accepted. That it gives the values that `amend` would, which provisions it
+  refuses, and that its new bands are accepted whenever some order fits.
 - That a refused amendment or Act leaves the file alone, and that saving survives a crash, a power cut and
   a second run at the same time.
 - Files with 100,000 versions in all, or 2,000 of one table or section, and a section that takes them
   all over. Time grows faster than the number of versions of or in one table, so with thousands, a
-  command can take many seconds. `changes` and `revisions` can take a minute or two if there are
-  100,000 different values and thousands of different dates.
+  command can take many seconds. So can `changes` and `revisions`, if one name has tens of thousands.
+- That `changes` and `revisions` list 100,000 values on 16,800 different days, and that `amend` records
+  late a table that takes over 5,000 bands, each in under ten seconds.
 - That `get` looks ahead past 100,000 versions of one name in under five seconds.
 - Acts of 1,000 provisions on such a file of 100,000 versions, in under six seconds. Time grows with
   the square of the number of new names in one section, so an Act with 100,000 takes most of a minute.
