@@ -217,6 +217,40 @@ test "an Act warns of a scheduled rate that its versions cancel together" with s
   })
 }
 
+const food_relief = """
+  fee = 50
+  vat \{
+    food \{
+      rate = 7%
+      rate = 0% from 2024-01-01 through 2024-06-30 enacted 2022-01-01
+    }
+  }
+  """
+
+test "of two nested provisions that hide a temporary rate, the outer one warns" with scenarios {
+  with_tool(() => {
+    law = """
+      enacted 2022-11-01
+      vat.food = repealed from 2023-01-01
+      vat \{ standard = 20% } from 2024-01-01
+      """
+    expect run_enact(food_relief, law) == CommandResult {
+      stdout: "amended vat.food from 2023-01-01 enacted 2022-11-01\n"
+        + "amended vat from 2024-01-01 enacted 2022-11-01\n",
+      stderr: "taxparams: warning: vat from 2024-01-01 enacted 2022-11-01: this cuts short a "
+        + "temporary version: vat.food.rate from 2024-01-01 through 2024-06-30 enacted 2022-01-01\n",
+    }
+  })
+}
+
+test "an Act that makes a section of a value is refused" with scenarios {
+  with_tool(() => {
+    law = "enacted 2022-11-01 from 2023-01-01\nvat.food.rate = 8%\nfee \{ paper = 60 }\n"
+    expect run_enact(food_relief, law)
+      == refused("r.tax wasn't amended:\nfa.act:3: fee: fee can't be both a value and a section")
+  })
+}
+
 test "a clause that starts a line of an Act has to be indented" with scenarios {
   with_tool(() => {
     (source, head) = ("allowance = 12000\nfee = 50\n", "enacted 2024-11-01 from 2025-01-01")

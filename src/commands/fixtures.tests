@@ -27,6 +27,14 @@ pub const amended_rates = """
   }
   """
 
+pub const orders_of_2022 = """
+  grant = 300 from 2022-04-01 through 2022-06-30 enacted 2022-03-01 cite "Order 1"
+  rate = 0.5 cite "Base Act"
+  rate = 0.50 from 2022-04-01 through 2022-06-30 enacted 2022-03-01 cite "Order 2"
+  levy \{ rate = 1% }
+  levy = repealed from 2022-07-01 enacted 2022-03-01 cite "Repeal Act"
+  """
+
 pub const act_head = `enacted 2022-11-01 from 2023-01-01 cite "Finance Act 2022"`
 
 pub const finance_act = """

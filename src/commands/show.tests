@@ -1,7 +1,7 @@
 import time
 import server/scenarios { run_command, write_file }
 import ../main { with_tool }
-import ./fixtures { printed, refused }
+import ./fixtures { orders_of_2022, printed, refused }
 
 test "show prints the whole tree" with scenarios {
   with_tool(() => {
@@ -42,6 +42,16 @@ test "show prints one path, as it was known earlier" with scenarios {
           reduced = 0.070
         }
         """)
+  })
+}
+
+test "show prints the repeal of a section above its path" with scenarios {
+  with_tool(() => {
+    write_file("c.tax", orders_of_2022)
+    expect run_command("show c.tax levy.rate --on 2022-07-01 --known 2022-03-01") == printed("""
+      # In force on 2022-07-01, as known on 2022-03-01
+      levy = repealed from 2022-07-01 enacted 2022-03-01 cite "Repeal Act"
+      """)
   })
 }
 
