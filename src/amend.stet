@@ -1,5 +1,5 @@
 // Adds an amendment to the source of a parameter file.
-import ./bands { Scope }
+import ./bands
 import ./dates { AsOf, Dates, Day, day_text }
 import ./effect
 import ./history
@@ -8,7 +8,7 @@ import ./render
 import ./splice { Insertion, Spot }
 import ./syntax
 import ./takeover
-import ./tree { Address, Parameter, Span, Version }
+import ./tree { Address, Parameter, Scope, Span, Version }
 import ./values
 import ./view
 
@@ -222,7 +222,7 @@ fn Amendment.place(self, section: Section, day: Day) -> Placement {
 
   if placement.amended_version(found.versions, @dates, day) is some(index)
       and found.versions[index].body is :section(kind, members) {
-    scopes = section.scopes + [Scope { section: found, version: index }]
+    scopes = section.scopes + [Scope { parameter: found, index }]
     return @place(Section { kind, members, span: found.versions[index].span, scopes }, day)
   }
 

@@ -1,6 +1,6 @@
 // Checks that band thresholds strictly increase on every day, as known on every day.
 import ./dates { AsOf, Dates, day_text }
-import ./tree { Parameter, Version }
+import ./tree { Parameter, Scope, Version }
 import ./values
 import ./view { Node }
 
@@ -63,13 +63,6 @@ pub fn check(parameters: [Parameter]) {
   check_within(parameters, [])
 }
 
-// One version of a section. What's inside it only counts while it's the one in force.
-pub data Scope { section: read Parameter, version: Size }
-
-pub fn are_in_force(scopes: [Scope], at: AsOf) -> Bool {
-  scopes.all(scope => tree.in_force(scope.section.versions, at) == scope.version)
-}
-
 fn check_within(parameters: [Parameter], scopes: [Scope]) {
   claim if succeeds {
     every at: AsOf {
@@ -95,7 +88,7 @@ fn check_versions(parameter: Parameter, scopes: [Scope]) {
     }
 
     :section(kind, members) = version.body else continue
-    inner = scopes + [Scope { section: parameter, version: index }]
+    inner = scopes + [Scope { parameter, index }]
 
     if kind is :bands { check_table(members, inner) }
     check_within(members, inner)
@@ -113,8 +106,8 @@ fn check_table(members: [Parameter], scopes: [Scope]) {
   views = dates.representative_views(history, rivals)
   for at in views {
     // Faults are rare, and the sections may have long histories, so they're asked about last.
-    if find_fault(view.resolve(members, at)) is some(fault) and are_in_force(scopes, at) {
-      fail BadTable { path: scopes.map(scope => scope.section.name).join("."), at, fault }
+    if find_fault(view.resolve(members, at)) is some(fault) and tree.are_in_force(scopes, at) {
+      fail BadTable { path: scopes.map(scope => scope.parameter.name).join("."), at, fault }
     }
   }
 
@@ -133,8 +126,8 @@ fn dates_of_table(members: [Parameter], scopes: [Scope]) -> (List<Dates>, List<D
 
   var history = tree.all_dates(members), rivals = List<Dates>()
   for scope in scopes {
-    history.push(scope.section.versions[scope.version].dates)
-    for version in scope.section.versions { rivals.push(version.dates) }
+    history.push(scope.version().dates)
+    for version in scope.parameter.versions { rivals.push(version.dates) }
   }
 
   (history, rivals)
@@ -203,7 +196,7 @@ pub fn nearest_fit(band: [Parameter], wanted: Size, members: [Parameter], scopes
       if order == 1 { needed = min(needed, index) }
     }
 
-    if needed != place and are_in_force(scopes, at) { place = needed }
+    if needed != place and tree.are_in_force(scopes, at) { place = needed }
   }
 
   place

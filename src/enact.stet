@@ -1,7 +1,7 @@
 // Adds all the provisions of an Act to the source of a parameter file, or none of them.
 import ./act { Act }
 import ./amend { Amended, Amendment }
-import ./bands { Scope }
+import ./bands
 import ./dates { AsOf, Dates, Day }
 import ./effect
 import ./history
@@ -11,8 +11,9 @@ import ./placement
 import ./splice
 import ./syntax
 import ./takeover { Takeover }
-import ./tree { Address, Kind, Parameter }
+import ./tree { Address, Kind, Parameter, Scope, address_of }
 import ./view
+import ./walk
 
 // Each provision that has no place or clashes, in the Act's order.
 pub data Unplaced { faults: List<Fault> }
@@ -140,7 +141,7 @@ fn Draft.new(provision: Size, amendment: Amendment) -> Draft {
 fn Draft.origin(self) -> List<Scope> { first_versions(@tree, @amendment.path.size) }
 
 fn first_versions(parameters: [Parameter], count: Size) -> List<Scope> {
-  var scopes: List<Scope> = [Scope { section: parameters[0], version: 0 }]
+  var scopes: List<Scope> = [Scope { parameter: parameters[0], index: 0 }]
   if count > 1 and parameters[0].versions[0].body is :section(_, members) {
     scopes.append(first_versions(members, count - 1))
   }
@@ -152,7 +153,7 @@ fn first_versions(parameters: [Parameter], count: Size) -> List<Scope> {
 fn Draft.kinds(self) -> Set<(Text, Kind)> {
   origin = @origin()
   outer = @amendment.path[..origin.size - 1].map(name => "{name}.").join("")
-  kinds_in([origin[origin.size - 1].section], outer)
+  kinds_in([origin[origin.size - 1].parameter], outer)
 }
 
 fn kinds_in(parameters: [Parameter], prefix: Str = "") -> Set<(Text, Kind)> {
@@ -233,13 +234,13 @@ fn place(
     if provisions[index].version().body is not :value(_) { sections.add(draft.amendment.path) }
   }
 
-  in_file = later.origins(parameters, [], enacted)
+  in_file = walk.origins(parameters, [], enacted)
   var law = List<Pending>()
   for origin in in_file { law.push(Pending { source, origin, role: :in_place }) }
 
   // These are sorted so that the Act's order can't decide which of two copies is taken over.
   sorted = drafts.sorted_by(draft => (draft.amendment.path, draft.amendment.dates.rank()))
-  in_values = sorted.map(draft => later.origins(draft.tree, draft.amendment.path, enacted))
+  in_values = sorted.map(draft => walk.origins(draft.tree, draft.amendment.path, enacted))
   for index, draft in sorted {
     role: Role = :in_value(draft.provision, draft.amendment.path.size)
     for origin in in_values[index] { law.push(Pending { source: draft.source, origin, role }) }
@@ -263,8 +264,8 @@ fn is_below_any(path: [Text], sections: Set<List<Text>>) -> Bool {
 
 fn dates_by_path(drafts: [Draft]) -> Map<List<Text>, List<Dates>> {
   var found = Map<List<Text>, List<Dates>>()
-  for origin in drafts.flat_map(draft => later.origins(draft.tree, [], dates.first_day)) {
-    address = later.address_of(origin)
+  for origin in drafts.flat_map(draft => walk.origins(draft.tree, [], dates.first_day)) {
+    address = address_of(origin)
     found.get_or_insert(address.path, []).push(address.dates)
   }
 

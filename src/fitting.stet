@@ -1,9 +1,9 @@
 // Finds places for several new bands at once. Taken one at a time, a band could get a place that
 // suits the bands so far and leaves none for another.
-import ./bands { Scope }
+import ./bands
 import ./dates { AsOf }
 import ./placement
-import ./tree { Parameter }
+import ./tree { Parameter, Scope }
 import ./values
 
 // One row has to come before another.
@@ -50,7 +50,7 @@ fn required_pairs(rows: [Parameter], old_count: Size, scopes: [Scope]) -> List<P
 
   for at in bands.views_of(rows, scopes) {
     added = thresholds(rows, old_count, rows.size, at)
-    if added.is_empty() or not bands.are_in_force(scopes, at) { continue }
+    if added.is_empty() or not tree.are_in_force(scopes, at) { continue }
     var rising = thresholds(rows, 0, old_count, at) + added
     rising.sort_with((a, b) => values.compare(a.1, b.1) == -1)
     for index in 1..rising.size {

@@ -1,11 +1,10 @@
 // Finds the amendments that would have gone into a new version of a section, had it been recorded
 // before them.
-import ./bands { Scope }
 import ./dates { Dates, Day }
 import ./effect
 import ./history
 import ./placement
-import ./tree { Address, Parameter, Span, Version }
+import ./tree { Address, Parameter, Scope, Span, Version, address_of, version_of }
 
 // An amendment on its way down the tree, to the versions of its section that it goes in.
 pub data Pending {
@@ -33,43 +32,9 @@ pub fn Pending.is_in_value_of(self, other: Pending) -> Bool {
 
 pub fn Pending.may_add_names(self) -> Bool { @role is :provision(true) | :taken }
 
-pub fn Pending.version(self) -> read Version { version_of(@origin[@origin.size - 1]) }
+pub fn Pending.version(self) -> read Version { version_of(@origin) }
 
 pub fn Pending.address(self) -> Address { address_of(@origin) }
-
-pub fn version_of(scope: Scope) -> read Version { scope.section.versions[scope.version] }
-
-pub fn address_of(origin: [Scope]) -> Address {
-  Address {
-    path: origin.map(scope => scope.section.name),
-    dates: version_of(origin[origin.size - 1]).dates,
-  }
-}
-
-// The origin of each dated version below `path` that wasn't enacted before `since`.
-pub fn origins(
-  parameters: [Parameter],
-  path: [Text],
-  since: Day,
-  take scopes: List<Scope> = [],
-) -> List<List<Scope>> {
-  var found = List<List<Scope>>()
-  is_below = scopes.size >= path.size
-  for parameter in parameters {
-    if not is_below and parameter.name != path[scopes.size] { continue }
-    for index, version in parameter.versions {
-      origin = scopes + [Scope { section: parameter, version: index }]
-      if is_below and version.dates != dates.undated and version.dates.enacted >= since {
-        found.push(origin)
-      }
-
-      :section(_, members) = version.body else continue
-      found.append(origins(members, path, since, origin))
-    }
-  }
-
-  found
-}
 
 // Those of `candidates` that go into `added`, which is already in the tree, in order of enactment.
 pub fn find(
@@ -84,7 +49,7 @@ pub fn find(
     address = address_of(origin)
     days =
       days_of.get_or_insert_by(address, () => days_into(homes, parameters, added.path, address))
-    is_given = homes.has(version_of(origin[added.path.size - 1]).span)
+    is_given = homes.has(origin[added.path.size - 1].version().span)
     later = Pending { source, origin, days, role: if is_given { :in_place } else { :taken } }
     if later.days.is_empty() { continue }
     if is_part_of_its_section(origin, outer => days_of.get(outer) is some([_, ..])) { continue }
@@ -138,9 +103,9 @@ fn days_into(homes: Set<Span>, parameters: [Parameter], path: [Text], later: Add
 // Whether a dated version has to stay with a section that it can't have been placed in. Otherwise
 // it would outlast a temporary section, or get ahead of one that's taken over.
 pub fn is_part_of_its_section(origin: [Scope], is_taken_over: fn(Address) -> Bool) -> Bool {
-  inner = version_of(origin[origin.size - 1]).dates
+  inner = version_of(origin).dates
   any size in 1..origin.size {
-    outer = version_of(origin[size - 1]).dates
+    outer = origin[size - 1].version().dates
     (outer.is_temporary() and not inner.is_temporary())
       or (not effect.can_host(outer, inner) and is_taken_over(address_of(origin[..size])))
   }

@@ -1,9 +1,9 @@
 // The rules for which version of a section an amendment goes in, and where.
-import ./bands { Scope }
+import ./bands
 import ./dates { AsOf, Dates, Day, day_text }
 import ./effect
 import ./splice { Spot }
-import ./tree { Address, Kind, Parameter, Span, Version }
+import ./tree { Address, Kind, Parameter, Scope, Span, Version }
 import ./values
 
 // One version of a section, with the versions that lead to it. The file itself has no span.

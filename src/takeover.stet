@@ -1,7 +1,6 @@
 // Writes an Act's provisions, and copies later amendments into a version of a section that's
 // recorded late. It writes them all in one pass, since recording each in turn would read the whole
 // file again every time.
-import ./bands { Scope }
 import ./dates { AsOf, Dates, Day }
 import ./fitting
 import ./later { Pending }
@@ -9,7 +8,8 @@ import ./placement { Section }
 import ./render
 import ./splice { Insertion, Spot }
 import ./syntax
-import ./tree { Address, Parameter, Version }
+import ./tree { Address, Parameter, Scope, Version }
+import ./walk
 
 // An amendment that can't be written, with the provision that answers for it.
 pub data Obstacle { provision: Size, amendment: Address }
@@ -26,7 +26,7 @@ pub data Takeover {
 
 // `parameters` is read from `source`, which already has the new version `added`.
 pub fn plan(source: Str, parameters: [Parameter], added: Address) -> Takeover {
-  candidates = later.origins(parameters, added.path, added.dates.enacted)
+  candidates = walk.origins(parameters, added.path, added.dates.enacted)
   if candidates.is_empty() { return Takeover {} }
 
   plan_all(source, parameters, later.find(source, parameters, added, candidates))
@@ -125,7 +125,7 @@ fn Copier.gains(
   amendments: [Pending],
 ) -> Map<Text, Gain> {
   var gains = List<(Text, Gain)>()
-  for name, group in amendments.group_by(each => each.origin[section.scopes.size].section.name) {
+  for name, group in amendments.group_by(each => each.origin[section.scopes.size].parameter.name) {
     if not group.any(each => each.is_due()) { continue }
     gain = @gain(source, section, name, group)
     if gain.entries.size + gain.insertions.size > 0 { gains.push((name, gain)) }
@@ -199,7 +199,7 @@ fn Copier.gain(edit self, source: Str, section: Section, name: Str, amendments: 
     written_in = cause?.source else source
     var inside = List<Insertion>()
     if version.body is :section(kind, members) and shares.get(index) is some(share) {
-      scopes = section.scopes + [Scope { section: member.parameter, version: index }]
+      scopes = section.scopes + [Scope { parameter: member.parameter, index }]
       inner = Section { kind, members, span: version.span, scopes }
       if cause is some(amendment) and member.encloses(amendment) {
         lines = @gains(written_in, inner, share).values().flat_map(gain => gain.texts()).join("\n")
@@ -295,7 +295,7 @@ fn Copier.add_bare_section(edit self, edit member: Member, deeper: [Pending]) {
       )
   ) else return
   path = cause.address().path[..member.depth + 1].join(".")
-  if @tables.has(path) or later.version_of(cause.origin[member.depth]).body is :section(:bands, _) {
+  if @tables.has(path) or cause.origin[member.depth].version().body is :section(:bands, _) {
     @block(cause, "{member.parameter.name} can't be both a band table and a section")
   } else {
     bare = Version { dates: dates.undated, citation: none, body: :section(:plain, []) }

@@ -12,6 +12,20 @@ pub fn Address.is_inside(self, section: [Text]) -> Bool {
   @path.size > section.size and @path[..section.size] == section
 }
 
+// One version of a parameter, among the others. What's inside it only counts while it's in force.
+//
+// A version's *origin* says where it's written. It's a list of scopes: those of the sections around
+// it, from the outermost, and then its own.
+pub data Scope { parameter: read Parameter, index: Size }
+
+pub fn Scope.version(self) -> read Version { @parameter.versions[@index] }
+
+pub fn version_of(origin: [Scope]) -> read Version { origin[origin.size - 1].version() }
+
+pub fn address_of(origin: [Scope]) -> Address {
+  Address { path: origin.map(scope => scope.parameter.name), dates: version_of(origin).dates }
+}
+
 // Where a version is in its source, in bytes: its name, its value or opening bracket, and its end.
 pub data Span { start: Size = 0, body: Size = 0, end: Size = 0 }
 
@@ -90,6 +104,10 @@ pub fn in_force_among(versions: [Version], at: AsOf, counts: fn(Dates) -> Bool) 
   }
 
   best
+}
+
+pub fn are_in_force(scopes: [Scope], at: AsOf) -> Bool {
+  scopes.all(scope => in_force(scope.parameter.versions, at) == scope.index)
 }
 
 pub spec fn has_dates(parameters: [Parameter], when: Dates) -> Bool {

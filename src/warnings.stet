@@ -1,10 +1,10 @@
 // Points out where a valid file or amendment may not do what its author expects.
-import ./bands { Scope }
 import ./dates { AsOf, Dates, Day }
 import ./effect
-import ./later { address_of, version_of }
+import ./later
 import ./render
-import ./tree { Address, Parameter, Span, Version }
+import ./tree { Address, Parameter, Scope, Span, Version, address_of, version_of }
+import ./walk
 
 pub type Warning =
   | overridden
@@ -104,8 +104,8 @@ type Changed {
 }
 
 fn Changed.new(parameters: [Parameter], path: [Text], added: Set<Dates>) -> Changed {
-  inside = later.origins(parameters, path, dates.first_day)
-    .group_by(origin => version_of(origin[path.size - 1]).span)
+  inside = walk.origins(parameters, path, dates.first_day)
+    .group_by(origin => origin[path.size - 1].version().span)
   spells = if inside.is_empty() { List<Spell>() } else { spells_of(parameters, path, added) }
   Changed { parameters, path, inside, replaced: replaced_periods(spells), spells }
 }
@@ -117,7 +117,7 @@ fn Changed.held_by(self, added: Dates) -> Set<Address> {
   // They only matter where something is replaced, and they're slow to list in a deep tree.
   if @replaced.is_empty() { return held }
   for _, origins in @inside {
-    if version_of(origins[0][@path.size - 1]).dates != added { continue }
+    if origins[0][@path.size - 1].version().dates != added { continue }
     held.extend(
       origins.map(origin => address_of(origin)).filter(inner => effect.can_host(added, inner.dates))
     )
@@ -140,7 +140,7 @@ fn Changed.warnings(
   for span, origins in @inside {
     periods = @replaced.get((added, span)) else continue
     for origin in origins {
-      when = version_of(origin[origin.size - 1]).dates
+      when = version_of(origin).dates
       if not is_later(when, added) and not when.is_temporary() { continue }
       if not periods.any(period => period.meets(when)) or is_among(origin, taken_over) { continue }
 
@@ -201,16 +201,14 @@ fn forestaller(origin: [Scope], day: Day, act: Map<List<Text>, Set<Dates>>) -> A
   for depth, scope in origin[..origin.size - 1] {
     path = inner.path[..depth + 1]
     provisions = act.get(path) else continue
-    var best = version_of(scope).dates
+    var best = scope.version().dates
     for when in provisions {
       if not is_later(inner.dates, when) or not when.covers(day) { continue }
       if when.rank() <= best.rank() { continue }
-      if origin[..depth].all(outer => effect.can_host(version_of(outer).dates, when)) {
-        best = when
-      }
+      if origin[..depth].all(outer => effect.can_host(outer.version().dates, when)) { best = when }
     }
 
-    if best == version_of(scope).dates { continue }
+    if best == scope.version().dates { continue }
     if has_ended(scope, AsOf { day, known: best.enacted }, provisions) { return none }
     return Address { path: copy path, dates: best }
   }
@@ -220,9 +218,9 @@ fn forestaller(origin: [Scope], day: Day, act: Map<List<Text>, Set<Dates>>) -> A
 
 // Whether a version has expired or been replaced for good, without the help of `provisions`.
 fn has_ended(scope: Scope, at: AsOf, provisions: Set<Dates>) -> Bool {
-  own = version_of(scope).dates
+  own = scope.version().dates
   if own.through is some(last) { return last < at.day }
-  scope.section.versions.any(
+  scope.parameter.versions.any(
     other => not other.dates.is_temporary()
       and other.dates.applies(at)
       and other.dates.rank() > own.rank()
@@ -261,8 +259,8 @@ type Spell { period: Period, versions: [Version], own: Dates, other: Size, benea
 
 // Whether a version would be in force, but for the new versions that override it.
 fn Spell.hides(self, scope: Scope) -> Bool {
-  when = version_of(scope).dates
-  scope.section.versions[0].span == @versions[0].span
+  when = scope.version().dates
+  scope.parameter.versions[0].span == @versions[0].span
     and when != @own
     and when.applies(AsOf { day: @period.first, known: @period.known })
     and not (@beneath is some(index) and when.rank() < @versions[index].dates.rank())
@@ -328,8 +326,8 @@ fn loses_a_day(
   periods: [Period],
   act: Map<List<Text>, Set<Dates>>,
 ) -> Bool {
-  (inner, version) = (address_of(origin), version_of(origin[origin.size - 1]))
-  rivals = origin[depth..].flat_map(scope => scope.section.versions.map(rival => rival.dates))
+  (inner, version) = (address_of(origin), version_of(origin))
+  rivals = origin[depth..].flat_map(scope => scope.parameter.versions.map(rival => rival.dates))
   turns = inner.dates.representative_days(rivals)
   for period in periods {
     for day in turns.filter(turn => period.first < turn <= period.last) + [period.first] {
@@ -353,11 +351,11 @@ fn loses_a_day(
 // it don't count, since they can't warn of a day on which the section around them is replaced too.
 fn would_show(origin: [Scope], index: Size, at: AsOf, rivals: read Set<Dates>?) -> Bool {
   scope = origin[index]
-  own = version_of(scope).dates
+  own = scope.version().dates
   is_last = index + 1 == origin.size
   tree.in_force_among(
-    scope.section.versions,
+    scope.parameter.versions,
     at,
     when => is_last or when == own or not (rivals is some(act) and act.has(when)),
-  ) == scope.version
+  ) == scope.index
 }

@@ -2,7 +2,7 @@
 part of bands
 
 spec fn is_open(scopes: [Scope], at: AsOf) -> Bool {
-  every scope in scopes { tree.winner(scope.section.versions, at) == scope.version }
+  every scope in scopes { tree.winner(scope.parameter.versions, at) == scope.index }
 }
 
 spec fn is_sound(version: Version, at: AsOf) -> Bool {
@@ -29,8 +29,8 @@ proof fn one_view_stands_in(
   claim view.seen(members, a) == view.seen(members, b)
 
   view.same_view(members, a, b)
-  prove every scope in scopes { tree.winner(scope.section.versions, b) == scope.version } by {
-    still_wins(scope.section.versions, scope.version, a, b)
+  prove every scope in scopes { tree.winner(scope.parameter.versions, b) == scope.index } by {
+    still_wins(scope.parameter.versions, scope.index, a, b)
   }
 }
 
@@ -71,8 +71,8 @@ spec fn covers_table(
     if tree.has_dates(members, when) { history.has(when) }
   })
     and every scope in scopes {
-      scope.version < scope.section.versions.size
-        and history.has(scope.section.versions[scope.version].dates)
-        and every version in scope.section.versions { rivals.has(version.dates) }
+      scope.index < scope.parameter.versions.size
+        and history.has(scope.parameter.versions[scope.index].dates)
+        and every version in scope.parameter.versions { rivals.has(version.dates) }
     }
 }
