@@ -158,14 +158,7 @@ fn Draft.kinds(self) -> Set<(Text, Kind)> {
 
 fn kinds_in(parameters: [Parameter], prefix: Str = "") -> Set<(Text, Kind)> {
   var found = Set<(Text, Kind)>()
-  for parameter in parameters {
-    for version in parameter.versions {
-      :section(kind, members) = version.body else continue
-      found.add((prefix + parameter.name, kind))
-      found.add_all(kinds_in(members, "{prefix}{parameter.name}."))
-    }
-  }
-
+  walk.each_section(parameters, prefix, (path, kind, _, _) => found.add((Text(path), kind)))
   found
 }
 

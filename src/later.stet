@@ -5,6 +5,7 @@ import ./effect
 import ./history
 import ./placement
 import ./tree { Address, Parameter, Scope, Span, Version, address_of, version_of }
+import ./walk
 
 // An amendment on its way down the tree, to the versions of its section that it goes in.
 pub data Pending {
@@ -75,11 +76,7 @@ pub fn in_turn(take amendments: List<Pending>) -> List<Pending> {
 
 // The versions at `path` that an amendment with these dates has to choose from for `day`.
 fn versions_met(parameters: [Parameter], path: [Text], when: Dates, day: Day) -> [Version] {
-  found = parameters.first_where(parameter => parameter.name == path[0]) else return []
-  if path.size == 1 { return found.versions }
-  index = placement.amended_version(found.versions, when, day) else return []
-  :section(_, members) = found.versions[index].body else return []
-  versions_met(members, path[1..], when, day)
+  walk.versions_at(parameters, path, versions => placement.amended_version(versions, when, day))
 }
 
 // Where `added` has been written, as a version of a section.

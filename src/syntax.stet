@@ -7,6 +7,7 @@ import scan { Scanner }
 import ./dates { Dates, Day }
 import ./tree { Body, Kind, Parameter, Span, Version }
 import ./values
+import ./walk
 
 pub const name_bytes = ascii_set_where(c => c is 'a'..='z' | 'A'..='Z' | '0'..='9' | '_' | '-')
 
@@ -31,25 +32,19 @@ pub fn parse(source: Str) -> List<Parameter> {
   var input = scanner(source)
   _ = input.eat("\u{feff}")
   parameters = parse_parameters(edit input, none) catch TooDeep(_) { fail input.error(too_deep) }
-  var kinds = Map<Text, Kind>()
-  check_kinds(input, parameters, "", edit kinds)
+  check_kinds(input, parameters)
   parameters
 }
 
 // A table mustn't become a plain section, whose thresholds aren't checked, even in another version
-// of a section around it. `kinds` has each path that has been met.
-fn check_kinds(input: Scanner, parameters: [Parameter], prefix: Str, edit kinds: Map<Text, Kind>) {
-  for parameter in parameters {
-    for version in parameter.versions {
-      :section(kind, members) = version.body else continue
-      path = prefix + parameter.name
-      if kinds.get_or_insert(path, kind) != kind {
-        fail input.error_at(version.span.start, "{path} can't be both a band table and a section")
-      }
-
-      check_kinds(input, members, path + ".", edit kinds)
+// of a section around it.
+fn check_kinds(input: Scanner, parameters: [Parameter]) {
+  var kinds = Map<Text, Kind>()
+  walk.each_section(parameters, "", (path, kind, _, span) => {
+    if kinds.get_or_insert(path, kind) != kind {
+      fail input.error_at(span.start, "{path} can't be both a band table and a section")
     }
-  }
+  })
 }
 
 // `written` has no spaces or comments around it.

@@ -32,16 +32,11 @@ pub fn unchecked_thresholds(parameters: [Parameter], earlier: [Parameter] = []) 
     .map(path => Warning.unchecked_thresholds(path))
 }
 
-fn likely_tables(parameters: [Parameter], prefix: Str = "") -> Set<Text> {
+fn likely_tables(parameters: [Parameter]) -> Set<Text> {
   var found = Set<Text>()
-  for parameter in parameters {
-    for version in parameter.versions {
-      :section(kind, members) = version.body else continue
-      path = prefix + parameter.name
-      if kind is :plain and members.count(member => has_threshold(member)) >= 2 { found.add(path) }
-      found.add_all(likely_tables(members, path + "."))
-    }
-  }
+  walk.each_section(parameters, "", (path, kind, members, _) => {
+    if kind is :plain and members.count(member => has_threshold(member)) >= 2 { found.add(path) }
+  })
 
   found
 }
@@ -228,17 +223,8 @@ fn has_ended(scope: Scope, at: AsOf, provisions: Set<Dates>) -> Bool {
   )
 }
 
-// The versions at `path`, inside the sections that are in force.
-fn versions_at(parameters: [Parameter], path: [Text], at: AsOf) -> [Version] {
-  found = parameters.first_where(parameter => parameter.name == path[0]) else return []
-  if path.size == 1 { return found.versions }
-  :section(_, members) =
-    found.versions[tree.in_force(found.versions, at) else return []].body else return []
-  versions_at(members, path[1..], at)
-}
-
 fn shown_at(parameters: [Parameter], path: [Text], at: AsOf) -> read Version? {
-  versions = versions_at(parameters, path, at)
+  versions = walk.versions_in_view(parameters, path, at)
   versions[try tree.in_force(versions, at)]
 }
 
@@ -281,7 +267,7 @@ fn spells_of(parameters: [Parameter], path: [Text], added: Set<Dates>) -> List<S
     last: Day = if days.get(index + 1) is some(next) { next - 1 } else { dates.last_day }
     for known in [enacted, dates.last_day] {
       at = AsOf { day, known }
-      versions = versions_at(parameters, path, at)
+      versions = walk.versions_in_view(parameters, path, at)
       own = versions[tree.in_force(versions, at) else continue].dates
       if not added.has(own) { continue }
       other = tree.in_force_among(versions, at, when => when != own) else continue
