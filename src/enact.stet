@@ -2,6 +2,7 @@
 import ./act { Act }
 import ./amend { Amended, Amendment }
 import ./bands
+import ./clashes
 import ./dates { AsOf, Dates, Day }
 import ./effect
 import ./history
@@ -175,7 +176,7 @@ fn plan(source: Str, parameters: [Parameter], given: Act) -> Takeover {
     if rivals.size == 1 { continue }
     for draft in rivals {
       reasons[draft.provision].push(
-        takeover.tie(draft.amendment.path[draft.amendment.path.size - 1])
+        clashes.tie(draft.amendment.path[draft.amendment.path.size - 1])
       )
     }
   }
@@ -188,7 +189,7 @@ fn plan(source: Str, parameters: [Parameter], given: Act) -> Takeover {
         .keys()
         .first_where(((path, _)) => tables.has(path) and kinds.has((path, :plain)))
       else return true
-    reasons[draft.provision].push("{path} can't be both a band table and a section")
+    reasons[draft.provision].push(clashes.table_as_section(path))
     false
   })
 

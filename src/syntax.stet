@@ -4,8 +4,9 @@
 //   clause  = "from" DATE | "through" DATE | "enacted" DATE | "cite" TEXT
 //   value   = NUMBER | TEXT | "true" | "false" | "repealed"
 import scan { Scanner }
+import ./clashes
 import ./dates { Dates, Day }
-import ./tree { Body, Kind, Parameter, Span, Version }
+import ./tree { Body, Kind, Parameter, Shape, Span, Version }
 import ./values
 import ./walk
 
@@ -42,7 +43,7 @@ fn check_kinds(input: Scanner, parameters: [Parameter]) {
   var kinds = Map<Text, Kind>()
   walk.each_section(parameters, "", (path, kind, _, span) => {
     if kinds.get_or_insert(path, kind) != kind {
-      fail input.error_at(span.start, "{path} can't be both a band table and a section")
+      fail input.error_at(span.start, clashes.table_as_section(path))
     }
   })
 }
@@ -123,17 +124,15 @@ fn next_name(input: Scanner) -> Text {
 }
 
 fn parse_parameter(edit input: Scanner, name: Str) -> Parameter {
-  var versions = List<Version>(), ranks = Set<(Bool, Day, Day)>(), shapes = List<Text>()
+  var versions = List<Version>(), ranks = Set<(Bool, Day, Day)>(), shapes = List<Shape>()
   while input.eat_keyword(name, name_bytes) {
     start = input.offset() - name.size
     version = parse_version(edit input, start)
-    if ranks.has(version.dates.rank()) {
-      fail input.error_at(start, "{name} has two versions with the same start and enactment")
-    }
+    if ranks.has(version.dates.rank()) { fail input.error_at(start, clashes.tie(name)) }
 
-    if shape_of(version.body) is some(shape) { shapes.push_unique(shape) }
+    if version.body.shape() is some(shape) { shapes.push_unique(shape) }
     if shapes is [first, second] {
-      fail input.error_at(start, "{name} can't be both {first} and {second}")
+      fail input.error_at(start, clashes.mixed_shapes(name, first, second))
     }
 
     ranks.add(version.dates.rank())
@@ -141,15 +140,6 @@ fn parse_parameter(edit input: Scanner, name: Str) -> Parameter {
   }
 
   Parameter { name, versions }
-}
-
-pub fn shape_of(body: Body) -> Text? {
-  match body {
-    :value(_) => "a value"
-    :section(:plain, _) => "a section"
-    :section(:bands, _) => "a band table"
-    :repealed => none
-  }
 }
 
 // Reads what follows the name, which began at `start`.

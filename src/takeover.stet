@@ -1,6 +1,7 @@
 // Writes an Act's provisions, and copies later amendments into a version of a section that's
 // recorded late. It writes them all in one pass, since recording each in turn would read the whole
 // file again every time.
+import ./clashes
 import ./dates { AsOf, Dates, Day }
 import ./fitting
 import ./later { Pending }
@@ -240,13 +241,9 @@ fn is_added_on_the_way(deeper: [Pending], own: [Pending]) -> Bool {
 fn Copier.block_mixed_shapes(edit self, name: Str, amendments: [Pending]) {
   shaped = amendments.filter(each => each.is_provision() and each.version().body is not :repealed)
   [first, second, ..] =
-    Set.of(shaped.filter_map(each => syntax.shape_of(each.version().body))).keys() else return
-  for provision in shaped {
-    @block(provision, "{name} can't be both {first} and {second}")
-  }
+    Set.of(shaped.filter_map(each => each.version().body.shape())).keys() else return
+  for provision in shaped { @block(provision, clashes.mixed_shapes(name, first, second)) }
 }
-
-pub fn tie(name: Str) -> Text { "{name} has two versions with the same start and enactment" }
 
 // Adds a version for the sake of `cause`, unless it's there already or would clash with another.
 fn Copier.add_version(edit self, edit member: Member, version: Version, cause: Pending) {
@@ -261,12 +258,12 @@ fn Copier.add_version(edit self, edit member: Member, version: Version, cause: P
       later.is_same_amendment(versions[tied], version)
     }
 
-    if not is_there { @clash(cause, member.cause_of(tied), tie(name)) }
-  } else if syntax.shape_of(version.body) is some(shape)
+    if not is_there { @clash(cause, member.cause_of(tied), clashes.tie(name)) }
+  } else if version.body.shape() is some(shape)
       and versions.find_where(other => other.body is not :repealed) is some(other)
-      and syntax.shape_of(versions[other].body) is some(other_shape)
+      and versions[other].body.shape() is some(other_shape)
       and other_shape != shape {
-    @clash(cause, member.cause_of(other), "{name} can't be both {other_shape} and {shape}")
+    @clash(cause, member.cause_of(other), clashes.mixed_shapes(name, other_shape, shape))
   } else {
     member.parameter.versions.push(version)
     member.causes.push(copy cause)
@@ -296,7 +293,7 @@ fn Copier.add_bare_section(edit self, edit member: Member, deeper: [Pending]) {
   ) else return
   path = cause.address().path[..member.depth + 1].join(".")
   if @tables.has(path) or cause.origin[member.depth].version().body is :section(:bands, _) {
-    @block(cause, "{member.parameter.name} can't be both a band table and a section")
+    @block(cause, clashes.table_as_section(member.parameter.name))
   } else {
     bare = Version { dates: dates.undated, citation: none, body: :section(:plain, []) }
     @add_version(edit member, bare, cause)

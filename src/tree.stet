@@ -37,6 +37,22 @@ pub table Kind | open: Str | close: Str {
   bands        | "["       | "]"
 }
 
+// All the versions of a name but its repeals have the same shape.
+pub table Shape | words: Str {
+  value         | "a value"
+  section       | "a section"
+  band_table    | "a band table"
+}
+
+pub fn Body.shape(self) -> Shape? {
+  match self {
+    :value(_) => :value
+    :section(:plain, _) => :section
+    :section(:bands, _) => :band_table
+    :repealed => none
+  }
+}
+
 // Whether a version is written with no dates and no citation.
 pub fn is_bare(when: Dates, citation: Text?) -> Bool { when == dates.undated and citation is none }
 
