@@ -211,7 +211,7 @@ fn Amendment.place(self, section: Section, day: Day) -> Placement {
     }
 
     entry = @entry(depth)
-    spot = section.spot_for_new(read_back(entry), AsOf { day, known: @dates.enacted })
+    spot = section.spot_for_new(read_back(entry)[0], AsOf { day, known: @dates.enacted })
     return Placement { section: section.span, spot, entry }
   }
 

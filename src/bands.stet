@@ -160,7 +160,7 @@ fn find_fault(rows: [Node]) -> Fault? {
 }
 
 // Returns none unless the row has a threshold that's a number.
-fn threshold_of(row: Node) -> Text? {
+pub fn threshold_of(row: Node) -> Text? {
   claim result == threshold(row)
 
   :section(_, members) = row.content else return none
@@ -169,35 +169,8 @@ fn threshold_of(row: Node) -> Text? {
   if values.is_number(written) { written } else { none }
 }
 
-// `band` is a list of one.
-pub fn threshold_at(band: [Parameter], at: AsOf) -> Text? {
-  threshold_of(try view.resolve(band, at).first())
-}
-
 // Views that stand for all those of a table, in order of knowledge and then of day.
 pub fn views_of(members: [Parameter], scopes: [Scope]) -> List<AsOf> {
   (history, rivals) = dates_of_table(members, scopes)
   dates.representative_views(history, rivals)
-}
-
-// The place among `members` that's nearest to `wanted` and keeps a new band in order in every view.
-// If there's no such place, the check refuses the one that this returns.
-pub fn nearest_fit(band: [Parameter], wanted: Size, members: [Parameter], scopes: [Scope]) -> Size {
-  var place = wanted
-
-  // The earliest view has the last word, so that a refusal names the later one that clashes.
-  for at in reverse views_of(members + band, scopes) {
-    added = threshold_at(band, at) else continue
-    var needed = place
-    for index in 0..members.size {
-      other = threshold_at(members[index..index + 1], at) else continue
-      order = values.compare(other, added)
-      if order == -1 { needed = max(needed, index + 1) }
-      if order == 1 { needed = min(needed, index) }
-    }
-
-    if needed != place and tree.are_in_force(scopes, at) { place = needed }
-  }
-
-  place
 }

@@ -1,10 +1,37 @@
-// Finds places for several new bands at once. Taken one at a time, a band could get a place that
-// suits the bands so far and leaves none for another.
+// Finds the places of new bands in their table. It refuses nothing: a band that fits nowhere still
+// gets a place, and the check of the amended file then names the clash.
+//
+// `amend` places a single new band by `place_one`. Any others go through `order`, since taken one
+// at a time, a band could get a place that suits the bands so far and leaves none for another. Both
+// start from `first_higher`. They stay apart because they leave a band that fits nowhere in
+// different places, and its place decides which two bands the refusal names.
 import ./bands
-import ./dates { AsOf }
-import ./placement
+import ./dates { AsOf, Dates }
 import ./tree { Parameter, Scope }
 import ./values
+import ./view
+
+// The place among `rows` that keeps `band` in order in every view, if there's one. `start` is the
+// view that it's added for.
+pub fn place_one(rows: [Parameter], band: Parameter, start: AsOf, scopes: [Scope]) -> Size {
+  first = next_threshold(band, own_views(band), start) else return rows.size
+  var place = first_higher(rows, first, row => next_threshold(row, own_views(row), start))
+
+  // The earliest view has the last word, so that a refusal names the later one that clashes.
+  for at in reverse bands.views_of(rows + [band], scopes) {
+    added = threshold_at(band, at) else continue
+    var needed = place
+    for index, row in rows {
+      comparison = values.compare(threshold_at(row, at) else continue, added)
+      if comparison == -1 { needed = max(needed, index + 1) }
+      if comparison == 1 { needed = min(needed, index) }
+    }
+
+    if needed != place and tree.are_in_force(scopes, at) { place = needed }
+  }
+
+  place
+}
 
 // One row has to come before another.
 data Pair { lower: Size, upper: Size }
@@ -25,16 +52,17 @@ pub fn order(rows: [Parameter], starts: [AsOf], scopes: [Scope]) -> List<Text> {
 
   above = links(pairs[..kept], rows.size)
   below = links(pairs[..kept].map(pair => Pair { lower: pair.upper, upper: pair.lower }), rows.size)
-  views = List.filled_by(rows.size, row => bands.views_of(rows[row..row + 1], []))
+  views = rows.map(row => own_views(row))
   var placed = List.filled_by(old_count, row => Size(row))
   for band in old_count..rows.size {
     (lower, upper) = (nearest_placed(below, band), nearest_placed(above, band))
     first = if placed.find_last_where(row => lower[row]) is some(index) { index + 1 } else { 0 }
     last = placed.find_where(row => upper[row]) else placed.size
-    wanted = if first == last {
-      last
+    start = starts[band - old_count]
+    wanted = if first != last and next_threshold(rows[band], views[band], start) is some(added) {
+      first_higher(placed[..last], added, row => next_threshold(rows[row], views[row], start))
     } else {
-      first_higher(rows, views, placed[..last], band, starts[band - old_count])
+      last
     }
 
     placed.insert(max(first, wanted), band)
@@ -65,9 +93,7 @@ fn required_pairs(rows: [Parameter], old_count: Size, scopes: [Scope]) -> List<P
 fn thresholds(rows: [Parameter], start: Size, end: Size, at: AsOf) -> List<(Size, Text)> {
   var found = List<(Size, Text)>()
   for row in start..end {
-    if bands.threshold_at(rows[row..row + 1], at) is some(threshold) {
-      found.push((row, threshold))
-    }
+    if threshold_at(rows[row], at) is some(threshold) { found.push((row, threshold)) }
   }
 
   found
@@ -110,19 +136,31 @@ fn nearest_placed(links: [List<Size>], band: Size) -> List<Bool> {
   is_reached
 }
 
-// The position of the first of `placed` that has or will have a higher threshold, or else their
-// end.
-fn first_higher(
-  rows: [Parameter],
-  views: [List<AsOf>],
-  placed: [Size],
-  band: Size,
-  at: AsOf,
-) -> Size {
-  added =
-    placement.next_threshold_among(rows[band..band + 1], views[band], at) else return placed.size
-  placed.find_where(
-    row => placement.next_threshold_among(rows[row..row + 1], views[row], at) is some(other)
-      and values.compare(added, other) == -1
-  ) else placed.size
+// Where it has the choice, a new band goes before the first row that has or will have a higher
+// threshold, or else after them all.
+fn first_higher<Row>(rows: [Row], added: Str, threshold_of: fn(Row) -> Text?) -> Size {
+  rows.find_where(row => threshold_of(row) is some(other) and values.compare(added, other) == -1)
+    else rows.size
+}
+
+// A band's threshold in this view, or else the next that it will have. `views` are its own.
+fn next_threshold(band: Parameter, views: [AsOf], at: AsOf) -> Text? {
+  for index, other in views {
+    later = AsOf { day: max(at.day, other.day), known: max(at.known, other.known) }
+    if index > 0 and later == at { continue }
+    if threshold_at(band, later) is some(found) { return found }
+  }
+
+  none
+}
+
+// Views that stand for all those of one band. They're slow to list if it has a long history.
+fn own_views(band: Parameter) -> List<AsOf> {
+  var history = List<Dates>()
+  band.add_dates_to(edit history)
+  dates.representative_views(history)
+}
+
+fn threshold_at(band: Parameter, at: AsOf) -> Text? {
+  bands.threshold_of(try view.resolve_one(band, at))
 }

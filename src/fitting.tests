@@ -36,6 +36,20 @@ test "if no order fits, the refusal names the first day that clashes" {
   }
 }
 
+test "amend and an Act leave a band that fits nowhere in different places" {
+  source = `t [ a { threshold = 20; threshold = 30 from 2020-01-03 enacted 2020-01-01 } ]`
+  given = act.parse(`enacted 2020-01-01 from 2020-01-01 new t.x { threshold = 20 }`)
+  expect amend.amend(source, given.provisions[0].amendment) fails Refusal {
+    reason: "in t on 2020-01-01, as known on 2020-01-01, "
+      + "the threshold of a (20) isn't above that of x (20)",
+  }
+
+  expect enact.record(source, given) fails Refusal {
+    reason: "in t on 2020-01-01, as known on 2020-01-01, "
+      + "the threshold of x (20) isn't above that of a (20)",
+  }
+}
+
 fn draw_body(edit rng: Rng) -> Text {
   step = "threshold = {rng.below(40)}{render.clauses(draw_dates(edit rng), none)}"
   "\{ threshold = {rng.below(40)} {if rng.below(3) == 0 { "" } else { step }} }"

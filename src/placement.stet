@@ -1,10 +1,9 @@
 // The rules for which version of a section an amendment goes in, and where.
-import ./bands
 import ./dates { AsOf, Dates, Day, day_text }
 import ./effect
+import ./fitting
 import ./splice { Spot }
 import ./tree { Address, Kind, Parameter, Scope, Span, Version }
-import ./values
 
 // One version of a section, with the versions that lead to it. The file itself has no span.
 pub data Section { kind: Kind, members: [Parameter], span: Span?, scopes: List<Scope> }
@@ -48,8 +47,9 @@ pub fn spot_by_date(versions: [Version], added: Dates) -> Spot {
 }
 
 // A new band goes in the order of thresholds, and anything else goes last.
-pub fn Section.spot_for_new(self, entry: [Parameter], at: AsOf) -> Spot {
-  @spot_before(if @kind is :bands { @place_for_band(entry, at) } else { @members.size })
+pub fn Section.spot_for_new(self, added: Parameter, at: AsOf) -> Spot {
+  if @kind is :plain { return @spot_before(@members.size) }
+  @spot_before(fitting.place_one(@members, added, at, @scopes))
 }
 
 // The spot before the member at `index`, or else after them all.
@@ -58,34 +58,4 @@ pub fn Section.spot_before(self, index: Size) -> Spot {
   last = @members.last()
     else return if @span is some(span) { :empty_section(span) } else { :empty_file }
   :after(last.versions[last.versions.size - 1].span)
-}
-
-// Where it has the choice, a new band goes before the first that has or will have a higher
-// threshold.
-fn Section.place_for_band(self, band: [Parameter], at: AsOf) -> Size {
-  added = next_threshold(band, at) else return @members.size
-  for index in 0..@members.size {
-    if next_threshold(@members[index..index + 1], at) is some(other)
-        and values.compare(added, other) == -1 {
-      return bands.nearest_fit(band, index, @members, @scopes)
-    }
-  }
-
-  bands.nearest_fit(band, @members.size, @members, @scopes)
-}
-
-// One band's threshold in this view, or else the next that it will have.
-fn next_threshold(band: [Parameter], at: AsOf) -> Text? {
-  next_threshold_among(band, bands.views_of(band, []), at)
-}
-
-// `views` are the band's own, which are slow to list if it has a long history.
-pub fn next_threshold_among(band: [Parameter], views: [AsOf], at: AsOf) -> Text? {
-  for index, other in views {
-    later = AsOf { day: max(at.day, other.day), known: max(at.known, other.known) }
-    if index > 0 and later == at { continue }
-    if bands.threshold_at(band, later) is some(found) { return found }
-  }
-
-  none
 }

@@ -143,18 +143,27 @@ pub fn all_dates(parameters: [Parameter]) -> List<Dates> {
   }
 
   var found = List<Dates>()
-  for parameter in parameters {
-    for position, version in parameter.versions {
-      invariant every when: Dates {
-        every done in parameter.versions[..position] {
-          if done.has_dates(when) { found.has(when) }
-        }
-      }
+  for parameter in parameters { parameter.add_dates_to(edit found) }
 
-      found.push(version.dates)
-      if version.body is :section(_, members) { found.append(all_dates(members)) }
+  found
+}
+
+pub fn Parameter.add_dates_to(self, edit found: List<Dates>) {
+  claim every when: Dates {
+    if (old found).has(when) or any version in @versions { version.has_dates(when) } {
+      found.has(when)
     }
   }
 
-  found
+  for position, version in @versions {
+    invariant every when: Dates {
+      every done in @versions[..position] {
+        if done.has_dates(when) { found.has(when) }
+      }
+    }
+
+    found.push(version.dates)
+    :section(_, members) = version.body else continue
+    for member in members { member.add_dates_to(edit found) }
+  }
 }

@@ -49,7 +49,7 @@ pub fn resolve(parameters: [Parameter], at: AsOf) -> List<Node> {
   parameters.filter_map(parameter => resolve_one(parameter, at))
 }
 
-fn resolve_one(parameter: Parameter, at: AsOf) -> Node? {
+pub fn resolve_one(parameter: Parameter, at: AsOf) -> Node? {
   claim result == seen_parameter(parameter, at)
 
   resolve_version(parameter, tree.in_force(parameter.versions, at), at)
