@@ -41,6 +41,12 @@ pub fn versions_in_view(parameters: [Parameter], path: [Text], at: AsOf) -> [Ver
   versions_at(parameters, path, versions => tree.in_force(versions, at))
 }
 
+// The version at `path` that's in force.
+pub fn shown_at(parameters: [Parameter], path: [Text], at: AsOf) -> read Version? {
+  versions = versions_in_view(parameters, path, at)
+  versions[try tree.in_force(versions, at)]
+}
+
 // The origin of each dated version below `path` that wasn't enacted before `since`.
 pub fn origins(
   parameters: [Parameter],

@@ -1,5 +1,7 @@
 import random { Rng }
 import ./amend { Amendment, Refusal }
+import ./dates { Dates }
+import ./effect
 import ./helpers { as_of, draw_dates, january, permanent, temporary, values_in }
 import ./syntax
 import ./view { Node }
