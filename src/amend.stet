@@ -3,14 +3,16 @@ import ./bands
 import ./dates { AsOf, Dates, Day, day_text }
 import ./effect
 import ./history
+import ./later
 import ./placement { Section }
+import ./planner { Plan }
 import ./render
 import ./splice { Insertion, Spot }
 import ./syntax
-import ./takeover
 import ./tree { Address, Parameter, Scope, Span, Version }
 import ./values
 import ./view
+import ./walk
 
 pub type Names = List<Text> where it.size > 0
 
@@ -116,22 +118,30 @@ fn insert(source: Str, amendment: Amendment) -> Amended {
 
 // Copies into the version that was inserted the amendments that were enacted after it.
 fn take_over(take inserted: Amended, added: Address) -> Amended {
-  copies = takeover.plan(inserted.text, inserted.after, added)
-  if not copies.obstacles.is_empty() {
-    fail Refusal { reason: copies.obstacles.values().join("\n") }
+  Plan { insertions, outcome } = plan_takeover(inserted.text, inserted.after, added)
+  if not outcome.obstacles.is_empty() {
+    fail Refusal { reason: outcome.obstacles.values().join("\n") }
   }
 
-  if copies.taken.is_empty() { return inserted }
-  text = splice.apply(inserted.text, copies.insertions)
+  if outcome.taken.is_empty() { return inserted }
+  text = splice.apply(inserted.text, insertions)
   after = read_back(text)
-  are_later = copies.taken.all(
+  are_later = outcome.taken.all(
     taken => taken.is_inside(added.path) and taken.dates.enacted >= added.dates.enacted
   )
-  if not are_later or not history.only_differ_at(inserted.after, after, copies.taken) {
+  if not are_later or not history.only_differ_at(inserted.after, after, outcome.taken) {
     panic("a section only gains the later amendments that it takes over")
   }
 
-  Amended { text, before: take inserted.before, after, taken_over: copies.taken }
+  Amended { text, before: take inserted.before, after, taken_over: outcome.taken }
+}
+
+// `parameters` is read from `source`, which already has the new version `added`.
+fn plan_takeover(source: Str, parameters: [Parameter], added: Address) -> Plan {
+  candidates = walk.origins(parameters, added.path, added.dates.enacted)
+  if candidates.is_empty() { return Plan {} }
+
+  planner.plan(source, parameters, later.find(source, parameters, added, candidates))
 }
 
 // Names the amendments that were taken over and may have put the table out of order.
@@ -157,7 +167,7 @@ fn plan(source: Str, parameters: [Parameter], amendment: Amendment) -> List<Inse
     fail Refusal { reason: "{values.quoted(name)} can't be a name" }
   }
 
-  root = Section { kind: :plain, members: parameters, span: none, scopes: [] }
+  root = placement.whole_file(parameters)
   var placements = List<Placement>()
   for day in placement.days_to_place(parameters, amendment.address()) {
     placed = amendment.place(root, day)
@@ -221,9 +231,8 @@ fn Amendment.place(self, section: Section, day: Day) -> Placement {
   }
 
   if placement.amended_version(found.versions, @dates, day) is some(index)
-      and found.versions[index].body is :section(kind, members) {
-    scopes = section.scopes + [Scope { parameter: found, index }]
-    return @place(Section { kind, members, span: found.versions[index].span, scopes }, day)
+      and section.enter(Scope { parameter: found, index }) is some(inner) {
+    return @place(inner, day)
   }
 
   fail Refusal { reason: placement.no_section(@path[..depth + 1], @dates, day) }

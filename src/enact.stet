@@ -6,12 +6,13 @@ import ./clashes
 import ./dates { AsOf, Dates, Day }
 import ./effect
 import ./history
-import ./later { Pending, Role }
+import ./later
 import ./paths
+import ./pending { Pending, Role }
 import ./placement
+import ./planner { Plan }
 import ./splice
 import ./syntax
-import ./takeover { Takeover }
 import ./tree { Address, Kind, Parameter, Scope, address_of }
 import ./view
 import ./walk
@@ -80,8 +81,8 @@ pub fn record(source: Str, given: Act) -> Amended {
     text,
     before,
     after: amend.read_back(text),
-    taken_over: planned.taken.difference(own),
-    already_recorded: own.difference(planned.written),
+    taken_over: planned.outcome.taken.difference(own),
+    already_recorded: own.difference(planned.outcome.written),
   }
 
   bands.check(amended.after) catch e { fail amended.refusal_for(e) }
@@ -163,7 +164,7 @@ fn kinds_in(parameters: [Parameter], prefix: Str = "") -> Set<(Text, Kind)> {
   found
 }
 
-fn plan(source: Str, parameters: [Parameter], given: Act) -> Takeover {
+fn plan(source: Str, parameters: [Parameter], given: Act) -> Plan {
   var reasons = List.filled(given.provisions.size, List<Text>()), drafts = List<Draft>()
   for index, provision in given.provisions {
     drafts.push(Draft(index, provision.amendment) catch amend.Refusal(e) {
@@ -194,7 +195,9 @@ fn plan(source: Str, parameters: [Parameter], given: Act) -> Takeover {
   })
 
   planned = place(source, parameters, given.enacted, drafts, tables)
-  for obstacle, reason in planned.obstacles { reasons[obstacle.provision].push_unique(reason) }
+  for obstacle, reason in planned.outcome.obstacles {
+    reasons[obstacle.provision].push_unique(reason)
+  }
 
   var faults = List<Fault>()
   for index, provision in given.provisions {
@@ -213,7 +216,7 @@ fn place(
   enacted: Day,
   drafts: [Draft],
   tables: Set<Text>,
-) -> Takeover {
+) -> Plan {
   origins = drafts.map(draft => draft.origin())
   var provisions = List<Pending>(), sections = Set<List<Text>>()
   for index, draft in drafts {
@@ -247,7 +250,7 @@ fn place(
 
   // Only now is it known which sections are taken over, and so what just goes along inside them.
   separate = law.filter(
-    each => not later.is_part_of_its_section(each.origin, outer => trial.reached.has(outer))
+    each => not later.is_part_of_its_section(each.origin, outer => trial.outcome.reached.has(outer))
   )
   if separate.size == law.size { trial } else { placer.plan(provisions, separate) }
 }
@@ -274,11 +277,11 @@ type Placer {
   coming: Map<List<Text>, List<Dates>>,
 }
 
-fn Placer.plan(self, provisions: [Pending], law: [Pending]) -> Takeover {
+fn Placer.plan(self, provisions: [Pending], law: [Pending]) -> Plan {
   var pending = provisions + later.in_turn(copy law)
   for edit each in pending {
     each.days = placement.days_to_place(@parameters, each.address(), @coming)
   }
 
-  takeover.plan_all(@source, @parameters, pending, @tables)
+  planner.plan(@source, @parameters, pending, @tables)
 }

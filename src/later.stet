@@ -3,39 +3,10 @@
 import ./dates { Dates, Day }
 import ./effect
 import ./history
+import ./pending { Pending, Role }
 import ./placement
 import ./tree { Address, Parameter, Scope, Span, Version, address_of, version_of }
 import ./walk
-
-// An amendment on its way down the tree, to the versions of its section that it goes in.
-pub data Pending {
-  source: Str,           // The text that it's written in.
-  origin: [Scope],       // The versions that lead to it where it's written, and then itself.
-  days: List<Day> = [],  // Those of its days to place that lead to the section at hand.
-  role: Role,
-  provision: Size = 0,  // In an Act, the position of the provision that answers for it.
-}
-
-pub type Role =
-  | provision(may_add_names: Bool)  // It's one of an Act's own, and has to be written.
-  | taken  // It's been taken over, and has to be written.
-  | in_place  // It stays where it's written, unless it reaches a version that's being added.
-  // The same, but it's written in the value of a provision, whose path has `depth` names.
-  | in_value(provision: Size, depth: Size)
-
-pub fn Pending.is_due(self) -> Bool { @role is :provision(_) | :taken }
-
-pub fn Pending.is_provision(self) -> Bool { @role is :provision(_) }
-
-pub fn Pending.is_in_value_of(self, other: Pending) -> Bool {
-  other.is_provision() and @role is :in_value(provision, _) and provision == other.provision
-}
-
-pub fn Pending.may_add_names(self) -> Bool { @role is :provision(true) | :taken }
-
-pub fn Pending.version(self) -> read Version { version_of(@origin) }
-
-pub fn Pending.address(self) -> Address { address_of(@origin) }
 
 // Those of `candidates` that go into `added`, which is already in the tree, in order of enactment.
 pub fn find(

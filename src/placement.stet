@@ -8,6 +8,17 @@ import ./tree { Address, Kind, Parameter, Scope, Span, Version }
 // One version of a section, with the versions that lead to it. The file itself has no span.
 pub data Section { kind: Kind, members: [Parameter], span: Span?, scopes: List<Scope> }
 
+pub fn whole_file(parameters: [Parameter]) -> Section {
+  Section { kind: :plain, members: parameters, span: none, scopes: [] }
+}
+
+// One version of a member, if that's a section too.
+pub fn Section.enter(self, scope: Scope) -> Section? {
+  version = scope.version()
+  :section(kind, members) = version.body else return none
+  Section { kind, members, span: version.span, scopes: @scopes + [scope] }
+}
+
 // A permanent amendment belongs to the section in force on its first day. A temporary one has to
 // last for its whole period, during which the section may be replaced. `coming` has the dates of
 // sections that aren't in the tree yet, by their paths.

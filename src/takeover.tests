@@ -1,5 +1,8 @@
+// Has amend record a section late, and looks at the later amendments that it takes over.
 import ./amend { Amended, Amendment, Refusal }
+import ./dates { Dates }
 import ./helpers { permanent, temporary }
+import ./render
 
 const late = "from 2022-01-01 enacted 2021-11-01"
 const in_2024 = "from 2024-01-01 enacted 2023-11-01"
