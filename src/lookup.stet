@@ -1,12 +1,12 @@
 // What get finds at one path: its value, or the reason why there's none.
 import ./act { Act }
 import ./amend { Amendment }
-import ./changes { Timeline }
-import ./dates { AsOf, Day }
+import ./dates { AsOf, Dates, Day }
 import ./enact
 import ./paths
 import ./reigns
 import ./syntax
+import ./timelines { Timeline }
 import ./tree { Parameter }
 import ./view { Node, seen }
 
@@ -76,8 +76,7 @@ pub fn find(parameters: [Parameter], path: [Text], at: AsOf) -> Found {
   if value_in(nodes, path) is some(written) { return :value(written) }
   if has_section(nodes, path) { return :section }
 
-  // Only what was known counts, or an amendment could change an earlier answer.
-  days = Timeline.in_force(at.known).steps(kept, at.day, dates.last_day)
+  days = days_ahead(kept, at)
   spec tried = days
   next = first_with_value(kept, path, days, at.known)
   prove every day: Day {
@@ -89,6 +88,18 @@ pub fn find(parameters: [Parameter], path: [Text], at: AsOf) -> Found {
   }
 
   if next is some(day) { :next_on(day) } else { :never_again }
+}
+
+// The later days on which the view may change, in order. Only what was known counts, or an
+// amendment could change an earlier answer.
+fn days_ahead(parameters: [Parameter], at: AsOf) -> List<Day> {
+  claim every day in result { at.day < day }
+  claim reigns.are_in_order(result)
+  claim every day: Day {
+    if at.day < day and not result.has(day) { is_quiet(parameters, day, :in_force(at.known)) }
+  }
+
+  Timeline.in_force(at.known).turning_days(tree.all_dates(parameters), at.day, dates.last_day)
 }
 
 // The first of `days` on which `path` has a value. `parameters` has been narrowed to that path.

@@ -2,13 +2,16 @@
 import ./act { Act }
 import ./amend { Amendment }
 import ./bands
-import ./changes { Change, Timeline }
+import ./changes
+import ./changes/line { Change }
+import ./changes/specification { day_by_day }
 import ./dates { AsOf, Day, day_text }
 import ./enact
 import ./history
 import ./paths
 import ./render
 import ./syntax
+import ./timelines { Timeline }
 import ./tree { Parameter }
 import ./view
 

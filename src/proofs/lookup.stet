@@ -14,6 +14,12 @@ spec fn gives_value(version: tree.Version, inner: [Text], at: AsOf) -> Bool {
   }
 }
 
+spec fn is_quiet(parameters: [Parameter], day: Day, timeline: Timeline) -> Bool {
+  every when: Dates {
+    if tree.has_dates(parameters, when) { not timelines.turns(when, day, timeline) }
+  }
+}
+
 // A value can only appear on one of `days`, since the view is the day before's on any other.
 proof fn none_appears_unseen(
   parameters: [Parameter],
@@ -28,7 +34,7 @@ proof fn none_appears_unseen(
       if days.has(day) {
         not has_value(parameters, path, AsOf { day, known: at.known })
       } else {
-        changes.is_quiet(parameters, day, :in_force(at.known))
+        is_quiet(parameters, day, :in_force(at.known))
       }
     }
   }

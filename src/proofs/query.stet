@@ -37,7 +37,7 @@ proof fn same_changes(a: [Parameter], b: [Parameter], start: Day, end: Day, time
   require a.size <= Size.max_items(), b.size <= Size.max_items()
   require look_the_same(a, b, timeline.view_on(end).known)
   decreases end - start
-  claim changes.day_by_day(a, start, end, timeline) == changes.day_by_day(b, start, end, timeline)
+  claim day_by_day(a, start, end, timeline) == day_by_day(b, start, end, timeline)
 
   if start < end { same_changes(a, b, start, end - 1, timeline) }
 }

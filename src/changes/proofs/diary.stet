@@ -18,8 +18,8 @@ spec fn lines_of(
   if day == dates.first_day { return [] }
   before = seen_parameter(member, timeline.view_on(day - 1))
   match (before, seen_parameter(member, timeline.view_on(day))) {
-    (_, some(node)) if not is_gone => changes.altered(Context { day, prefix }, before, node)
-    (some(node), none) if is_gone => changes.dropped(Context { day, prefix }, node)
+    (_, some(node)) if not is_gone => specification.altered(Context { day, prefix }, before, node)
+    (some(node), none) if is_gone => specification.dropped(Context { day, prefix }, node)
     else => []
   }
 }
@@ -76,7 +76,7 @@ proof fn quiet_days_keep_the_winner(
   require stays_in_force(versions, shown, Period { start, end: reached, timeline })
   require every day: Day {
     every version in versions {
-      if reached < day <= end { not changes.turns(version.dates, day, timeline) }
+      if reached < day <= end { not timelines.turns(version.dates, day, timeline) }
     }
   }
 
@@ -96,7 +96,7 @@ spec fn is_whole_day(members: [Parameter], prefix: Text, timeline: Timeline, day
   after = seen(members, timeline.view_on(day))
   lines_of_all(members, prefix, timeline, day, false)
       + lines_of_all(members, prefix, timeline, day, true)
-    == changes.differences(Context { day, prefix }, before, after)
+    == specification.differences(Context { day, prefix }, before, after)
 }
 
 proof fn members_add_up(members: [Parameter], prefix: Text, timeline: Timeline, day: Day) {
@@ -115,12 +115,12 @@ proof fn first_members_add_up(
 ) {
   require are_distinct(members), day > dates.first_day, 0 <= count <= members.size
   decreases count
-  claim lines_of_all(members[..count], prefix, timeline, day, false) == changes.staying(
+  claim lines_of_all(members[..count], prefix, timeline, day, false) == specification.staying(
     Context { day, prefix },
     seen(members, timeline.view_on(day - 1)),
     seen(members[..count], timeline.view_on(day)),
   )
-  claim lines_of_all(members[..count], prefix, timeline, day, true) == changes.gone(
+  claim lines_of_all(members[..count], prefix, timeline, day, true) == specification.gone(
     Context { day, prefix },
     seen(members[..count], timeline.view_on(day - 1)),
     seen(members, timeline.view_on(day)),
@@ -138,7 +138,8 @@ proof fn first_members_add_up(
 
 proof fn name_finds_its_member(members: [Parameter], index: Int, at: dates.AsOf) {
   require are_distinct(members), 0 <= index < members.size
-  claim changes.named(seen(members, at), members[index].name) == seen_parameter(members[index], at)
+  claim specification.named(seen(members, at), members[index].name)
+    == seen_parameter(members[index], at)
 
   earlier = members[..members.size - 1]
   if index < earlier.size {
@@ -150,7 +151,7 @@ proof fn name_finds_its_member(members: [Parameter], index: Int, at: dates.AsOf)
 
 proof fn other_name_finds_nothing(members: [Parameter], name: Text, at: dates.AsOf) {
   require every member in members { member.name != name }
-  claim changes.named(seen(members, at), name) is none
+  claim specification.named(seen(members, at), name) is none
 
   if members.size > 0 {
     other_name_finds_nothing(members[..members.size - 1], name, at)
@@ -194,7 +195,7 @@ proof fn same_version_passes_lines_on(
     after = seen(members, timeline.view_on(day))
     lines_of(member, prefix, timeline, day, is_gone)
       == if is_gone == (tree.is_bare(version.dates, version.citation) and after.size == 0) {
-        changes.differences(
+        specification.differences(
           Context { day, prefix: inside },
           seen(members, timeline.view_on(day - 1)),
           after,

@@ -1,10 +1,13 @@
 // Finds the changes on many days at once, by following each parameter through its own versions.
 // Working out the whole tree for each day would take time in the product of its size and the days.
-import ./changes { Change, Context, Timeline, prefix_inside }
-import ./dates { Day }
-import ./reigns
-import ./tree { Parameter, winner }
-import ./view { seen, seen_parameter }
+import ../dates { Day }
+import ../reigns
+import ../timelines { Timeline }
+import ../tree { Parameter, winner }
+import ../view { seen, seen_parameter }
+import ./compare
+import ./line { Change, Context, prefix_inside }
+import ./specification
 
 part proofs/diary
 
@@ -27,7 +30,7 @@ pub fn of_section(members: [Parameter], prefix: Text, period: Period) -> Map<Day
   claim every day, _ in result { period.has(day) }
   claim every day: Day {
     if period.has(day) {
-      lines_on(result, day, false) + lines_on(result, day, true) == changes.differences(
+      lines_on(result, day, false) + lines_on(result, day, true) == specification.differences(
         Context { day, prefix },
         seen(members, period.timeline.view_on(day - 1)),
         seen(members, period.timeline.view_on(day)),
@@ -98,7 +101,7 @@ fn add_parameter(edit pages: Map<Day, Page>, parameter: Parameter, prefix: Text,
     before = view.resolve_version(parameter, shown, timeline.view_on(day - 1))
     after = view.resolve_version(parameter, next, timeline.view_on(day))
     var lines = List<Change>()
-    Context { day, prefix }.compare_one(parameter.name, before, after, edit lines)
+    compare.nodes(Context { day, prefix }, parameter.name, before, after, edit lines)
     add_lines(edit pages, day, lines, after is none)
     since = day
     shown = next
