@@ -31,7 +31,7 @@ pub fn revisions(parameters: [Parameter], start: Day, end: Day, day: Day) -> Lis
 fn along(parameters: [Parameter], start: Day, end: Day, timeline: Timeline) -> List<Change> {
   claim result == day_by_day(parameters, start, end, timeline)
 
-  pages = diary.of_section(parameters, "", diary.Period { start, end, timeline })
+  pages = diary.of_section(parameters, "", diary.Window { after: start, through: end, timeline })
   days = pages.keys().sorted()
   var changes = List<Change>()
   spec var reached: Day = start

@@ -14,26 +14,35 @@ part proofs/diary
 // One day's changes in a section: those of the members that it has afterward, and of the rest.
 pub data Page { staying: List<Change> = [], gone: List<Change> = [] }
 
-// The days after `start` and up to `end`.
-pub data Period { start: Day, end: Day, timeline: Timeline }
+pub type Side = staying | gone
 
-pub spec fn lines_on(pages: Map<Day, Page>, day: Day, is_gone: Bool) -> [Change] {
-  page = pages.get(day) else return []
-  if is_gone { page.gone } else { page.staying }
+fn side_for(has_gone: Bool) -> Side {
+  if has_gone { :gone } else { :staying }
 }
 
-pub spec fn Period.has(self, day: Day) -> Bool { @start < day <= @end }
+// The days that are listed. Each is compared with the day before, so `after` isn't one of them.
+pub data Window { after: Day, through: Day, timeline: Timeline }
+
+pub spec fn lines_on(pages: Map<Day, Page>, day: Day, side: Side) -> [Change] {
+  page = pages.get(day) else return []
+  match side {
+    :staying => page.staying
+    :gone => page.gone
+  }
+}
+
+pub spec fn Window.has(self, day: Day) -> Bool { @after < day <= @through }
 
 // The changes in one version of a section, whose members' paths begin with `prefix`.
-pub fn of_section(members: [Parameter], prefix: Text, period: Period) -> Map<Day, Page> {
+pub fn of_section(members: [Parameter], prefix: Text, window: Window) -> Map<Day, Page> {
   require has_no_name_twice(members)  // A file can't.
-  claim every day, _ in result { period.has(day) }
+  claim every day, _ in result { window.has(day) }
   claim every day: Day {
-    if period.has(day) {
-      lines_on(result, day, false) + lines_on(result, day, true) == specification.differences(
+    if window.has(day) {
+      lines_on(result, day, :staying) + lines_on(result, day, :gone) == specification.differences(
         Context { day, prefix },
-        seen(members, period.timeline.view_on(day - 1)),
-        seen(members, period.timeline.view_on(day)),
+        seen(members, window.timeline.view_on(day - 1)),
+        seen(members, window.timeline.view_on(day)),
       )
     }
   }
@@ -41,21 +50,21 @@ pub fn of_section(members: [Parameter], prefix: Text, period: Period) -> Map<Day
   var pages = Map<Day, Page>()
   for index, member in members {
     invariant every day: Day {
-      every is_gone: Bool {
-        if period.has(day) {
-          lines_on(pages, day, is_gone)
-            == lines_of_all(members[..index], prefix, period.timeline, day, is_gone)
+      every side: Side {
+        if window.has(day) {
+          lines_on(pages, day, side)
+            == lines_of_all(members[..index], prefix, window.timeline, day, side)
         }
       }
     }
 
-    add_parameter(edit pages, member, prefix, period)
+    add_parameter(edit pages, member, prefix, window)
   }
 
   prove every day: Day {
-    if period.has(day) { is_whole_day(members, prefix, period.timeline, day) }
+    if window.has(day) { is_whole_day(members, prefix, window.timeline, day) }
   } by {
-    members_add_up(members, prefix, period.timeline, day)
+    members_add_up(members, prefix, window.timeline, day)
   }
 
   pages
@@ -74,27 +83,27 @@ fn has_no_name_twice(members: [Parameter]) -> Bool {
 }
 
 // Two views only have to be compared on a day when another version takes over.
-fn add_parameter(edit pages: Map<Day, Page>, parameter: Parameter, prefix: Text, period: Period) {
-  claim has_gained(old pages, pages, parameter, prefix, period)
+fn add_parameter(edit pages: Map<Day, Page>, parameter: Parameter, prefix: Text, window: Window) {
+  claim has_gained(old pages, pages, parameter, prefix, window)
 
-  if period.end <= period.start { return }
-  (versions, timeline) = (parameter.versions[..], period.timeline)
-  days = timeline.turning_days(versions.map(version => version.dates), period.start, period.end)
-  var since = period.start, shown = tree.in_force(versions, timeline.view_on(since))
-  spec var reached: Day = period.start
+  if window.through <= window.after { return }
+  (versions, timeline) = (parameter.versions[..], window.timeline)
+  days = timeline.turning_days(versions.map(version => version.dates), window.after, window.through)
+  var since = window.after, shown = tree.in_force(versions, timeline.view_on(since))
+  spec var reached: Day = window.after
   for index, day in days {
-    invariant reached == if index == 0 { period.start } else { days[index - 1] }
-    invariant period.start <= since <= reached
-    invariant stays_in_force(versions, shown, Period { ..period, start: since, end: reached })
-    invariant has_gained(old pages, pages, parameter, prefix, Period { ..period, end: since })
+    invariant reached == if index == 0 { window.after } else { days[index - 1] }
+    invariant window.after <= since <= reached
+    invariant stays_in_force(versions, shown, Window { ..window, after: since, through: reached })
+    invariant has_gained(old pages, pages, parameter, prefix, Window { ..window, through: since })
 
     proof quiet_days_keep_the_winner(versions, shown, since, reached, day - 1, timeline)
     spec reached = day
     next = tree.in_force(versions, timeline.view_on(day))
     if next == shown { continue }
-    add_inside(edit pages, parameter, shown, prefix, Period {
-      start: since,
-      end: day - 1,
+    add_inside(edit pages, parameter, shown, prefix, Window {
+      after: since,
+      through: day - 1,
       timeline,
     })
 
@@ -102,13 +111,13 @@ fn add_parameter(edit pages: Map<Day, Page>, parameter: Parameter, prefix: Text,
     after = view.resolve_version(parameter, next, timeline.view_on(day))
     var lines = List<Change>()
     compare.nodes(Context { day, prefix }, parameter.name, before, after, edit lines)
-    add_lines(edit pages, day, lines, after is none)
+    add_lines(edit pages, day, lines, side_for(has_gone: after is none))
     since = day
     shown = next
   }
 
-  proof quiet_days_keep_the_winner(versions, shown, since, reached, period.end, timeline)
-  add_inside(edit pages, parameter, shown, prefix, Period { ..period, start: since })
+  proof quiet_days_keep_the_winner(versions, shown, since, reached, window.through, timeline)
+  add_inside(edit pages, parameter, shown, prefix, Window { ..window, after: since })
 }
 
 // Adds what changes inside the version at `shown`, which is in force throughout.
@@ -117,51 +126,51 @@ fn add_inside(
   parameter: Parameter,
   shown: Size?,
   prefix: Text,
-  period: Period,
+  window: Window,
 ) {
-  proved require stays_in_force(parameter.versions, shown, period)
-  claim has_gained(old pages, pages, parameter, prefix, period)
+  proved require stays_in_force(parameter.versions, shown, window)
+  claim has_gained(old pages, pages, parameter, prefix, window)
 
-  if period.end <= period.start { return }
+  if window.through <= window.after { return }
   index = shown else return
   version = parameter.versions[index]
   :section(_, members) = version.body else return
-  var inner = of_section(members, prefix_inside(prefix, parameter.name), period)
+  var inner = of_section(members, prefix_inside(prefix, parameter.name), window)
   days = inner.keys().sorted()
 
   // A bare section goes when its last member does.
   var vacant = List<Day>()
   if tree.is_bare(version.dates, version.citation) {
     vacant = copy days
-    keep_vacant(edit vacant, members, period.timeline)
+    keep_vacant(edit vacant, members, window.timeline)
   }
 
   gone_on = Set.of(vacant)
   spec found = inner
   prove every day: Day {
-    every is_gone: Bool {
-      if period.has(day) {
-        lines_of(parameter, prefix, period.timeline, day, is_gone)
-          == if is_gone == gone_on.has(day) {
-            lines_on(found, day, false) + lines_on(found, day, true)
+    every side: Side {
+      if window.has(day) {
+        lines_of(parameter, prefix, window.timeline, day, side)
+          == if side == side_for(has_gone: gone_on.has(day)) {
+            lines_on(found, day, :staying) + lines_on(found, day, :gone)
           } else {
             []
           }
       }
     }
   } by {
-    same_version_passes_lines_on(parameter, index, prefix, period.timeline, day, is_gone)
+    same_version_passes_lines_on(parameter, index, prefix, window.timeline, day, side)
   }
 
   for turn, day in days {
     invariant every other in days[turn..] { inner.get(other) == found.get(other) }
-    invariant every other, _ in pages { (old pages).has(other) or period.has(other) }
+    invariant every other, _ in pages { (old pages).has(other) or window.has(other) }
     invariant every other: Day {
-      every is_gone: Bool {
-        lines_on(pages, other, is_gone)
-          == lines_on(old pages, other, is_gone)
+      every side: Side {
+        lines_on(pages, other, side)
+          == lines_on(old pages, other, side)
             + if days[..turn].has(other) {
-              lines_of(parameter, prefix, period.timeline, other, is_gone)
+              lines_of(parameter, prefix, window.timeline, other, side)
             } else {
               []
             }
@@ -169,7 +178,12 @@ fn add_inside(
     }
 
     page = inner.swap_remove(day) else panic("each day is listed once")
-    add_lines(edit pages, day, take page.staying + take page.gone, gone_on.has(day))
+    add_lines(
+      edit pages,
+      day,
+      take page.staying + take page.gone,
+      side_for(has_gone: gone_on.has(day)),
+    )
   }
 }
 
@@ -214,16 +228,19 @@ fn keep_absent(edit days: List<Day>, member: Parameter, timeline: Timeline) {
   }
 }
 
-fn add_lines(edit pages: Map<Day, Page>, day: Day, take lines: List<Change>, is_gone: Bool) {
+fn add_lines(edit pages: Map<Day, Page>, day: Day, take lines: List<Change>, side: Side) {
   claim every other, _ in pages { other == day or (old pages).has(other) }
   claim every other: Day {
-    every side: Bool {
-      lines_on(pages, other, side)
-        == lines_on(old pages, other, side)
-          + if other == day and side == is_gone { old lines } else { [] }
+    every other_side: Side {
+      lines_on(pages, other, other_side)
+        == lines_on(old pages, other, other_side)
+          + if other == day and other_side == side { old lines } else { [] }
     }
   }
 
   edit page = pages.get_or_insert(day, Page {})
-  if is_gone { page.gone.append(lines) } else { page.staying.append(lines) }
+  match side {
+    :staying => page.staying.append(lines)
+    :gone => page.gone.append(lines)
+  }
 }

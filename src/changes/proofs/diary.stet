@@ -13,13 +13,14 @@ spec fn lines_of(
   prefix: Text,
   timeline: Timeline,
   day: Day,
-  is_gone: Bool,
+  side: Side,
 ) -> [Change] {
   if day == dates.first_day { return [] }
   before = seen_parameter(member, timeline.view_on(day - 1))
   match (before, seen_parameter(member, timeline.view_on(day))) {
-    (_, some(node)) if not is_gone => specification.altered(Context { day, prefix }, before, node)
-    (some(node), none) if is_gone => specification.dropped(Context { day, prefix }, node)
+    (_, some(node)) if side is :staying =>
+      specification.altered(Context { day, prefix }, before, node)
+    (some(node), none) if side is :gone => specification.dropped(Context { day, prefix }, node)
     else => []
   }
 }
@@ -29,38 +30,36 @@ spec fn lines_of_all(
   prefix: Text,
   timeline: Timeline,
   day: Day,
-  is_gone: Bool,
+  side: Side,
 ) -> [Change] {
   last = members.last() else return []
-  lines_of_all(members[..members.size - 1], prefix, timeline, day, is_gone)
-    + lines_of(last, prefix, timeline, day, is_gone)
+  lines_of_all(members[..members.size - 1], prefix, timeline, day, side)
+    + lines_of(last, prefix, timeline, day, side)
 }
 
-// Whether `pages` is `had` with the lines of `member` for each day of the period.
+// Whether `pages` is `had` with the lines of `member` for each day of the window.
 spec fn has_gained(
   had: Map<Day, Page>,
   pages: Map<Day, Page>,
   member: Parameter,
   prefix: Text,
-  period: Period,
+  window: Window,
 ) -> Bool {
-  (every day, _ in pages { had.has(day) or period.has(day) }) and every day: Day {
-    every is_gone: Bool {
-      lines_on(pages, day, is_gone)
-        == lines_on(had, day, is_gone)
-          + if period.has(day) {
-            lines_of(member, prefix, period.timeline, day, is_gone)
-          } else {
-            []
-          }
+  (every day, _ in pages { had.has(day) or window.has(day) }) and every day: Day {
+    every side: Side {
+      lines_on(pages, day, side)
+        == lines_on(had, day, side)
+          + if window.has(day) { lines_of(member, prefix, window.timeline, day, side) } else { [] }
     }
   }
 }
 
-// Whether `shown` is the winner on each day of the period, and on the day before it.
-spec fn stays_in_force(versions: [tree.Version], shown: Size?, period: Period) -> Bool {
+// Whether `shown` is the winner on each day of the window, and on the day before it.
+spec fn stays_in_force(versions: [tree.Version], shown: Size?, window: Window) -> Bool {
   every day: Day {
-    if period.start <= day <= period.end { winner(versions, period.timeline.view_on(day)) == shown }
+    if window.after <= day <= window.through {
+      winner(versions, window.timeline.view_on(day)) == shown
+    }
   }
 }
 
@@ -73,7 +72,7 @@ proof fn quiet_days_keep_the_winner(
   timeline: Timeline,
 ) {
   require start <= reached <= end
-  require stays_in_force(versions, shown, Period { start, end: reached, timeline })
+  require stays_in_force(versions, shown, Window { after: start, through: reached, timeline })
   require every day: Day {
     every version in versions {
       if reached < day <= end { not timelines.turns(version.dates, day, timeline) }
@@ -81,7 +80,7 @@ proof fn quiet_days_keep_the_winner(
   }
 
   decreases end - reached
-  claim stays_in_force(versions, shown, Period { start, end, timeline })
+  claim stays_in_force(versions, shown, Window { after: start, through: end, timeline })
 
   if end == reached { return }
   quiet_days_keep_the_winner(versions, shown, start, reached, end - 1, timeline)
@@ -94,8 +93,8 @@ spec fn is_whole_day(members: [Parameter], prefix: Text, timeline: Timeline, day
   if day == dates.first_day { return true }
   before = seen(members, timeline.view_on(day - 1))
   after = seen(members, timeline.view_on(day))
-  lines_of_all(members, prefix, timeline, day, false)
-      + lines_of_all(members, prefix, timeline, day, true)
+  lines_of_all(members, prefix, timeline, day, :staying)
+      + lines_of_all(members, prefix, timeline, day, :gone)
     == specification.differences(Context { day, prefix }, before, after)
 }
 
@@ -115,19 +114,19 @@ proof fn first_members_add_up(
 ) {
   require are_distinct(members), day > dates.first_day, 0 <= count <= members.size
   decreases count
-  claim lines_of_all(members[..count], prefix, timeline, day, false) == specification.staying(
+  claim lines_of_all(members[..count], prefix, timeline, day, :staying) == specification.staying(
     Context { day, prefix },
     seen(members, timeline.view_on(day - 1)),
     seen(members[..count], timeline.view_on(day)),
   )
-  claim lines_of_all(members[..count], prefix, timeline, day, true) == specification.gone(
+  claim lines_of_all(members[..count], prefix, timeline, day, :gone) == specification.gone(
     Context { day, prefix },
     seen(members[..count], timeline.view_on(day - 1)),
     seen(members, timeline.view_on(day)),
   )
   claim if seen(members, timeline.view_on(day - 1)) == seen(members, timeline.view_on(day)) {
-    lines_of_all(members[..count], prefix, timeline, day, false).size == 0
-      and lines_of_all(members[..count], prefix, timeline, day, true).size == 0
+    lines_of_all(members[..count], prefix, timeline, day, :staying).size == 0
+      and lines_of_all(members[..count], prefix, timeline, day, :gone).size == 0
   }
 
   if count == 0 { return }
@@ -184,7 +183,7 @@ proof fn same_version_passes_lines_on(
   prefix: Text,
   timeline: Timeline,
   day: Day,
-  is_gone: Bool,
+  side: Side,
 ) {
   require day > dates.first_day
   require winner(member.versions, timeline.view_on(day - 1)) == index
@@ -193,8 +192,8 @@ proof fn same_version_passes_lines_on(
       and prefix_inside(prefix, member.name) returns inside {
     version = member.versions[index]
     after = seen(members, timeline.view_on(day))
-    lines_of(member, prefix, timeline, day, is_gone)
-      == if is_gone == (tree.is_bare(version.dates, version.citation) and after.size == 0) {
+    lines_of(member, prefix, timeline, day, side)
+      == if side == side_for(tree.is_bare(version.dates, version.citation) and after.size == 0) {
         specification.differences(
           Context { day, prefix: inside },
           seen(members, timeline.view_on(day - 1)),
