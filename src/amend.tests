@@ -1,5 +1,5 @@
 import random { Rng }
-import ./helpers { draw_dates, permanent, temporary }
+import ./helpers { draw_clauses, draw_dates, is_in_order, permanent, temporary }
 
 const in_2021 = "from 2021-01-01 enacted 2020-12-01"
 const for_2021 = "from 2021-01-01 through 2021-12-31 enacted 2020-12-01"
@@ -117,8 +117,6 @@ test "a new temporary band is written once, though its neighbor changes during i
     .ends_with("the threshold of high (1) isn't above that of new (1)")
 }
 
-fn draw_clauses(edit rng: Rng) -> Text { render.clauses(draw_dates(edit rng), none) }
-
 fn draw_band(edit rng: Rng) -> Text {
   var members = "threshold = {rng.below(9)}"
   if rng.below(2) == 0 {
@@ -126,11 +124,6 @@ fn draw_band(edit rng: Rng) -> Text {
   }
 
   "\{ {members} }"
-}
-
-fn is_in_order(source: Str) -> Bool {
-  bands.check(syntax.parse(source)) catch bands.BadTable(_) { return false }
-  true
 }
 
 test "a new band is accepted just when there's a place in its table where it fits" (seed: u64) {

@@ -1,5 +1,5 @@
 import ./amend { Refusal }
-import ./render
+import ./helpers { taken }
 
 const enacted = "enacted 2022-11-01"
 const in_2023 = "from 2023-01-01 {enacted}"
@@ -201,8 +201,6 @@ test "each provision that gives a name another shape is named" {
 }
 
 const later_law = "from 2025-01-01 enacted 2024-11-01"
-
-fn taken(amended: Amended) -> List<Text> { amended.taken_over.map(each => render.address(each)) }
 
 test "an old Act may repeal a section and bring it back, though later law amends it" {
   source = "s \{ a = 1; a = 3 {later_law} }"

@@ -2,9 +2,7 @@ import random { Rng }
 import ./act
 import ./amend { Amendment, Refusal }
 import ./enact
-import ./helpers { draw_dates, january, permanent }
-import ./render
-import ./syntax
+import ./helpers { draw_clauses, is_in_order, january, permanent }
 
 fn names_after(source: Str, provisions: Str) -> Text {
   after = enact.record(source, act.parse("enacted 2020-01-01 from 2020-01-01 {provisions}")).after
@@ -51,13 +49,8 @@ test "amend and an Act leave a band that fits nowhere in different places" {
 }
 
 fn draw_body(edit rng: Rng) -> Text {
-  step = "threshold = {rng.below(40)}{render.clauses(draw_dates(edit rng), none)}"
+  step = "threshold = {rng.below(40)}{draw_clauses(edit rng)}"
   "\{ threshold = {rng.below(40)} {if rng.below(3) == 0 { "" } else { step }} }"
-}
-
-fn is_in_order(source: Str) -> Bool {
-  bands.check(syntax.parse(source)) catch bands.BadTable(_) { return false }
-  true
 }
 
 // Tries each of `added` in each place.
@@ -71,9 +64,7 @@ fn fits_somehow(rows: [Text], added: [Text], ending: Str) -> Bool {
 test "new bands are accepted just when some order fits them all" (seed: u64) {
   var rng = random.new(seed)
   for _ in 0..10 {
-    rows = ["a", "b"].map(
-      name => "{name}{render.clauses(draw_dates(edit rng), none)} {draw_body(edit rng)}"
-    )
+    rows = ["a", "b"].map(name => "{name}{draw_clauses(edit rng)} {draw_body(edit rng)}")
     ending = "] t = repealed from {january(1 + rng.below(9))} enacted 2020-01-03"
     source = "t [ {rows.join(" ")} {ending}"
     if not is_in_order(source) { continue }

@@ -1,5 +1,10 @@
 import random { Rng }
+import ./act { Act, Provision }
+import ./amend { Amended, Amendment }
+import ./bands
 import ./dates { AsOf, Dates, Day }
+import ./render
+import ./syntax
 import ./tree { Parameter }
 import ./view { Node }
 
@@ -23,6 +28,26 @@ pub fn draw_dates(edit rng: Rng) -> Dates {
   (start, enacted) = (1 + rng.below(5), january(1 + rng.below(3)))
   if rng.below(2) == 0 { return permanent(january(start), enacted) }
   temporary(january(start), january(start + rng.below(3)), enacted)
+}
+
+pub fn draw_clauses(edit rng: Rng) -> Text { render.clauses(draw_dates(edit rng), none) }
+
+// `provisions` are all enacted on one day.
+pub fn act_of(provisions: [Amendment]) -> Act {
+  Act {
+    enacted: provisions[0].dates.enacted,
+    provisions: provisions.map(amendment => Provision { amendment, line: 1 }),
+  }
+}
+
+pub fn taken(amended: Amended) -> List<Text> {
+  amended.taken_over.map(each => render.address(each))
+}
+
+// Whether a file passes the check of its bands.
+pub fn is_in_order(source: Str) -> Bool {
+  bands.check(syntax.parse(source)) catch bands.BadTable(_) { return false }
+  true
 }
 
 // Every value in a view, by its path, in order.

@@ -1,11 +1,11 @@
 // Records generated amendments in different orders, and compares every view of the files.
 import random { Rng }
-import ./act { Act, Provision }
 import ./amend { Amendment, Refusal }
 import ./dates { Dates }
 import ./enact
-import ./helpers { as_of, day, draw_dates, january, keeps_every_byte, values_in }
-import ./render
+import ./helpers {
+  act_of, as_of, day, draw_clauses, draw_dates, january, keeps_every_byte, values_in,
+}
 import ./syntax
 import ./view
 import ./warnings
@@ -157,12 +157,7 @@ fn draw_act(edit rng: Rng) -> List<Amendment> {
 
 // Returns none if the Act is refused.
 fn enact_all(source: Str, provisions: [Amendment]) -> amend.Amended? {
-  given = Act {
-    enacted: provisions[0].dates.enacted,
-    provisions: provisions.map(amendment => Provision { amendment, line: 1 }),
-  }
-
-  enact.record(source, given) catch e {
+  enact.record(source, act_of(provisions)) catch e {
     expect e is Refusal(_) | enact.Unplaced(_)
     none
   }
@@ -263,7 +258,7 @@ test "an Act that adds names is accepted in any order, if amend accepts it by fi
 fn vary(provisions: [Amendment], edit rng: Rng) -> List<Amendment> {
   strict = draw_target(edit rng).path
   provisions.map(each => {
-    step = "c = 7{render.clauses(draw_dates(edit rng), none)}; c = "
+    step = "c = 7{draw_clauses(edit rng)}; c = "
     value: Text = if rng.below(2) == 0 { each.value.replace("c = ", step) } else { each.value }
     Amendment { ..each, value, may_add_names: each.path.join(".") != strict }
   })

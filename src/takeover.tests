@@ -1,7 +1,7 @@
 // Has amend record a section late, and looks at the later amendments that it takes over.
 import ./amend { Amended, Amendment, Refusal }
 import ./dates { Dates }
-import ./helpers { permanent, temporary }
+import ./helpers { permanent, taken, temporary }
 import ./render
 
 const late = "from 2022-01-01 enacted 2021-11-01"
@@ -21,8 +21,6 @@ fn written(source: Str, value: Str) -> Text {
   ) else panic("it was recorded")
   amended.text[added.span.body..added.span.end]
 }
-
-fn taken(amended: Amended) -> List<Text> { amended.taken_over.map(each => render.address(each)) }
 
 fn refusal(source: Str, value: Str) -> Text {
   _ = record(source, value) catch Refusal(e) { return e.reason }

@@ -2,7 +2,7 @@ import random { Rng }
 import ./amend { Amendment, Refusal }
 import ./dates { Dates }
 import ./effect
-import ./helpers { as_of, draw_dates, january, permanent, temporary, values_in }
+import ./helpers { act_of, as_of, draw_dates, january, permanent, temporary, values_in }
 import ./syntax
 import ./view { Node }
 import ./act
@@ -349,11 +349,7 @@ test "no Act cancels a scheduled amendment without naming it, however its versio
       source = (amend.amend(source, amendment).text) catch Refusal(_) { continue }
     }
 
-    given = act.Act {
-      enacted,
-      provisions: provisions.map(amendment => act.Provision { amendment, line: 1 }),
-    }
-
+    given = act_of(provisions)
     amended = enact.record(source, given) catch enact.Unplaced(_) { continue }
 
     // A provision that was entered by hand moves like one that's taken over, and has its own line.
