@@ -3,26 +3,7 @@
 # versions each, and a table of 10 bands that's uprated every month for 50 years.
 set -eu
 
-awk 'BEGIN {
-  for (section = 0; section < 100; section++) {
-    print "section" section " {"
-    for (value = 0; value < 20; value++)
-      for (year = 1975; year < 2025; year++)
-        printf "  value%d = %d.00 from %d-%02d-%02d enacted %d-11-05 cite \"Act %d\"\n",
-          value, year, year, section % 12 + 1, value % 4 + 1, year - 1, year - 1
-    print "}"
-  }
-  print "bands ["
-  for (band = 0; band < 10; band++) {
-    print "  band" band " {"
-    for (month = 0; month < 600; month++) {
-      date = sprintf("%d-%02d-01", 1975 + month / 12, month % 12 + 1)
-      print "    threshold = " band * (1000 + month) " from " date " enacted " date
-    }
-    print "  }"
-  }
-  print "]"
-}' > large.tax
+awk -v is_varied=1 -f "$(dirname "$0")/tax_code.awk" > large.tax
 
 "$PROGRAM" check large.tax
 

@@ -3,25 +3,7 @@
 # within the six seconds that it's allowed. The slowest takes about a tenth of that.
 set -eu
 
-awk 'BEGIN {
-  for (section = 0; section < 100; section++) {
-    print "section" section " {"
-    for (value = 0; value < 20; value++)
-      for (year = 1975; year < 2025; year++)
-        printf "  value%d = %d.00 from %d-01-01 enacted %d-11-05\n", value, year, year, year - 1
-    print "}"
-  }
-  print "bands ["
-  for (band = 0; band < 10; band++) {
-    print "  band" band " {"
-    for (month = 0; month < 600; month++) {
-      date = sprintf("%d-%02d-01", 1975 + month / 12, month % 12 + 1)
-      print "    threshold = " band * (1000 + month) " from " date " enacted " date
-    }
-    print "  }"
-  }
-  print "]"
-}' > large.tax
+awk -v is_varied=0 -f "$(dirname "$0")/tax_code.awk" > large.tax
 
 # Takes the year of enactment, and an awk expression for provision number n, which may use `day`.
 record() {
