@@ -54,8 +54,8 @@ Views and changes
 - One day's changes are in the file's order, except that in each section, the names that are no longer
   there come last.
 - A change cites its new version, or else the version of the section that brought the value in or
-  dropped it, whatever the PATH. A version with its own dates only borrows that citation if the version
-  that it follows, in another version of the section, has the same dates and no citation either.
+  dropped it, whatever the PATH. A version with its own dates doesn't borrow a citation, except in the
+  case that README.md gives under Limits.
 - `get` calls PATH a section just when `show` prints one there, even one that only holds repeals. For
   one that's repealed or has nothing in force, it looks ahead, past the days on which PATH is a section
   or a table. So a path that's only ever a section has no value "on any later day", even if the section
@@ -92,8 +92,6 @@ Bands
 - New bands go where their thresholds are in order on every date, and any other new name goes last in
   its section. Those that an Act adds or a table takes over are refused only if no order fits them all.
 - A band keeps its place in its table, even after it expires. To go elsewhere, it needs a new name.
-- `amend` places a single new band before that band takes over any amendment from a replaced table. If
-  it then doesn't fit, it's refused, though it may go in as an Act.
 
 Acts
 - An Act is written with the same words, comments and line ends as a file. A provision with no `from`,

@@ -1,13 +1,90 @@
 # taxparams
 
-A command for files of dated tax parameters. It prints the values in force on one day as they were
-known on another, lists what changed between two dates, and inserts amendments without rewriting
-history.
+This command keeps a tax's rates, thresholds and band tables in a text file, with their whole history.
+It's for the people who write a tax agency's rules. It tells you which values were in force on one day,
+as they were known on another. It also lists what changed between two dates, and records amendments
+without rewriting history.
 
-## Using it
-Build it, and take a copy of the example:
+## A first file
+Build the command from the project's top folder. All the examples below then run in tmp/, in order.
 
     stet build && cp tmp/main tmp/taxparams && cp examples/ruritania.tax tmp/r.tax && cd tmp
+
+Here is a small file. The relief has a cap, which has had three versions, and a table with two bands.
+
+    $ cat > relief.tax <<'END'
+    relief cite "Relief Act" {  # A section.
+      unit = "RUR"              # With no dates, it lasts as long as its section.
+      cap = 500.00 from 2020-01-01 enacted 2019-11-05
+      cap = 800.00 from 2020-04-01 through 2020-09-30 enacted 2020-05-20 cite "Order 7"
+      cap = repealed from 2024-01-01 enacted 2023-11-01
+      taper [                   # A band table, from the lowest band up.
+        full { threshold = 0; share = 100% }
+        half { threshold = 30000; share = 50% }
+      ]
+    }
+    END
+
+It has two kinds of date:
+- `from` and `through` say when a version is **in force**. Both days count. A version with `through` is
+  temporary, and when it expires, the value beneath it returns.
+- `enacted` says when a version became **known**. That may be after it came into force. Order 7 was
+  made in May, and raised the cap from April.
+
+So a question has two days as well. `--on` is the day in force, and `--known` is the day of knowledge.
+On 1 May 2020, the cap for 15 April was known to be 500.00. By June it was known to be 800.00, and to go
+back to 500.00 in October.
+
+    $ ./taxparams get relief.tax relief.cap --on 2020-04-15 --known 2020-05-01
+    500.00
+    $ ./taxparams get relief.tax relief.cap --on 2020-04-15 --known 2020-06-01
+    800.00
+    $ ./taxparams get relief.tax relief.cap --on 2020-10-01 --known 2020-06-01
+    500.00
+
+The command's main job is to show everything that's in force for two such days.
+
+    $ ./taxparams show relief.tax --on 2020-04-15 --known 2020-06-01
+    # In force on 2020-04-15, as known on 2020-06-01
+    relief cite "Relief Act" {
+      unit = "RUR"
+      cap = 800.00 from 2020-04-01 through 2020-09-30 enacted 2020-05-20 cite "Order 7"
+      taper [
+        full {
+          threshold = 0
+          share = 100%
+        }
+        half {
+          threshold = 30000
+          share = 50%
+        }
+      ]
+    }
+
+## The rules of a file
+A value is a `"text"`, `true`, `false` or a decimal of any length, which may end in `%`. To give a value,
+a section or a table another version, repeat its name. Any version can have `cite`, and a dated one needs
+both `from` and `enacted`.
+
+Several versions may have been enacted by the day of knowledge, and cover the day in force. Then these
+rules choose one:
+1. A temporary version overrides a permanent one.
+2. Of two permanent versions, the later to start wins, and then the later to be enacted.
+3. Of two temporary versions, the later to be enacted wins, and then the later to start.
+
+A version of a section replaces all of that section, apart from the amendments that it takes over when
+it's recorded late. Each band in force needs a `threshold`, above that of the band before it.
+
+Thresholds are only checked in a table, between `[` and `]`. A name that's written with braces, or that
+`--new` adds on the way to a path, is a plain section. If two or more members of one version of a plain
+section have a `threshold` directly inside them, on any dates, `check` warns of it, and so does the
+amendment that brings that about. The file is still accepted, and its top level gets no warning.
+
+NOTES.md has the smaller rules.
+
+## The commands
+These examples use r.tax, which is your copy of examples/ruritania.tax. A PATH is names with dots between
+them, such as `income_tax.allowance`.
 
 **show** prints the tree, or one path in it. `--on` and `--known` both default to today.
 
@@ -62,7 +139,8 @@ version is a repeal, or if bands would be out of order, the new version is refus
     taxparams: took over sales_tax.standard from 2024-01-01 enacted 2023-11-01
     amended sales_tax from 2022-01-01 enacted 2021-11-01
 
-**enact** records a whole Act, or none of it. It takes `--dry-run` too.
+**enact** records a whole Act, or none of it. An Act is a file of amendments, called its provisions, that
+were enacted together. The command takes `--dry-run` too.
 
     $ cat > fa.act <<'END'
     enacted 2024-11-01 from 2025-01-01 cite "Finance Act 2024"
@@ -77,19 +155,25 @@ version is a repeal, or if bands would be out of order, the new version is refus
     amended income_tax.bands.top.threshold from 2025-01-01 enacted 2024-11-01
     amended sales_tax.reduced from 2025-04-01 through 2025-09-30 enacted 2024-11-01
 
-The head has `enacted`, and may have `from` and `cite`. Each provision is written like a version, with
-a full path for its name and no `enacted`. Without `from`, it takes the head's. Its citation is the
-head's and then its own, as in "Finance Act 2024 s.1". `new` works as `--new`, for every provision with
-that path. Comments outside a value aren't copied.
+The first line is the head, which has `enacted`, and may have `from` and `cite`. Each provision is written
+like a version, with a full path for its name and no `enacted`. Without `from`, it takes the head's. Its
+citation is the head's and then its own, as in "Finance Act 2024 s.1". `new` works as `--new`, for every
+provision with that path. Comments outside a value aren't copied.
 
 A clause before the first provision is always the head's, so the head may take several lines. After
 that, outside braces and brackets, a line that begins with `from`, `through` or `cite` continues the
 provision above it. It must be indented further than the line on which that provision began, or the Act
 is refused as bad syntax. A space or a tab counts as one.
 
+    $ cat > next.act <<'END'
+    enacted 2025-11-01
+    cite "Finance Act 2025"
     income_tax.allowance = 13500.00
       from 2026-01-01
       cite "s.2"
+    END
+    $ ./taxparams enact r.tax next.act
+    amended income_tax.allowance from 2026-01-01 enacted 2025-11-01
 
 Each provision is placed as `amend` would place it, but the Act is judged as a whole, so their order
 doesn't matter:
@@ -113,35 +197,43 @@ begins with its path and dates.
 The exit code is 1 if the file, the path, the amendment or the Act is refused, 2 for a wrong command line or
 a file that can't be read or saved, and 3 if output was lost.
 
-## The file
-    # A comment.
-    relief cite "Relief Act" {                 # A section.
-      unit = "RUR"                             # With no dates, it lasts as long as its section.
-      cap = 500.00 from 2020-01-01 enacted 2019-11-05
-      cap = 800.00 from 2020-04-01 through 2020-09-30 enacted 2020-03-20 cite "Order 7"
-      cap = repealed from 2024-01-01 enacted 2023-11-01
-      taper [                                  # A band table, from the lowest band up.
-        full { threshold = 0; share = 100% }
-        half { threshold = 30000; share = 50% }
-      ]
-    }
+## Limits
+Some changes to the law get no warning:
+- Replacing a section drops the names that it leaves out, with no warning. If you write
+  `income_tax { allowance = 13000 }` for `income_tax.allowance = 13000`, you abolish the bands.
+- An amendment gets no warning if a version of its section that's already recorded ends it early. The
+  warning only comes if the section is recorded second.
+- Replacing or repealing a section warns of each *scheduled* amendment that it hides, which is one that
+  starts or was enacted later. Starting on the very same day isn't enough, so a lone provision can cancel
+  such an amendment with no warning. If the Act also replaces the section from an earlier day, it's named.
+- Those warnings only count what was known at the enactment, and what's known with the whole file. So
+  there's none for a later amendment that was only hidden until a still later version of its section
+  was enacted.
 
-A value is a decimal of any length, which may end in `%`, or a `"text"`, `true` or `false`. To give a
-value, a section or a table another version, repeat its name. Any version can have `cite`, and
-`from` with `enacted`. With `through` as well, it's temporary. Both end days count.
+Some things can't be recorded, or only in another way:
+- A mistyped amendment can only be corrected under its own dates by editing the file by hand. A second
+  amendment with the same dates is refused.
+- `amend` places a single new band before that band takes over any amendment from a replaced table. If
+  it then doesn't fit, it's refused, though an Act with that one provision may be accepted.
+- A text or a citation can't hold a tab, a right-to-left mark or any other control character.
 
-Of the versions that were enacted by the day of knowledge and cover the day in force:
-1. A temporary version overrides a permanent one.
-2. Of two permanent versions, the later to start wins, and then the later to be enacted.
-3. Of two temporary versions, the later to be enacted wins, and then the later to start.
+Take care with what's printed and saved:
+- What `show` prints isn't always a valid file. It leaves out the versions that aren't in force, so a
+  band may be left with no threshold for its earlier days.
+- In `changes`, a dated version with no citation can borrow its section's. That happens if two versions
+  of that section hold different values with the same dates.
+- Saving replaces the file, so a hard link to it keeps the old text. A symbolic link is followed.
 
-A version of a section replaces all of that section, apart from the amendments that it takes over. Each
-band in force needs a `threshold`, above that of the band before it. NOTES.md has the smaller rules.
-
-Thresholds are only checked in a table, between `[` and `]`. A name that's written with braces, or that
-`--new` adds on the way to a PATH, is a plain section. If two or more members of one version of a plain
-section have a `threshold` directly inside them, on any dates, `check` warns of it, and so does the
-amendment that brings that about. The file is still accepted, and its top level gets no warning.
+Very long histories are slow:
+- Time grows faster than the number of versions of or in one table, so with thousands, any command can
+  take many seconds. So can `changes` and `revisions`, if one name has tens of thousands of versions.
+- An Act's time grows with the square of the number of new names in one section, so one with 100,000
+  takes most of a minute.
+- The tests go up to files with 100,000 versions in all, or 2,000 of one table or section, and a section
+  that takes them all over. At that size, they allow five seconds for `get` to look ahead past 100,000
+  versions of one name, and six for an Act of 1,000 provisions. They allow ten for `changes` or
+  `revisions` to list 100,000 values on 16,800 different days, and ten for `amend` to record late a table
+  that takes over 5,000 bands.
 
 ## What's proved, and what isn't
 The proofs cover the work between reading and printing, in runs that don't panic. Reading a file or the
@@ -196,27 +288,37 @@ fails, the command refuses or panics, and saves nothing. It's proved that if the
   tested, and so is a run after other amendments.
 
 **Only tested**
-- Reading and printing, with decimals as written, and the command line.
-- That `show`, `get`, `changes`, `revisions` and `check` refuse a file that fails the check of its bands,
-  and that a table can't come back as a plain section, which isn't checked.
-- All that `show`, `changes` and `revisions` print, and the verdict on the bands, against slow models.
-  Their generated files have dates, repeals and citations at every depth, and decimals in every form.
-- That a valid amendment is accepted and passes the checks above, and where its text goes.
-- Every warning: of an amendment that's overridden, hidden or cut short, and of unchecked thresholds.
-  That an Act names each scheduled amendment that it hides, however its versions overlap.
-- Which amendments a late section takes over, that they're copied as written, and that every view then
-  has the values that recording it in its turn would have given. That `amend` and `enact` both accept a
-  late table just when some order fits the bands that it takes over.
-- Reading an Act, with its dates, citations and indents. That the order of its provisions changes no
-  value, nor whether it's accepted. That it gives the values that `amend` would, which provisions it
-  refuses, and that its new bands are accepted whenever some order fits.
-- That a refused amendment or Act leaves the file alone, and that saving survives a crash, a power cut and
-  a second run at the same time.
-- Files with 100,000 versions in all, or 2,000 of one table or section, and a section that takes them
-  all over. Time grows faster than the number of versions of or in one table, so with thousands, a
-  command can take many seconds. So can `changes` and `revisions`, if one name has tens of thousands.
-- That `changes` and `revisions` list 100,000 values on 16,800 different days, and that `amend` records
-  late a table that takes over 5,000 bands, each in under ten seconds.
-- That `get` looks ahead past 100,000 versions of one name in under five seconds.
-- Acts of 1,000 provisions on such a file of 100,000 versions, in under six seconds. Time grows with
-  the square of the number of new names in one section, so an Act with 100,000 takes most of a minute.
+- Tests cover the command line, reading a file and printing it, with its decimals as written.
+- Tests show that `show`, `get`, `changes`, `revisions` and `check` refuse a file that fails the check of
+  its bands, and that a table can't come back as a plain section, which isn't checked.
+- Slow models check all that `show`, `changes` and `revisions` print, and the verdict on the bands. Their
+  generated files have dates, repeals and citations at every depth, and decimals in every form.
+- Tests show that a valid amendment is accepted and passes the checks above, and where its text goes.
+- Every warning is only tested, whether it's of an amendment that's overridden, hidden or cut short, or of
+  unchecked thresholds. So is the rule that an Act names each scheduled amendment that it hides, however
+  its versions overlap.
+- Tests show which amendments a late section takes over, that they're copied as written, and that every
+  view then has the values that recording it in its turn would have given. They also show that `amend`
+  and `enact` both accept a late table just when some order fits the bands that it takes over.
+- Tests cover reading an Act, with its dates, citations and indents, and which provisions are refused.
+  They show that the order of its provisions changes no value, nor whether it's accepted, that it gives
+  the values that `amend` would, and that its new bands are accepted whenever some order fits.
+- Simulations show that a refused amendment or Act leaves the file alone, and that saving survives a
+  crash, a power cut and a second run at the same time.
+- Scripts run the built command on the large files under Limits, and on the examples on this page.
+
+## Working on it
+Run `stet prove --thorough` for the proofs, and `stet test --thorough --scripts` for the tests. The command
+begins in src/main.stet, and each job has a file in src/ to read first.
+
+| Job | Read first | Then |
+|-|-|-|
+| The tree and its dates | tree.stet | dates.stet, walk.stet, syntax.stet |
+| `show` and `get` | query.stet, lookup.stet | view.stet, paths.stet |
+| `changes` and `revisions` | changes.stet | changes/, which has their spec |
+| `amend` and `enact` | amend.stet, enact.stet | placement.stet, later.stet, planner.stet |
+| Checking and placing bands | bands.stet | fitting.stet |
+| Warnings | warnings.stet | blame.stet, spells.stet |
+
+A module's tests are beside it, those of whole commands are in src/commands/, and the scripts are in
+test/. The longer proofs are in the folders named proofs/ under src/.
