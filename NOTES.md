@@ -112,10 +112,10 @@ Acts
 
 Warnings
 - An amendment is saved with a warning if another version overrides it on its first day.
-- Replacing or repealing a section gets a warning for each amendment inside it that starts or was
-  enacted later, and for each other temporary version that it takes a day from. Each has the full
-  path and the dates. Only the days on which the new version replaces the old one count, as known at
-  its enactment or with all that's in the file. One that's taken over gets no warning.
+- Replacing or repealing a section warns of the scheduled amendments inside it, and of each other
+  temporary version that it takes a day from. Each warning has the full path and the dates. Only the
+  days on which the new version replaces the old one count, as known in the two ways of rule 13. An
+  amendment that's taken over gets no warning.
 - Where an Act gives a section two versions, the second also warns of what it hides in the version that
   was there before the Act.
 - If an Act hides an amendment that no provision would otherwise name, as when its versions overlap,
