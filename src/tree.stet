@@ -155,13 +155,7 @@ pub fn Parameter.add_dates_to(self, edit found: List<Dates>) {
     }
   }
 
-  for position, version in @versions {
-    invariant every when: Dates {
-      every done in @versions[..position] {
-        if done.has_dates(when) { found.has(when) }
-      }
-    }
-
+  for version in @versions {
     found.push(version.dates)
     :section(_, members) = version.body else continue
     for member in members { member.add_dates_to(edit found) }

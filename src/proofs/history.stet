@@ -132,11 +132,6 @@ proof fn keeps_node(parameter: Parameter, path: [Text], added: Set<Address>, at:
   }
 }
 
-proof fn unseen_without_content(parameter: Parameter, at: AsOf) {
-  claim seen_parameter(parameter, at) is none
-    or parameter.versions.any(version => has_content(version))
-}
-
 spec fn seen_inside(parameter: Parameter, at: AsOf, inner: [Text]) -> view.Node? {
   part_inside(try seen_parameter(parameter, at), inner)
 }
@@ -214,9 +209,7 @@ proof fn keeps_value(
   if other.size == 0 { return }
   last = parameters.last() else return
   earlier = parameters[..parameters.size - 1]
-  kept = undone_parameter(last, path + [last.name], added)
   keeps_value(earlier, path, added, at, other)
-  unseen_without_content(kept, at)
   if last.name == other[0] {
     keeps_value_inside(last, path + [last.name], added, at, other[1..])
   }
