@@ -118,6 +118,14 @@ test "what's scheduled is named though another provision starts on its very day"
     == [[:hides_later(inner)], []]
 }
 
+test "overlapping versions aren't blamed for what another provision already names" {
+  inner = Address { path: ["s", "t", "a"], dates: permanent("2023-01-01", "2020-01-01") }
+  overlapping = `s {} from 2022-01-01 through 2023-06-30 s {} from 2023-01-01 through 2023-06-30`
+  source = `s { t { a = 1 from 2023-01-01 enacted 2020-01-01 } }`
+  expect act_warnings(source, overlapping) == [[:hides_later(inner)], []]
+  expect act_warnings(source, overlapping + ` s.t {}`) == [[], [], [:hides_later(inner)]]
+}
+
 test "an Act isn't blamed for what's in a section that had already ended" {
   holder = `{ a = 1 from 2023-01-01 enacted 2020-01-01 }`
   ended = each(
